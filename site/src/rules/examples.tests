@@ -1,0 +1,16 @@
+// Chains that were worked out by hand, for the other tests to share.
+import ./chain { Chain, Kilograms }
+import ./commission { Commission }
+
+// Turns pairs of a position and a weight into a list that has a weight for each position.
+pub fn weights_at(commission: Commission, hung: [(Int, Kilograms)]) -> List<Kilograms> {
+  var weights = List<Kilograms>.filled(commission.span + 1, 0)
+  for (position, weight) in hung { weights[position] = weight }
+  weights
+}
+
+// It has 6 kg at 5 and 4 kg at 11, so its slopes are -5, 1 and 5.
+pub fn footbridge() -> Chain {
+  weights = weights_at(:footbridge, [(5, 6), (11, 4)])
+  Chain.hang(:footbridge, weights, -5) else panic("the example doesn't hang")
+}
