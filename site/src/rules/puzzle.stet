@@ -1,0 +1,49 @@
+// A puzzle is a commission and a number, and those alone decide its chain.
+import random { Rng }
+import ./chain { Chain, Kilograms, heaviest, lightest, trace_heights }
+import ./commission { Commission }
+
+pub const chains_per_commission = 999
+
+// Weights hang at least this many steps from each other, and from the hooks.
+const least_gap = 2
+
+pub type ChainNumber = Int where 1 <= it <= chains_per_commission
+pub data Puzzle { commission: Commission, number: ChainNumber }
+
+// Draws chains from the puzzle's own random numbers, until one is fit to play.
+pub fn Puzzle.chain(self) -> Chain {
+  claim result.commission == @commission
+
+  var rng = random.stream(@number, Int(@commission))
+  loop {
+    chain = propose(@commission, edit rng) else continue
+    if is_shapely(chain) { return chain }
+  }
+}
+
+fn propose(commission: Commission, edit rng: Rng) -> Chain? {
+  var weights = List<Kilograms>.filled(commission.span + 1, 0)
+  for position in choose_positions(commission, edit rng) {
+    weights[position] = rng.between(lightest, heaviest)
+  }
+
+  // This is the whole slope that leaves the hooks most nearly level.
+  climb = trace_heights(weights, 0, 0)[commission.span]
+  first_slope = -((climb + commission.span / 2) / commission.span)
+  Chain.hang(commission, weights, first_slope)
+}
+
+// Gives each stretch the least length, and then deals out the rest of the span a step at a time.
+fn choose_positions(commission: Commission, edit rng: Rng) -> List<Int> {
+  var lengths = List.filled(commission.weight_count + 1, least_gap)
+  for _ in 0..commission.span - lengths.sum() { lengths[rng.below(lengths.size)] += 1 }
+  List.filled_by(commission.weight_count, i => lengths[..=i].sum())
+}
+
+// A chain has to sag enough to make a handsome arch, and still hold its weights off the floor.
+fn is_shapely(chain: Chain) -> Bool {
+  ceiling = chain.commission.ceiling()
+  lowest = chain.heights.min() else panic("a chain always has its hooks")
+  ceiling <= 6 * lowest and 5 * lowest <= 2 * ceiling
+}
