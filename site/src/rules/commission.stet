@@ -19,3 +19,5 @@ pub fn Commission.step(self) -> Int { @pull }
 pub fn Commission.ceiling(self) -> Int { @span * @step() / 2 }
 
 pub fn Commission.next(self) -> Commission? { Commission.all.get(Int(self) + 1) }
+
+pub fn Commission.is_between_hooks(self, position: Int) -> Bool { 0 < position < @span }

@@ -1,6 +1,7 @@
 // Chains that were worked out by hand, for the other tests to share.
 import ./chain { Chain, Kilograms }
 import ./commission { Commission }
+import ./game { Game }
 
 // Turns pairs of a position and a weight into a list that has a weight for each position.
 pub fn weights_at(commission: Commission, hung: [(Int, Kilograms)]) -> List<Kilograms> {
@@ -13,4 +14,10 @@ pub fn weights_at(commission: Commission, hung: [(Int, Kilograms)]) -> List<Kilo
 pub fn footbridge() -> Chain {
   weights = weights_at(:footbridge, [(5, 6), (11, 4)])
   Chain.hang(:footbridge, weights, -5) else panic("the example doesn't hang")
+}
+
+pub fn footbridge_read_at(positions: [Int]) -> Game {
+  var game = Game(footbridge())
+  for position in positions { game.play(:lift(position)) }
+  game
 }

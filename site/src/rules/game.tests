@@ -1,0 +1,44 @@
+import ./examples { footbridge, footbridge_read_at, weights_at }
+
+fn known(game: Game) -> List<(Int, Int)> {
+  game.survey.points().map(point => (point.position, point.height))
+}
+
+test "the player knows the hooks, and each place where they've lifted the curtain" {
+  expect known(footbridge_read_at([])) == [(0, 34), (16, 40)]
+  expect known(footbridge_read_at([9, 2, 9, -1, 16, 17])) == [(0, 34), (2, 24), (9, 13), (16, 40)]
+}
+
+test "the right answer reveals the chain, and ends the game" {
+  var game = footbridge_read_at([2])
+  expect game.revealed() is none
+  game.play(:name(weights_at(:footbridge, [(5, 6), (11, 4)])))
+  expect game.revealed() == footbridge()
+  game.play(:lift(7))
+  game.play(:ask_for_hint)
+  expect game.survey.readings().size == 1 and game.hints == 0
+}
+
+test "a wrong answer is shown up where it's furthest out, and counts only once" {
+  // These weights have the same first and last stretches, but touch the floor at 8.
+  answer = weights_at(:footbridge, [(2, 1), (8, 9)])
+  var game = footbridge_read_at([1, 15])
+  game.play(:name(answer))
+  game.play(:name(answer))
+  expect not game.is_solved and game.wrong_answers == 1
+  expect known(game) == [(0, 34), (1, 29), (8, 12), (15, 35), (16, 40)]
+}
+
+test "an answer costs nothing if it's incomplete, or a reading rules it out" {
+  var game = footbridge_read_at([1])
+  game.play(:name(weights_at(:footbridge, [(5, 6)])))
+  game.play(:name(weights_at(:footbridge, [(5, 4), (11, 6)])))
+  game.play(:name([]))
+  expect game == footbridge_read_at([1])
+}
+
+test "a cord needn't hang at whole heights" {
+  // The hooks' midpoint is at 37, and 3 kg in the middle of 16 steps sags by 3 * 8 * 8 / 16.
+  cord = Cord(footbridge_read_at([]).survey, weights_at(:footbridge, [(8, 3)]))
+  expect [0, 1, 8, 16].map(at => cord.height_at(at)) == [34.0, 32.875, 25.0, 40.0]
+}

@@ -1,0 +1,39 @@
+// All that the player knows about a chain. Everything that helps the player works from a Survey,
+// and is never given the Chain, so it has nothing hidden to give away.
+import ./commission { Commission }
+
+// A whole position, and a height in whole centimeters.
+pub data Point { position: Int, height: Int }
+
+// `heights` has an item for each position, which is none until that position has been read.
+pub data Survey { commission: Commission, heights: List<Int?> }
+  where heights.size == commission.span + 1
+    and heights[0] is not none
+    and heights[commission.span] is not none
+
+pub fn Survey.point_at(self, position: Int) -> Point? {
+  known = try @heights.get(position)
+  Point { position, height: try known }
+}
+
+// The hooks and the readings, from left to right.
+pub fn Survey.points(self) -> List<Point> {
+  claim every point in result { @heights.get(point.position) == some(some(point.height)) }
+
+  var points = List<Point>()
+  for position, known in @heights {
+    if known is some(height) { points.push(Point { position, height }) }
+  }
+
+  points
+}
+
+pub fn Survey.readings(self) -> List<Point> {
+  @points().filter(point => @commission.is_between_hooks(point.position))
+}
+
+// The heights of the left hook and the right one.
+pub fn Survey.hooks(self) -> (Int, Int) {
+  (some(left), some(right)) = (@heights[0], @heights[@commission.span]) else never
+  (left, right)
+}
