@@ -2,6 +2,8 @@
 import ./chain { Chain, Kilograms }
 import ./commission { Commission }
 import ./game { Game }
+import ./line { Line }
+import ./survey { Point }
 
 // Turns pairs of a position and a weight into a list that has a weight for each position.
 pub fn weights_at(commission: Commission, hung: [(Int, Kilograms)]) -> List<Kilograms> {
@@ -20,4 +22,10 @@ pub fn footbridge_read_at(positions: [Int]) -> Game {
   var game = Game(footbridge())
   for position in positions { game.play(:lift(position)) }
   game
+}
+
+// Each end is a position and a height.
+pub fn line_through(a: (Int, Int), b: (Int, Int)) -> Line {
+  line = Line.through(Point { position: a.0, height: a.1 }, Point { position: b.0, height: b.1 })
+  line else panic("the example is upright")
 }

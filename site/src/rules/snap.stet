@@ -1,0 +1,44 @@
+// Where the end of a construction line lands. These functions are given only what the player has
+// read and drawn, so a line can't snap to anything that's still hidden.
+import ./commission { Commission }
+import ./sketch { Sketch }
+import ./survey { Point, Survey }
+
+// Any place on the curtain, in steps from the left hook and centimeters from the floor.
+pub data Spot { position: F64, height: F64 }
+
+pub fn Spot.nearest_position(self, commission: Commission) -> Int {
+  @position.round().to_int_clamped(0, commission.span)
+}
+
+fn Spot.nearest_ruler_mark(self, commission: Commission) -> Point {
+  height = @height.round().to_int_clamped(0, commission.ceiling())
+  Point { position: @nearest_position(commission), height }
+}
+
+fn Spot.centimeters_to(self, point: Point, commission: Commission) -> F64 {
+  across = (@position - F64(point.position)) * F64(commission.step())
+  across.hypot(@height - F64(point.height))
+}
+
+// The point is a hook, a reading, or a corner of the player's own lines.
+spec fn is_in_sight(point: Point, survey: Survey, sketch: Sketch) -> Bool {
+  survey.heights.get(point.position) == some(some(point.height))
+    or sketch.corners(survey.commission).any(corner => corner.point == point)
+}
+
+// The nearest hook, reading or corner, if there's one within `reach` centimeters.
+pub fn pin_near(spot: Spot, reach: F64, survey: Survey, sketch: Sketch) -> Point? {
+  claim if result is some(point) { is_in_sight(point, survey, sketch) }
+
+  commission = survey.commission
+  pins = survey.points() + sketch.corners(commission).map(corner => corner.point)
+  nearest = try pins.min_by(pin => spot.centimeters_to(pin, commission))
+  if spot.centimeters_to(nearest, commission) <= reach { nearest } else { none }
+}
+
+pub fn snap(spot: Spot, reach: F64, survey: Survey, sketch: Sketch) -> Point {
+  claim is_in_sight(result, survey, sketch) or result == spot.nearest_ruler_mark(survey.commission)
+
+  pin_near(spot, reach, survey, sketch) else spot.nearest_ruler_mark(survey.commission)
+}
