@@ -28,6 +28,14 @@ pub fn Game.new(take chain: Chain) -> Game {
   Game { chain, survey: Survey { commission, heights } }
 }
 
+pub fn Game.replay(chain: Chain, moves: [Move]) -> Game {
+  claim result.chain == chain
+
+  var game = Game(chain)
+  for move in moves { game.play(move) }
+  game
+}
+
 // The chain, once the player has named all of it.
 pub fn Game.revealed(self) -> Chain? {
   claim (result is not none) == @is_solved

@@ -1,0 +1,28 @@
+// Steps that the page tests share. They find places on the stage by their own arithmetic.
+import test_tabs { BrowserTab, css, open_tab }
+
+// Footbridge 1 has 4 kg at 4 and 6 kg at 11, so its slopes are -5, -1 and 5, and its heights are:
+//
+//     position   0  1  2  3  4  5  6  7  8  9 10 11 12 13 14 15 16
+//     height    40 35 30 25 20 19 18 17 16 15 14 13 18 23 28 33 38
+pub fn open_footbridge() -> BrowserTab { open_tab("/") }
+
+pub fn stage() -> Text { css("#stage") }
+
+pub fn x_of(position: F64) -> F64 { 80.0 + 52.5 * position }
+
+pub fn y_of(height: F64) -> F64 { 505.0 - 10.5 * height }
+
+pub fn point_to(tab: BrowserTab, position: F64, height: F64) {
+  tab.point_at(stage(), x_of(position), y_of(height))
+}
+
+pub fn click_at(tab: BrowserTab, position: F64, height: F64) {
+  point_to(tab, position, height)
+  tab.pointer_down()
+  tab.pointer_up()
+}
+
+pub fn pull_tassels(tab: BrowserTab, positions: [Int]) {
+  for position in positions { click_at(tab, F64(position), -2.0) }
+}

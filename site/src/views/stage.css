@@ -1,0 +1,16 @@
+svg {
+  display: block;
+  width: 100%;
+  border-radius: 10px;
+  box-shadow: 0 18px 50px #0009;
+  font-size: 18px;
+  text-anchor: middle;
+  touch-action: none;
+  -webkit-user-select: none;
+  user-select: none;
+}
+
+/* The drawing shrinks to fit a phone, so its lettering has to grow. */
+@media (max-width: 640px) {
+  svg { font-size: 30px; }
+}

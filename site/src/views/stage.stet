@@ -1,0 +1,28 @@
+// The stage, which is one drawing in several layers.
+import ../drawing/projection { Projection, stage_height, stage_width }
+import ../state/play
+import ../state/pointer
+import ./curtain { Curtain, Pins, Tassels }
+import ./workshop { Backdrop, Posts, Valance }
+
+pub view Stage() {
+  live projection = Projection { commission: play.commission }
+
+  <svg
+    id="stage"
+    viewBox="0 0 {stage_width} {stage_height}"
+    role="img"
+    aria-label="A curtain that hides a chain. The notebook lists all that's marked on it."
+    on.pointerdown={pointer.press(event)}
+    on.pointermove={pointer.move(event)}
+    on.pointerup={pointer.release(event)}
+    on.pointercancel={pointer.cancel()}
+  >
+    <Backdrop/>
+    <Curtain projection={@projection} readings={play.survey.readings()}/>
+    <Posts projection={@projection}/>
+    <Tassels projection={@projection} survey={play.survey} cursor={play.cursor}/>
+    <Valance/>
+    <Pins projection={@projection} points={play.survey.points()} cursor={play.cursor}/>
+  </svg>
+}
