@@ -1,5 +1,6 @@
 import site
 import ./views/bench { Bench }
+import ./views/notebook { Notebook }
 import ./views/stage { Stage }
 
 const config = site.Config { base: "./" }
@@ -14,6 +15,7 @@ view Page() {
         <Stage/>
         <Bench/>
       </section>
+      <Notebook/>
     </main>
   </div>
 }

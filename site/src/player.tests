@@ -26,3 +26,13 @@ pub fn click_at(tab: BrowserTab, position: F64, height: F64) {
 pub fn pull_tassels(tab: BrowserTab, positions: [Int]) {
   for position in positions { click_at(tab, F64(position), -2.0) }
 }
+
+// Each end is a position and a height.
+pub fn drag_line(tab: BrowserTab, from: (F64, F64), to: (F64, F64)) {
+  point_to(tab, from.0, from.1)
+  tab.pointer_down()
+  point_to(tab, to.0, to.1)
+  tab.pointer_up()
+}
+
+pub fn slopes(tab: BrowserTab) -> List<Text> { tab.texts(css(".lines li")) }

@@ -27,8 +27,8 @@ pub fn Line.whole_slope(self) -> Int? {
   if @rise() % @run() == 0 { @rise() / @run() } else { none }
 }
 
-pub fn Line.height_at(self, position: F64) -> F64 {
-  F64(@left.height) + @slope() * (position - F64(@left.position))
+pub fn Line.height_at(self, position: Int) -> F64 {
+  F64(@left.height) + @slope() * F64(position - @left.position)
 }
 
 pub fn Line.has(self, point: Point) -> Bool {

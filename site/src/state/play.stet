@@ -1,10 +1,14 @@
 // The game that's being played. It's worked out afresh from the puzzle and the moves, so nothing
 // that the page keeps can alter the chain.
 import ../rules/game { Game, Move }
+import ../rules/line { Line }
 import ../rules/puzzle { Puzzle }
+import ../rules/sketch { Sketch }
+import ../rules/survey { Point }
 
 pub var puzzle = Puzzle { commission: :footbridge, number: 1 }
 var moves: List<Move> = []
+pub var sketch = Sketch {}
 
 live chain = @puzzle.chain()
 pub live game = Game.replay(@chain, @moves)
@@ -16,8 +20,30 @@ pub var cursor = 1
 
 pub fn move_cursor(position: Int) { @cursor = position.clamp(1, @commission.span - 1) }
 
-pub live can_lift = @survey.point_at(@cursor) is none and not @game.is_solved
-
-pub fn lift_curtain() {
-  if @can_lift { @moves.push(:lift(@cursor)) }
+pub fn can_lift(position: Int) -> Bool {
+  @survey.point_at(position) is none and not @game.is_solved
 }
+
+pub fn lift_curtain(position: Int) {
+  if can_lift(position) { @moves.push(:lift(position)) }
+}
+
+// The first end of the line that's being ruled.
+pub var line_start: Point? = none
+
+pub fn start_line(point: Point) { @line_start = point }
+
+pub fn cancel_line() { @line_start = none }
+
+pub fn finish_line(end: Point) {
+  start = @line_start.take() else return
+  line = Line.through(start, end) else return
+  @sketch.rule(line)
+}
+
+// Makes a point the first end of a line, or the second if there's already a first.
+pub fn pick(point: Point) {
+  if @line_start is none { start_line(point) } else { finish_line(point) }
+}
+
+pub fn erase(line: Line) { @sketch.erase(line) }

@@ -1,20 +1,42 @@
 // What a mouse, a pen or a finger is doing on the stage.
 import ../drawing/projection { Place, Projection, stage_width }
-import ../rules/snap { Spot }
+import ../rules/snap { Spot, pin_near, snap }
+import ../rules/survey { Point }
 import ./play
 
-type Gesture = moving_cursor | pulling_tassel(position: Int)
+type Gesture = moving_cursor | pulling_tassel(position: Int) | holding_pin(Point) | ruling
 
 // Only the first pointer to go down is followed.
 data Press { pointer_id: Int, gesture: Gesture }
 
 var current: Press? = none
 
+// Where the line that's being ruled would end, if it ended now.
+pub var aim: Point? = none
+
 live projection = Projection { commission: play.commission }
 
 fn spot_of(event: PointerEvent) -> Spot {
   scale = stage_width / event.width
   @projection.spot_at(Place { x: event.x * scale, y: event.y * scale })
+}
+
+// How near the pointer has to be to catch a pin, in centimeters.
+fn reach_of(event: PointerEvent) -> F64 {
+  pixels = if event.touch { 20.0 } else { 15.0 }
+  pixels * stage_width / event.width / @projection.centimeter()
+}
+
+fn pin_under(event: PointerEvent) -> Point? {
+  pin_near(spot_of(event), reach_of(event), play.survey, play.sketch)
+}
+
+fn line_end_under(event: PointerEvent) -> Point {
+  snap(spot_of(event), reach_of(event), play.survey, play.sketch)
+}
+
+fn is_on_stage(event: PointerEvent) -> Bool {
+  0.0 <= event.x <= event.width and 0.0 <= event.y <= event.height
 }
 
 // The tassels hang under the hem, one for each position between the hooks.
@@ -29,34 +51,64 @@ fn gesture_of(event: PointerEvent) -> Gesture? {
 }
 
 pub fn press(event: PointerEvent) {
-  if event.button != 0 or @current is not none { return }
-  play.move_cursor(spot_of(event).nearest_position(play.commission))
+  is_second_pointer = @current is some(held) and held.pointer_id != event.id
+  if event.button != 0 or is_second_pointer or play.game.is_solved { return }
+  play.move_cursor(pin_under(event)?.position else spot_of(event).nearest_position(play.commission))
   @current = Press { pointer_id: event.id, gesture: begin_gesture(event) }
 }
 
 fn begin_gesture(event: PointerEvent) -> Gesture {
-  // A reading can't be taken back, and a finger is wider than a tassel, so it only moves the
-  // cursor.
-  if tassel_at(spot_of(event)) is some(position) and not event.touch {
-    return :pulling_tassel(position)
+  // A reading can't be taken back, and a finger is wider than a tassel, so it never pulls one.
+  if tassel_at(spot_of(event)) is some(position) {
+    return if event.touch { :moving_cursor } else { :pulling_tassel(position) }
   }
 
-  :moving_cursor
+  if pin_under(event) is some(pin) { :holding_pin(pin) } else { :moving_cursor }
 }
 
 pub fn move(event: PointerEvent) {
-  if gesture_of(event) is some(:moving_cursor) {
-    play.move_cursor(spot_of(event).nearest_position(play.commission))
+  match gesture_of(event) {
+    none => if @current is none { @aim = pin_under(event) }
+    some(:moving_cursor) => play.move_cursor(spot_of(event).nearest_position(play.commission))
+    some(:pulling_tassel(_)) => {}
+    some(:holding_pin(pin)) => if pin_under(event) != pin {
+      play.start_line(pin)
+      @current = Press { pointer_id: event.id, gesture: :ruling }
+      @aim = line_end_under(event)
+    }
+    some(:ruling) => @aim = line_end_under(event)
   }
 }
 
 pub fn release(event: PointerEvent) {
   gesture = gesture_of(event) else return
   @current = none
+  @aim = none
   match gesture {
-    :moving_cursor => {}
-    :pulling_tassel(position) => if tassel_at(spot_of(event)) == position { play.lift_curtain() }
+    :moving_cursor => play.cancel_line()
+    :pulling_tassel(position) => if tassel_at(spot_of(event)) == position {
+      play.lift_curtain(position)
+    }
+    :holding_pin(pin) => click_pin(pin)
+    :ruling => if is_on_stage(event) {
+      play.finish_line(line_end_under(event))
+    } else {
+      play.cancel_line()
+    }
   }
 }
 
-pub fn cancel() { @current = none }
+// People click a corner to hang a weight on it, so that can end a line but doesn't start one.
+fn click_pin(pin: Point) {
+  if play.survey.point_at(pin.position) == pin { play.pick(pin) } else { play.finish_line(pin) }
+}
+
+pub fn leave() {
+  if @current is none { @aim = none }
+}
+
+pub fn cancel() {
+  @current = none
+  @aim = none
+  play.cancel_line()
+}

@@ -12,7 +12,7 @@ pub view Bench() {
       <button class="icon" aria-label="Move right" on.click={play.move_cursor(play.cursor + 1)}>
         <Icon name={icons.chevron_right}/>
       </button>
-      <button disabled={not play.can_lift} on.click={play.lift_curtain()}>
+      <button disabled={not play.can_lift(play.cursor)} on.click={play.lift_curtain(play.cursor)}>
         <Icon name={icons.eye}/>"Lift here"
       </button>
     </div>

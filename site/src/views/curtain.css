@@ -2,8 +2,8 @@
 
 .opening { animation: part 0.45s ease-out; }
 .gap { fill: #14090b; stroke: #963042; stroke-width: 1.5; }
-.rod { stroke: #5a452a; stroke-width: 3; }
-.rod-bands { stroke: #b59a68; stroke-width: 3; }
+.rod { stroke: #33231a; stroke-width: 3; }
+.rod-bands { stroke: #8a7048; stroke-width: 3; }
 
 .plumb-line { stroke: var(--brass); stroke-width: 1.5; stroke-dasharray: 2 6; opacity: 0.8; }
 

@@ -2,6 +2,7 @@
 import ../drawing/projection { Projection, stage_height, stage_width }
 import ../state/play
 import ../state/pointer
+import ./chalk { Construction, Preview }
 import ./curtain { Curtain, Pins, Tassels }
 import ./workshop { Backdrop, Posts, Valance }
 
@@ -16,12 +17,17 @@ pub view Stage() {
     on.pointerdown={pointer.press(event)}
     on.pointermove={pointer.move(event)}
     on.pointerup={pointer.release(event)}
+    on.pointerleave={pointer.leave()}
     on.pointercancel={pointer.cancel()}
   >
     <Backdrop/>
     <Curtain projection={@projection} readings={play.survey.readings()}/>
     <Posts projection={@projection}/>
     <Tassels projection={@projection} survey={play.survey} cursor={play.cursor}/>
+    <Construction projection={@projection} survey={play.survey} sketch={play.sketch}/>
+    if play.line_start is some(start) {
+      <Preview projection={@projection} start={start} aim={pointer.aim}/>
+    }
     <Valance/>
     <Pins projection={@projection} points={play.survey.points()} cursor={play.cursor}/>
   </svg>

@@ -1,0 +1,68 @@
+import test_tabs { css }
+import ./app
+import ./player {
+  click_at, drag_line, open_footbridge, point_to, pull_tassels, slopes, stage, x_of, y_of,
+}
+
+with test_tabs
+
+test "lines run on through their pins to both posts, and their corner is marked" {
+  tab = open_footbridge()
+  pull_tassels(tab, [2, 7, 9])
+  expect tab.texts(css(".heights li")) == ["at 0 40", "at 2 30", "at 7 17", "at 9 15", "at 16 38"]
+  drag_line(tab, (0.1, 39.5), (2.1, 30.9))
+  drag_line(tab, (9.0, 15.0), (7.0, 17.0))
+  expect slopes(tab) == ["−5", "−1"] and tab.texts(css(".slope-tag")) == ["−5", "−1"]
+
+  // The second line is 24 cm up the left post and 8 up the right. The corner is at 4, 20 cm up.
+  expect tab.count(css(".chalk-line[d='M 80.0,253.0 L 920.0,421.0']")) == 1
+  expect tab.attribute(css(".corner"), "transform") == "translate(290.0,295.0)"
+  tab.click("Erase the −5 line through 0 and 2")
+  expect slopes(tab) == ["−1"] and tab.count(css(".corner")) == 0
+}
+
+test "two clicks rule a line, on the curtain or in the notebook" {
+  tab = open_footbridge()
+  pull_tassels(tab, [7, 14])
+  click_at(tab, 16.0, 38.0)
+  click_at(tab, 14.0, 28.0)
+  tab.click("Position 0, 40 cm")
+  tab.click("Position 7, 17 cm")
+  expect slopes(tab) == ["+5", "−3.29"] and tab.count(css(".chalk-line.fractional")) == 1
+}
+
+test "a line that's dropped beside a hidden kink doesn't snap to it" {
+  tab = open_footbridge()
+  drag_line(tab, (0.0, 40.0), (4.0, 20.8))
+  expect slopes(tab) == ["−4.75"]
+  pull_tassels(tab, [4])
+  drag_line(tab, (0.0, 40.0), (4.0, 20.8))
+  expect slopes(tab) == ["−4.75", "−5"]
+}
+
+test "a line is dropped by a second click on its pin, a click on the cloth, or a drag off stage" {
+  tab = open_footbridge()
+  click_at(tab, 0.0, 40.0)
+  expect tab.count(css(".ring")) == 1
+  click_at(tab, 0.0, 40.0)
+  expect tab.count(css(".ring")) == 0
+  click_at(tab, 0.0, 40.0)
+  click_at(tab, 8.0, 30.0)
+  expect tab.count(css(".ring")) == 0
+  drag_line(tab, (0.0, 40.0), (8.0, -9.0))
+  expect slopes(tab).is_empty() and tab.count(css(".ring")) == 0
+}
+
+test "a second finger doesn't disturb a line, and an interrupted touch rules none" {
+  tab = open_footbridge()
+  tab.finger_down(stage(), x_of(0.0), y_of(40.0))
+  tab.finger_move(stage(), x_of(5.0), y_of(30.0))
+  tab.finger_down(stage(), x_of(9.0), y_of(5.0), finger: 2)
+  tab.finger_move(stage(), x_of(10.0), y_of(5.0), finger: 2)
+  tab.finger_up(finger: 2)
+  expect tab.texts(css(".preview")) == ["−2"]
+  tab.cancel_touch()
+  expect slopes(tab).is_empty() and tab.count(css(".preview")) == 0
+  drag_line(tab, (0.0, 40.0), (5.0, 30.0))
+  expect slopes(tab) == ["−2"]
+}

@@ -1,0 +1,16 @@
+.chalk-line { stroke: var(--sky-chalk); stroke-width: 1.8; opacity: 0.85; pointer-events: none; }
+.chalk-line.fractional { stroke: #e3b9c0; stroke-dasharray: 9 7; opacity: 0.6; }
+
+.slope-tag { font-size: 0.9em; font-weight: bold; pointer-events: none; }
+.slope-tag rect { fill: var(--sky-chalk); }
+.slope-tag.fractional rect { fill: #e3b9c0; }
+.slope-tag text { fill: #10262b; dominant-baseline: central; }
+
+.corner { fill: #33090f; stroke: var(--sky-chalk); stroke-width: 2.5; cursor: pointer; }
+.ring { fill: none; stroke: var(--chalk); stroke-width: 2; pointer-events: none; }
+.preview { opacity: 0.8; }
+
+@media (max-width: 640px) {
+  .chalk-line, .ring { stroke-width: 3; }
+  .ring { r: 20px; }
+}

@@ -1,0 +1,60 @@
+// The player's construction lines, and the corners that they make.
+import ../drawing/projection { Place, Projection, floor_y, left_x, right_x }
+import ../drawing/slope_tags { place_tags }
+import ../rules/line { Line }
+import ../rules/sketch { Sketch }
+import ../rules/survey { Point, Survey }
+import ./wording { slope_text }
+
+pub view Construction(projection: Projection, survey: Survey, sketch: Sketch) {
+  live corners = sketch.corners(survey.commission).map(corner => corner.point)
+  live tags = place_tags(sketch.lines, survey.points() + @corners, projection)
+
+  <clipPath id="cloth"><rect x={left_x} width={right_x - left_x} height={floor_y}/></clipPath>
+  for line in sketch.lines key line {
+    <ChalkLine projection={projection} line={line}/>
+  }
+  for i, line in sketch.lines key line {
+    <SlopeTag place={@tags[i]} line={line}/>
+  }
+  for i, corner in @corners key i {
+    <path
+      class="corner"
+      d="M 0 -9 L 9 0 L 0 9 L -9 0 Z"
+      transform={projection.place(corner).translation()}
+    />
+  }
+}
+
+// The line that's being ruled, which has no other end until the pointer has moved.
+pub view Preview(projection: Projection, start: Point, aim: Point?) {
+  <circle class="ring" r="13" transform={projection.place(start).translation()}/>
+  if aim is some(end) and Line.through(start, end) is some(line) {
+    <g class="preview">
+      <ChalkLine projection={projection} line={line}/>
+      <circle class="ring" r="13" transform={projection.place(end).translation()}/>
+      <SlopeTag place={projection.place(end).offset(0.0, 34.0)} line={line}/>
+    </g>
+  }
+}
+
+view ChalkLine(projection: Projection, line: Line) {
+  live ends = projection.ends_of(line)
+
+  <path
+    class="chalk-line"
+    class.fractional={line.whole_slope() is none}
+    d="M {@ends.0.text()} L {@ends.1.text()}"
+    clip-path="url(#cloth)"
+  />
+}
+
+view SlopeTag(place: Place, line: Line) {
+  live is_whole = line.whole_slope() is not none
+  live ems = if @is_whole { 2.1 } else { 3.4 }
+
+  <g class="slope-tag" class.fractional={not @is_whole} transform={place.translation()}>
+    <rect x="{-@ems / 2.0}em" y="-0.62em" width="{@ems}em" height="1.24em" rx="0.62em"/>
+    <text>{slope_text(line)}</text>
+  </g>
+}

@@ -1,0 +1,61 @@
+// The notebook lists all that's on the curtain, so the game can be played without pointing at it.
+import icons { Icon }
+import ../state/play
+import ./wording { slope_text }
+
+pub view Notebook() {
+  <aside class="notebook light" aria-label="Notebook">
+    <header>
+      <h2>"The {play.commission.title}"</h2>
+      <p>
+        "Chain {play.puzzle.number} · {play.commission.weight_count.with_noun("weight", "weights")}"
+      </p>
+    </header>
+    <Heights/>
+    <Lines/>
+  </aside>
+}
+
+view Heights() {
+  <section>
+    <h3>"Heights" <small>"Pick two to rule a line"</small></h3>
+    <ul class="heights">
+      for point in play.survey.points() key point.position {
+        <li>
+          <button
+            class="plain entry"
+            aria-label="Position {point.position}, {point.height} cm"
+            aria-pressed={play.line_start == point}
+            disabled={play.game.is_solved}
+            on.click={play.pick(point)}
+          >
+            <small>"at {point.position} "</small>
+            <b>{point.height}</b>
+          </button>
+        </li>
+      }
+    </ul>
+  </section>
+}
+
+view Lines() {
+  <section tabindex="-1">
+    <h3>"Lines" <small>"Slopes in cm a step"</small></h3>
+    if play.sketch.lines.is_empty() { <p class="blank">"Drag from one brass pin to another."</p> }
+    <ul class="lines">
+      for line in play.sketch.lines key line {
+        <li>
+          <button
+            class="plain entry"
+            aria-label="Erase the {slope_text(line)} line through {line.left.position} and {line.right.position}"
+            disabled={play.game.is_solved}
+            on.click={play.erase(line)}
+          >
+            <b>{slope_text(line)}</b>
+            <Icon name={icons.x}/>
+          </button>
+        </li>
+      }
+    </ul>
+  </section>
+}

@@ -1,0 +1,13 @@
+// Phrases that several views use.
+import ../rules/line { Line }
+
+pub fn signed(slope: Int) -> Text {
+  if slope > 0 { "+{slope}" } else if slope < 0 { "−{-slope}" } else { "0" }
+}
+
+// Two decimal places are enough that a slope which isn't whole never looks as if it were.
+pub fn slope_text(line: Line) -> Text {
+  if line.whole_slope() is some(slope) { return signed(slope) }
+  sign = if line.slope() > 0.0 { "+" } else { "−" }
+  "{sign}{line.slope().abs().to_fixed(2)}"
+}
