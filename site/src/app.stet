@@ -1,5 +1,6 @@
 import site
 import ./views/bench { Bench }
+import ./views/caption { Caption }
 import ./views/notebook { Notebook }
 import ./views/stage { Stage }
 
@@ -12,6 +13,7 @@ view Page() {
     </header>
     <main>
       <section class="workshop" aria-label="Workshop">
+        <Caption/>
         <Stage/>
         <Bench/>
       </section>

@@ -36,3 +36,12 @@ pub fn drag_line(tab: BrowserTab, from: (F64, F64), to: (F64, F64)) {
 }
 
 pub fn slopes(tab: BrowserTab) -> List<Text> { tab.texts(css(".lines li")) }
+
+pub fn hang(tab: BrowserTab, weight: Int, position: Int) {
+  click_at(tab, F64(position), 2.0)
+  tab.click("Hang {weight} kg")
+}
+
+pub fn weights(tab: BrowserTab) -> List<Text> { tab.texts(css(".weights li")) }
+
+pub fn caption(tab: BrowserTab) -> Text { tab.texts(css(".caption p")).join("") }

@@ -26,6 +26,8 @@ pub fn Place.text(self) -> Text { "{@x.to_fixed(1)},{@y.to_fixed(1)}" }
 
 pub fn Place.translation(self) -> Text { "translate({@text()})" }
 
+pub fn polyline(places: [Place]) -> Text { places.map(place => place.text()).join(" ") }
+
 pub data Projection { commission: Commission }
 
 pub fn Projection.step_width(self) -> F64 { (right_x - left_x) / F64(@commission.span) }

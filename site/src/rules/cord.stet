@@ -1,6 +1,6 @@
 // The player's own cord, which shows how a chain would hang with the weights that they've guessed.
 import ./chain { Chain, Kilograms, trace_heights }
-import ./survey { Survey }
+import ./survey { Point, Survey }
 
 // A wrong guess seldom hangs at whole heights, so each height is kept multiplied by the span.
 pub type Cord { span: Int, pub readonly scaled_heights: List<Int> }
@@ -37,6 +37,10 @@ pub fn Cord.height_at(self, position: Int) -> F64 { F64(@scaled_heights[position
 // How far the cord is from this height, multiplied by the span.
 pub fn Cord.gap(self, position: Int, height: Int) -> Int {
   (@scaled_heights[position] - height * @span).abs()
+}
+
+pub fn Cord.misses(self, survey: Survey) -> List<Point> {
+  survey.points().filter(point => @gap(point.position, point.height) != 0)
 }
 
 // Whether the cord passes exactly through every reading.

@@ -9,7 +9,8 @@ pub type Move = lift(Int) | name(List<Kilograms>) | ask_for_hint
 pub type Game {
   chain: Chain,
   pub readonly survey: Survey,
-  pub readonly wrong_answers: Int = 0,
+  // For each wrong answer, the position at which the architect showed it up.
+  pub readonly corrections: List<Int> = [],
   pub readonly hints: Int = 0,
   pub readonly is_solved: Bool = false,
 }
@@ -86,8 +87,9 @@ fn Game.name(edit self, weights: [Kilograms]) {
   if weights == @chain.weights {
     @is_solved = true
   } else {
-    @wrong_answers += 1
-    @lift(widest_gap(cord, @chain))
+    position = widest_gap(cord, @chain)
+    @corrections.push(position)
+    @lift(position)
   }
 }
 

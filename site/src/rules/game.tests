@@ -25,7 +25,7 @@ test "a wrong answer is shown up where it's furthest out, and counts only once" 
   var game = footbridge_read_at([1, 15])
   game.play(:name(answer))
   game.play(:name(answer))
-  expect not game.is_solved and game.wrong_answers == 1
+  expect not game.is_solved and game.corrections == [8]
   expect known(game) == [(0, 34), (1, 29), (8, 12), (15, 35), (16, 40)]
 }
 

@@ -1,5 +1,7 @@
 // The game that's being played. It's worked out afresh from the puzzle and the moves, so nothing
 // that the page keeps can alter the chain.
+import ../rules/chain { Kilograms, is_full_set }
+import ../rules/cord { Cord }
 import ../rules/game { Game, Move }
 import ../rules/line { Line }
 import ../rules/puzzle { Puzzle }
@@ -47,3 +49,29 @@ pub fn pick(point: Point) {
 }
 
 pub fn erase(line: Line) { @sketch.erase(line) }
+
+pub fn hang(position: Int, weight: Kilograms) {
+  cancel_line()
+  @sketch.hang(position, weight)
+}
+
+live answer = @sketch.answer(@commission)
+
+// The cord is strung once the player has hung the right number of weights.
+pub live cord: Cord? = if is_full_set(@commission, @answer) { Cord(@survey, @answer) } else { none }
+
+pub live can_name = @cord is some(strung) and strung.fits(@survey) and not @game.is_solved
+
+// Where the architect has just shown up the weights that are hanging now.
+pub live correction: Int? = if @moves.last() == :name(@answer) and not @game.is_solved {
+  @game.corrections.last()
+} else {
+  none
+}
+
+pub fn name_weights() {
+  if not @can_name { return }
+  cancel_line()
+  @moves.push(:name(@answer))
+  if @correction is some(position) { move_cursor(position) }
+}

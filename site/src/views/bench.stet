@@ -1,20 +1,45 @@
 // The controls under the stage, which all act at the plumb line.
 import icons { Icon }
+import ../rules/chain { heaviest, lightest }
 import ../state/play
+import ./weights { Weight }
 
 pub view Bench() {
   <div class="bench">
-    <div class="tools" role="group" aria-label="Plumb line">
-      <button class="icon" aria-label="Move left" on.click={play.move_cursor(play.cursor - 1)}>
-        <Icon name={icons.chevron_left}/>
+    <PlumbLineTools/>
+    <Tray/>
+  </div>
+}
+
+view PlumbLineTools() {
+  <div class="tools" role="group" aria-label="Plumb line">
+    <button class="icon" aria-label="Move left" on.click={play.move_cursor(play.cursor - 1)}>
+      <Icon name={icons.chevron_left}/>
+    </button>
+    <output>"Position " <b>{play.cursor}</b></output>
+    <button class="icon" aria-label="Move right" on.click={play.move_cursor(play.cursor + 1)}>
+      <Icon name={icons.chevron_right}/>
+    </button>
+    <button disabled={not play.can_lift(play.cursor)} on.click={play.lift_curtain(play.cursor)}>
+      <Icon name={icons.eye}/>"Lift here"
+    </button>
+  </div>
+}
+
+// Pressing the weight that already hangs at the plumb line takes it off.
+view Tray() {
+  <div class="tools tray" role="group" aria-label="Weights">
+    <span class="muted">"Hang"</span>
+    for weight in lightest..=heaviest {
+      is_hung = play.sketch.weight_at(play.cursor) == weight
+      <button
+        class="plain"
+        aria-label="Hang {weight} kg"
+        aria-pressed={is_hung}
+        on.click={play.hang(play.cursor, if is_hung { 0 } else { weight })}
+      >
+        <svg viewBox="-21 8 42 49" aria-hidden="true"><Weight kilograms={weight}/></svg>
       </button>
-      <output>"Position " <b>{play.cursor}</b></output>
-      <button class="icon" aria-label="Move right" on.click={play.move_cursor(play.cursor + 1)}>
-        <Icon name={icons.chevron_right}/>
-      </button>
-      <button disabled={not play.can_lift(play.cursor)} on.click={play.lift_curtain(play.cursor)}>
-        <Icon name={icons.eye}/>"Lift here"
-      </button>
-    </div>
+    }
   </div>
 }

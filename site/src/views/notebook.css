@@ -46,6 +46,12 @@ ul { display: grid; grid-template-columns: repeat(auto-fill, minmax(4.1rem, 1fr)
 .entry:disabled :global(svg) { visibility: hidden; }
 .entry[aria-pressed="true"] { border-color: var(--dark-brass); background: var(--brass); }
 .lines .entry { border-color: #9cc3ca; background: #dff2f3; }
+.weights { grid-template-columns: repeat(auto-fill, minmax(5.6rem, 1fr)); }
+.weights .entry { border-color: #cfa752; background: #fbe9bb; }
+
+footer { display: grid; gap: 0.5rem; margin-top: auto; }
+footer .primary { min-height: 2.6rem; background: #771c2c; color: var(--chalk); font-size: 1.1rem; }
+footer .primary:hover:enabled { background: #922437; }
 
 @media (pointer: coarse) {
   .entry { min-height: 2.5rem; }

@@ -13,6 +13,12 @@ pub view Notebook() {
     </header>
     <Heights/>
     <Lines/>
+    <Weights/>
+    <footer>
+      <button class="primary" disabled={not play.can_name} on.click={play.name_weights()}>
+        "Name the weights"
+      </button>
+    </footer>
   </aside>
 }
 
@@ -52,6 +58,30 @@ view Lines() {
             on.click={play.erase(line)}
           >
             <b>{slope_text(line)}</b>
+            <Icon name={icons.x}/>
+          </button>
+        </li>
+      }
+    </ul>
+  </section>
+}
+
+view Weights() {
+  <section tabindex="-1">
+    <h3>
+      "Weights" <small>"{play.sketch.guesses.size} of {play.commission.weight_count} hung"</small>
+    </h3>
+    if play.sketch.guesses.is_empty() { <p class="blank">"Each kilogram adds 1 to the slope."</p> }
+    <ul class="weights">
+      for guess in play.sketch.guesses {
+        <li>
+          <button
+            class="plain entry"
+            aria-label="Take off the {guess.weight} kg at {guess.position}"
+            disabled={play.game.is_solved}
+            on.click={play.hang(guess.position, 0)}
+          >
+            <span><b>"{guess.weight} kg"</b> <small>" at {guess.position}"</small></span>
             <Icon name={icons.x}/>
           </button>
         </li>

@@ -4,6 +4,7 @@ import ../state/play
 import ../state/pointer
 import ./chalk { Construction, Preview }
 import ./curtain { Curtain, Pins, Tassels }
+import ./weights { Guesses }
 import ./workshop { Backdrop, Posts, Valance }
 
 pub view Stage() {
@@ -25,6 +26,7 @@ pub view Stage() {
     <Posts projection={@projection}/>
     <Tassels projection={@projection} survey={play.survey} cursor={play.cursor}/>
     <Construction projection={@projection} survey={play.survey} sketch={play.sketch}/>
+    <Guesses projection={@projection} survey={play.survey} sketch={play.sketch} cord={play.cord}/>
     if play.line_start is some(start) {
       <Preview projection={@projection} start={start} aim={pointer.aim}/>
     }
