@@ -23,3 +23,7 @@ body {
   color: #efe3cc;
   font-variant-numeric: lining-nums;
 }
+
+@media (prefers-reduced-motion: reduce) {
+  * { animation: none !important; transition: none !important; }
+}

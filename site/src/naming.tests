@@ -1,6 +1,8 @@
 import test_tabs { css }
 import ./app
-import ./player { caption, click_at, drag_line, hang, open_footbridge, pull_tassels, weights }
+import ./player {
+  caption, click_at, drag_line, hang, open_footbridge, pull_tassels, solve_footbridge, weights,
+}
 
 with test_tabs
 
@@ -50,4 +52,18 @@ test "a wrong answer that fits the readings earns one that it doesn't fit" {
   expect caption(tab).starts_with("Not quite. The architect lifts the curtain at 7,")
   expect tab.texts(css(".pin")) == ["40", "35", "17", "33", "38"]
   expect tab.is_disabled("Name the weights")
+}
+
+test "the chain is drawn only once it's named, and its arch has a pinnacle for each weight" {
+  tab = open_footbridge()
+  expect tab.count(css(".links, .stone")) == 0
+  solve_footbridge(tab)
+  expect tab.attribute(css(".open-links"), "points")
+    == "80.0,85.0 290.0,295.0 657.5,368.5 920.0,106.0"
+
+  // The kink at 11 hung 283.5 below the left hook, and stands as far above the left pier.
+  expect tab.count(css(".pier[transform='translate(80.0,480.0)']")) == 1
+  expect tab.attribute(css(".medallion", text: "6"), "transform") == "translate(657.5,196.5)"
+  expect tab.count(css("[transform='translate(657.5,196.5)'] .course")) == 6
+  expect tab.count(css(".pinnacle")) == 2
 }

@@ -45,3 +45,9 @@ pub fn hang(tab: BrowserTab, weight: Int, position: Int) {
 pub fn weights(tab: BrowserTab) -> List<Text> { tab.texts(css(".weights li")) }
 
 pub fn caption(tab: BrowserTab) -> Text { tab.texts(css(".caption p")).join("") }
+
+pub fn solve_footbridge(tab: BrowserTab) {
+  hang(tab, 4, 4)
+  hang(tab, 6, 11)
+  tab.click("Name the weights")
+}

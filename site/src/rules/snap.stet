@@ -27,13 +27,16 @@ spec fn is_in_sight(point: Point, survey: Survey, sketch: Sketch) -> Bool {
     or sketch.corners(survey.commission).any(corner => corner.point == point)
 }
 
+pub fn pins_in_sight(survey: Survey, sketch: Sketch) -> List<Point> {
+  survey.points() + sketch.corners(survey.commission).map(corner => corner.point)
+}
+
 // The nearest hook, reading or corner, if there's one within `reach` centimeters.
 pub fn pin_near(spot: Spot, reach: F64, survey: Survey, sketch: Sketch) -> Point? {
   claim if result is some(point) { is_in_sight(point, survey, sketch) }
 
   commission = survey.commission
-  pins = survey.points() + sketch.corners(commission).map(corner => corner.point)
-  nearest = try pins.min_by(pin => spot.centimeters_to(pin, commission))
+  nearest = try pins_in_sight(survey, sketch).min_by(pin => spot.centimeters_to(pin, commission))
   if spot.centimeters_to(nearest, commission) <= reach { nearest } else { none }
 }
 

@@ -3,27 +3,25 @@ import ../drawing/projection { Place, Projection, floor_y, left_x, right_x }
 import ../drawing/slope_tags { place_tags }
 import ../rules/line { Line }
 import ../rules/sketch { Sketch }
+import ../rules/snap { pins_in_sight }
 import ../rules/survey { Point, Survey }
 import ./wording { slope_text }
 
 pub view Construction(projection: Projection, survey: Survey, sketch: Sketch) {
-  live corners = sketch.corners(survey.commission).map(corner => corner.point)
-  live tags = place_tags(sketch.lines, survey.points() + @corners, projection)
-
   <clipPath id="cloth"><rect x={left_x} width={right_x - left_x} height={floor_y}/></clipPath>
   for line in sketch.lines key line {
     <ChalkLine projection={projection} line={line}/>
   }
-  for i, line in sketch.lines key line {
-    <SlopeTag place={@tags[i]} line={line}/>
+  for i, corner in sketch.corners(survey.commission) key i {
+    place = projection.place(corner.point)
+    <path class="corner" d="M 0 -9 L 9 0 L 0 9 L -9 0 Z" transform={place.translation()}/>
   }
-  for i, corner in @corners key i {
-    <path
-      class="corner"
-      d="M 0 -9 L 9 0 L 0 9 L -9 0 Z"
-      transform={projection.place(corner).translation()}
-    />
-  }
+}
+
+pub view SlopeTags(projection: Projection, survey: Survey, sketch: Sketch) {
+  live places = place_tags(sketch.lines, pins_in_sight(survey, sketch), projection)
+
+  for i, line in sketch.lines key line { <SlopeTag place={@places[i]} line={line}/> }
 }
 
 // The line that's being ruled, which has no other end until the pointer has moved.

@@ -5,7 +5,6 @@
   padding: 1rem 1.15rem;
   border-radius: 4px 10px 10px 4px;
   background: linear-gradient(90deg, #0002, #0000 0.8rem), var(--paper);
-  box-shadow: 0 18px 50px #0009;
   color: var(--ink);
 }
 

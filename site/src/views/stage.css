@@ -10,6 +10,11 @@ svg {
   user-select: none;
 }
 
+.solved .drapes { translate: 0 -600px; visibility: hidden; animation: rise 1.5s ease-in; }
+.solved .valance { translate: 0 -70px; animation: rise 1s 2.6s ease-in backwards; }
+
+@keyframes rise { from { translate: 0 0; visibility: visible; } }
+
 /* The drawing shrinks to fit a phone, so its lettering has to grow. */
 @media (max-width: 640px) {
   svg { font-size: 30px; }

@@ -2,19 +2,27 @@
 import ../drawing/projection { Projection, stage_height, stage_width }
 import ../state/play
 import ../state/pointer
-import ./chalk { Construction, Preview }
+import ./chalk { Construction, Preview, SlopeTags }
 import ./curtain { Curtain, Pins, Tassels }
+import ./finale { Finale }
 import ./weights { Guesses }
 import ./workshop { Backdrop, Posts, Valance }
 
-pub view Stage() {
-  live projection = Projection { commission: play.commission }
+live projection = Projection { commission: play.commission }
 
+live description = if play.game.is_solved {
+  "The chain has turned over, and become a stone arch with a pinnacle for each weight."
+} else {
+  "A curtain hides the chain. The notebook lists what’s marked on it."
+}
+
+pub view Stage() {
   <svg
     id="stage"
     viewBox="0 0 {stage_width} {stage_height}"
     role="img"
-    aria-label="A curtain that hides a chain. The notebook lists all that's marked on it."
+    aria-label={@description}
+    class.solved={play.game.is_solved}
     on.pointerdown={pointer.press(event)}
     on.pointermove={pointer.move(event)}
     on.pointerup={pointer.release(event)}
@@ -22,15 +30,21 @@ pub view Stage() {
     on.pointercancel={pointer.cancel()}
   >
     <Backdrop/>
-    <Curtain projection={@projection} readings={play.survey.readings()}/>
     <Posts projection={@projection}/>
-    <Tassels projection={@projection} survey={play.survey} cursor={play.cursor}/>
-    <Construction projection={@projection} survey={play.survey} sketch={play.sketch}/>
-    <Guesses projection={@projection} survey={play.survey} sketch={play.sketch} cord={play.cord}/>
-    if play.line_start is some(start) {
-      <Preview projection={@projection} start={start} aim={pointer.aim}/>
-    }
-    <Valance/>
-    <Pins projection={@projection} points={play.survey.points()} cursor={play.cursor}/>
+    if play.game.revealed() is some(chain) { <Finale chain={chain}/> }
+    <g class="drapes"><MarkedCurtain/></g>
+    <g class="valance"><Valance/></g>
   </svg>
+}
+
+view MarkedCurtain() {
+  <Curtain projection={@projection} readings={play.survey.readings()}/>
+  <Tassels projection={@projection} survey={play.survey} cursor={play.cursor}/>
+  <Construction projection={@projection} survey={play.survey} sketch={play.sketch}/>
+  <Guesses projection={@projection} survey={play.survey} sketch={play.sketch} cord={play.cord}/>
+  <SlopeTags projection={@projection} survey={play.survey} sketch={play.sketch}/>
+  if play.line_start is some(start) {
+    <Preview projection={@projection} start={start} aim={pointer.aim}/>
+  }
+  <Pins projection={@projection} points={play.survey.points()} cursor={play.cursor}/>
 }
