@@ -18,6 +18,9 @@ pub fn Commission.step(self) -> Int { @pull }
 // The height of the higher hook, in centimeters, which is half the distance between the hooks.
 pub fn Commission.ceiling(self) -> Int { @span * @step() / 2 }
 
+// Two points fix each stretch, and the hooks are two points for nothing.
+pub fn Commission.par(self) -> Int { 2 * @weight_count }
+
 pub fn Commission.next(self) -> Commission? { Commission.all.get(Int(self) + 1) }
 
 pub fn Commission.is_between_hooks(self, position: Int) -> Bool { 0 < position < @span }

@@ -44,6 +44,15 @@ pub fn Game.revealed(self) -> Chain? {
   if @is_solved { @chain } else { none }
 }
 
+// A wrong answer costs two, since the reading that shows it up is counted as well.
+pub fn Game.cost(self) -> Int { @survey.readings().size + @corrections.size + @hints }
+
+pub fn Game.stars(self) -> Int {
+  if not @is_solved { return 0 }
+  over_par = @cost() - @survey.commission.par()
+  if over_par <= 0 { 3 } else if over_par <= 3 { 2 } else { 1 }
+}
+
 pub fn Game.play(edit self, move: Move) {
   // No move changes the chain, or takes back a reading.
   claim identical(@chain, old @chain)

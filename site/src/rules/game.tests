@@ -42,3 +42,13 @@ test "a cord needn't hang at whole heights" {
   cord = Cord(footbridge_read_at([]).survey, weights_at(:footbridge, [(8, 3)]))
   expect [0, 1, 8, 16].map(at => cord.height_at(at)) == [34.0, 32.875, 25.0, 40.0]
 }
+
+test "par earns three stars, and up to three more earns two" {
+  (hints, stars) = each((0, 3), (1, 2), (3, 2), (4, 1))
+  var game = footbridge_read_at([1, 15])
+  game.play(:name(weights_at(:footbridge, [(2, 1), (8, 9)])))
+  for _ in 0..hints { game.play(:ask_for_hint) }
+  expect game.stars() == 0
+  game.play(:name(weights_at(:footbridge, [(5, 6), (11, 4)])))
+  expect game.cost() == 4 + hints and game.stars() == stars
+}

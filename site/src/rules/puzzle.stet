@@ -1,7 +1,9 @@
 // A puzzle is a commission and a number, and those alone decide its chain.
 import random { Rng }
+import ./apprentice { next_reading }
 import ./chain { Chain, Kilograms, heaviest, lightest, trace_heights }
 import ./commission { Commission }
+import ./game { Game }
 
 pub const chains_per_commission = 999
 
@@ -18,7 +20,7 @@ pub fn Puzzle.chain(self) -> Chain {
   var rng = random.stream(@number, Int(@commission))
   loop {
     chain = propose(@commission, edit rng) else continue
-    if is_shapely(chain) { return chain }
+    if is_shapely(chain) and is_fair(chain) { return chain }
   }
 }
 
@@ -46,4 +48,14 @@ fn is_shapely(chain: Chain) -> Bool {
   ceiling = chain.commission.ceiling()
   lowest = chain.heights.min() else panic("a chain always has its hooks")
   ceiling <= 6 * lowest and 5 * lowest <= 2 * ceiling
+}
+
+// The apprentice has to make par, so a player can too without knowing anything that's hidden.
+fn is_fair(chain: Chain) -> Bool {
+  var game = Game(chain)
+  for _ in 0..chain.commission.par() {
+    if next_reading(game.survey) is some((position, _)) { game.play(:lift(position)) }
+  }
+
+  next_reading(game.survey) is none
 }

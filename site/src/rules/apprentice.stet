@@ -1,0 +1,84 @@
+// The architect's apprentice knows a sure method, and gives the hints. She sees only the survey.
+import ./chain { heaviest }
+import ./line { Corner, Line }
+import ./sketch { Sketch }
+import ./survey { Survey }
+
+pub type Purpose = find_end_stretch | test_crossing | find_slope
+
+pub type Advice =
+  | lift(position: Int, purpose: Purpose)
+  | rule(Line)
+  | hang(Corner)
+  | take_off(position: Int)
+  | name
+
+pub fn advise(survey: Survey, sketch: Sketch) -> Advice {
+  stretches = known_stretches(survey)
+  if stretches.first_where(line => not sketch.has_line(line)) is some(line) { return :rule(line) }
+  if next_reading(survey) is some((position, purpose)) { return :lift(position, purpose) }
+
+  kinks = neighbors(stretches).filter_map(((left, right)) => left.corner_with(right))
+  for guess in sketch.guesses {
+    if not kinks.any(kink => kink.point.position == guess.position) {
+      return :take_off(guess.position)
+    }
+  }
+
+  for kink in kinks {
+    if sketch.weight_at(kink.point.position) != kink.weight() { return :hang(kink) }
+  }
+
+  :name
+}
+
+// Where to lift the curtain next, or none once every stretch is known.
+pub fn next_reading(survey: Survey) -> (Int, Purpose)? {
+  stretches = known_stretches(survey)
+  if stretches.size > survey.commission.weight_count { return none }
+
+  span = survey.commission.span
+  for (hook, beside) in [(0, 1), (span, span - 1)] {
+    is_found = survey.point_at(hook) is some(point) and stretches.any(line => line.has(point))
+    if not is_found { return (beside, :find_end_stretch) }
+  }
+
+  doubtful =
+    neighbors(stretches).filter(((left, right)) => not is_seen_to_kink(left, right, survey))
+  (left, right) = try doubtful.max_by(((before, after)) => suspicion(before, after))
+  position = try left.whole_position_before_crossing(right)
+  if survey.point_at(position) is none {
+    (position, :test_crossing)
+  } else {
+    (position + 1, :find_slope)
+  }
+}
+
+// The lines that the chain is sure to run along, from left to right. It can't kink between
+// neighboring positions, and since it only bends upward, nor can it among three points in line.
+fn known_stretches(survey: Survey) -> List<Line> {
+  points = survey.points()
+  var stretches = List<Line>()
+  for i in 1..points.size {
+    line = Line { left: points[i - 1], right: points[i] }
+    is_sure = line.right.position == line.left.position + 1
+      or (points.get(i + 1) is some(third) and line.has(third))
+    if is_sure and not stretches.any(known => known.lies_along(line)) { stretches.push(line) }
+  }
+
+  stretches
+}
+
+fn neighbors(lines: [Line]) -> List<(Line, Line)> {
+  List.filled_by(max(lines.size - 1, 0), i => (lines[i], lines[i + 1]))
+}
+
+fn is_seen_to_kink(left: Line, right: Line, survey: Survey) -> Bool {
+  left.corner_with(right) is some(corner) and survey.point_at(corner.point.position) == corner.point
+}
+
+// How likely it is that another stretch lies between these two. It's certain if no one weight could
+// join them, and otherwise a sharper turn is likelier to be the work of several.
+fn suspicion(left: Line, right: Line) -> Int {
+  left.corner_with(right)?.weight() else (heaviest + 1)
+}
