@@ -1,6 +1,9 @@
+import icons { Icon }
 import site
+import ./state/progress
 import ./views/bench { Bench }
 import ./views/caption { Caption }
+import ./views/gallery { Gallery }
 import ./views/notebook { Notebook }
 import ./views/stage { Stage }
 
@@ -10,11 +13,15 @@ view Page() {
   <div class="page dark">
     <header>
       <h1>"Weights on a " <em>"Hidden Chain"</em></h1>
+      <button class="ghost" on.click={progress.open_new_chain(progress.puzzle.commission)}>
+        <Icon name={icons.refresh_cw}/>"New chain"
+      </button>
     </header>
+    <Gallery/>
     <main>
       <section class="workshop" aria-label="Workshop">
         <Caption/>
-        <Stage/>
+        <Stage key={progress.puzzle}/>
         <Bench/>
       </section>
       <Notebook/>

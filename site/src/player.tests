@@ -5,7 +5,7 @@ import test_tabs { BrowserTab, css, open_tab }
 //
 //     position   0  1  2  3  4  5  6  7  8  9 10 11 12 13 14 15 16
 //     height    40 35 30 25 20 19 18 17 16 15 14 13 18 23 28 33 38
-pub fn open_footbridge() -> BrowserTab { open_tab("/") }
+pub fn open_footbridge() -> BrowserTab { open_tab("/?arch=footbridge&chain=1") }
 
 pub fn stage() -> Text { css("#stage") }
 

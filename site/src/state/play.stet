@@ -2,20 +2,33 @@
 // that the page keeps can alter the chain.
 import ../rules/chain { Kilograms, is_full_set }
 import ../rules/cord { Cord }
-import ../rules/game { Game, Move }
+import ../rules/game { Game }
 import ../rules/line { Line }
-import ../rules/puzzle { Puzzle }
 import ../rules/sketch { Sketch }
 import ../rules/survey { Point }
+import ./progress
 
-pub var puzzle = Puzzle { commission: :footbridge, number: 1 }
-var moves: List<Move> = []
-pub var sketch = Sketch {}
+live moves = progress.attempt.moves
+pub live sketch = progress.attempt.sketch
 
-live chain = @puzzle.chain()
+live chain = progress.puzzle.chain()
 pub live game = Game.replay(@chain, @moves)
 pub live survey = @game.survey
-pub live commission = @puzzle.commission
+pub live commission = progress.puzzle.commission
+
+task reset_for_each_puzzle {
+  restart on progress.puzzle
+
+  @cursor = 1
+  cancel_line()
+}
+
+fn change_sketch(change: fn(edit Sketch)) {
+  if @game.is_solved { return }
+  var changed = copy @sketch
+  change(edit changed)
+  progress.save_sketch(changed)
+}
 
 // The position that the plumb line is at, which is where the buttons and the keys act.
 pub var cursor = 1
@@ -27,7 +40,7 @@ pub fn can_lift(position: Int) -> Bool {
 }
 
 pub fn lift_curtain(position: Int) {
-  if can_lift(position) { @moves.push(:lift(position)) }
+  if can_lift(position) { progress.save_move(:lift(position)) }
 }
 
 // The first end of the line that's being ruled.
@@ -40,7 +53,7 @@ pub fn cancel_line() { @line_start = none }
 pub fn finish_line(end: Point) {
   start = @line_start.take() else return
   line = Line.through(start, end) else return
-  @sketch.rule(line)
+  change_sketch(it => it.rule(line))
 }
 
 // Makes a point the first end of a line, or the second if there's already a first.
@@ -48,11 +61,11 @@ pub fn pick(point: Point) {
   if @line_start is none { start_line(point) } else { finish_line(point) }
 }
 
-pub fn erase(line: Line) { @sketch.erase(line) }
+pub fn erase(line: Line) { change_sketch(it => it.erase(line)) }
 
 pub fn hang(position: Int, weight: Kilograms) {
   cancel_line()
-  @sketch.hang(position, weight)
+  change_sketch(it => it.hang(position, weight))
 }
 
 live answer = @sketch.answer(@commission)
@@ -72,6 +85,7 @@ pub live correction: Int? = if @moves.last() == :name(@answer) and not @game.is_
 pub fn name_weights() {
   if not @can_name { return }
   cancel_line()
-  @moves.push(:name(@answer))
+  progress.save_move(:name(@answer))
   if @correction is some(position) { move_cursor(position) }
+  if @game.is_solved { progress.save_monument(@game.stars()) }
 }

@@ -1,6 +1,7 @@
 // The notebook lists all that's on the curtain, so the game can be played without pointing at it.
 import icons { Icon }
 import ../state/play
+import ../state/progress
 import ./wording { slope_text }
 
 pub view Notebook() {
@@ -8,7 +9,7 @@ pub view Notebook() {
     <header>
       <h2>"The {play.commission.title}"</h2>
       <p>
-        "Chain {play.puzzle.number} · {play.commission.weight_count.with_noun("weight", "weights")}"
+        "Chain {progress.puzzle.number} · {play.commission.weight_count.with_noun("weight", "weights")}"
       </p>
     </header>
     <Heights/>

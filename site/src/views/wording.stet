@@ -11,3 +11,7 @@ pub fn slope_text(line: Line) -> Text {
   sign = if line.slope() > 0.0 { "+" } else { "−" }
   "{sign}{line.slope().abs().to_fixed(2)}"
 }
+
+pub fn star_row(stars: Int) -> Text {
+  List.filled_by(3, i => if i < stars { "★" } else { "☆" }).join("")
+}

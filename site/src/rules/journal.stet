@@ -1,0 +1,43 @@
+// What's kept between visits. A chain is never saved, since its puzzle always gives the same one.
+import json { Json }
+import ./commission { Commission }
+import ./game { Move }
+import ./puzzle { Puzzle }
+import ./sketch { Sketch }
+
+const attempts_kept = 100
+
+pub data Attempt { puzzle: Puzzle, moves: List<Move> = [], sketch: Sketch = Sketch {} }
+pub data Monument { puzzle: Puzzle, stars: Int }
+
+// The attempt that was opened or changed most recently is last. There's at most one monument for
+// each commission, which is the best arch that's been built for it.
+pub data Journal { attempts: List<Attempt> = [], monuments: List<Monument> = [] }
+Journal is Json
+
+pub fn Journal.attempt_at(self, puzzle: Puzzle) -> Attempt {
+  @attempts.last_where(attempt => attempt.puzzle == puzzle) else Attempt { puzzle }
+}
+
+pub fn Journal.amend(edit self, puzzle: Puzzle, change: fn(edit Attempt)) {
+  var attempt = @attempt_at(puzzle)
+  change(edit attempt)
+  @attempts.retain(other => other.puzzle != puzzle)
+  @attempts.push(attempt)
+  if @attempts.size > attempts_kept { @attempts.remove_range(0, @attempts.size - attempts_kept) }
+}
+
+pub fn Journal.latest_for(self, commission: Commission) -> Puzzle? {
+  @attempts.last_where(attempt => attempt.puzzle.commission == commission)?.puzzle
+}
+
+pub fn Journal.monument_for(self, commission: Commission) -> Monument? {
+  @monuments.first_where(monument => monument.puzzle.commission == commission)
+}
+
+pub fn Journal.build(edit self, monument: Monument) {
+  commission = monument.puzzle.commission
+  if @monument_for(commission) is some(best) and best.stars > monument.stars { return }
+  @monuments.retain(other => other.puzzle.commission != commission)
+  @monuments.push(monument)
+}

@@ -1,0 +1,72 @@
+import test_tabs { css, open_blank_tab, open_tab }
+import ./app
+import ./player {
+  click_at, drag_line, hang, open_footbridge, pull_tassels, slopes, solve_footbridge, weights,
+}
+
+with test_tabs
+
+test "a visit with no puzzle in its address, or a broken one, starts at the first gate" {
+  tab = open_tab(each("/", "/?arch=moat&chain=1", "/?arch=citadel&chain=1000", "/?arch=citadel"))
+  expect tab.address() == "/?arch=gate&chain=4"
+  expect tab.is_visible("The Gate") and tab.texts(css(".pin")) == ["30", "26"]
+}
+
+test "a game is still there after another commission, and on the next visit" {
+  tab = open_footbridge()
+  pull_tassels(tab, [2])
+  drag_line(tab, (0.0, 40.0), (2.0, 30.0))
+  hang(tab, 5, 9)
+  tab.click("Citadel")
+  expect tab.count(css(".pin")) == 2 and slopes(tab).is_empty() and weights(tab).is_empty()
+  tab.click("Footbridge")
+  tab.visit("/")
+  expect tab.texts(css(".pin")) == ["40", "30", "38"]
+  expect slopes(tab) == ["−5"] and weights(tab) == ["5 kg at 9"]
+}
+
+test "the plumb line and a half-ruled line don't carry over to another puzzle" {
+  tab = open_footbridge()
+  click_at(tab, 16.0, 38.0)
+  expect tab.texts(css("output")) == ["Position 15"] and tab.count(css(".ring")) == 1
+  tab.click("Gate")
+  expect tab.texts(css("output")) == ["Position 1"] and tab.count(css(".ring")) == 0
+}
+
+test "Back undoes an accidental New chain" {
+  tab = open_footbridge()
+  tab.click("Lift here")
+  tab.click("New chain")
+  expect tab.is_visible("The Footbridge") and tab.count(css(".pin")) == 2
+  tab.back()
+  expect tab.texts(css(".pin")) == ["40", "35", "38"]
+}
+
+test "two tabs on one chain share their readings" {
+  (first, second) = (open_footbridge(), open_footbridge())
+  second.click("Move right")
+  first.click("Lift here")
+  second.click("Lift here")
+  for tab in [first, second] { expect tab.texts(css(".pin")) == ["40", "35", "30", "38"] }
+}
+
+test "a finished arch stays in the gallery" {
+  tab = open_footbridge()
+  solve_footbridge(tab)
+  tab.click("New chain")
+  tab.reload()
+  expect tab.is_visible("Footbridge, 3 of 3 stars") and tab.texts(css("nav .stars")) == ["★★★"]
+  expect tab.attribute(css("nav polyline"), "points")
+    == "80.0,480.0 290.0,270.0 657.5,196.5 920.0,459.0"
+}
+
+test "the game can be played when what's saved is damaged, and nothing more can be saved" {
+  tab = open_blank_tab()
+  tab.store(:local, "journal", "not a journal")
+  tab.visit("/")
+  tab.set_storage_full(true)
+  tab.click("Lift here")
+  tab.click("Move right")
+  tab.click("Lift here")
+  expect tab.texts(css(".pin")) == ["30", "25", "20", "26"]
+}

@@ -1,0 +1,72 @@
+// Which puzzle is open, and the saved journal. The puzzle is in the address, so it can be shared.
+import router
+import storage
+import ../rules/commission { Commission }
+import ../rules/game { Move }
+import ../rules/journal { Journal, Monument }
+import ../rules/puzzle { ChainNumber, Puzzle, chains_per_commission }
+import ../rules/sketch { Sketch }
+
+// Its one weight is off center, so it can't be found by symmetry.
+const first_puzzle = Puzzle { commission: :gate, number: 4 }
+
+// How many times another tab has saved.
+pub var outside_changes = 0
+
+live saved = storage.slot("journal", Journal {}, on.outside_change: @outside_changes += 1)
+pub live journal = @saved.value
+
+var resumed = @journal.attempts.last()?.puzzle else first_puzzle
+pub live puzzle = puzzle_in_address() else @resumed
+pub live attempt = @journal.attempt_at(@puzzle)
+
+fn puzzle_in_address() -> Puzzle? {
+  commission = try Commission.from_name(try router.query("arch"))
+  number = try (try router.query("chain")).to_int()
+  Puzzle { commission, number: try ChainNumber.of(number) }
+}
+
+fn address_of(wanted: Puzzle) -> Href { "?arch={wanted.commission.name}&chain={wanted.number}" }
+
+task show_puzzle_in_address {
+  if puzzle_in_address() is none { router.replace(address_of(@resumed)) }
+}
+
+fn open(wanted: Puzzle) {
+  @saved.change(it => it.amend(wanted, _ => {}))
+  router.push(address_of(wanted))
+}
+
+// Goes back to the chain that was last played for a commission, if there is one.
+pub fn open_commission(commission: Commission) {
+  if commission == @puzzle.commission { return }
+  if @journal.latest_for(commission) is some(latest) {
+    open(latest)
+  } else {
+    open_new_chain(commission)
+  }
+}
+
+// The smallest commissions have fewer chains than numbers, so a new number alone isn't enough.
+pub fn open_new_chain(commission: Commission) {
+  loop {
+    candidate = Puzzle { commission, number: 1 + Random.below(chains_per_commission) }
+    is_tried = @journal.attempts.any(earlier => earlier.puzzle == candidate)
+    if not is_tried and candidate.chain() != @puzzle.chain() { return open(candidate) }
+  }
+}
+
+pub fn save_move(move: Move) {
+  current = @puzzle
+  @saved.change(it => it.amend(current, entry => entry.moves.push(move)))
+}
+
+pub fn save_sketch(sketch: Sketch) {
+  current = @puzzle
+  @saved.change(it => it.amend(current, entry => entry.sketch = sketch))
+}
+
+pub fn save_monument(stars: Int) {
+  monument = Monument { puzzle: @puzzle, stars }
+  @saved.change(it => it.build(monument))
+}
