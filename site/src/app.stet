@@ -1,8 +1,11 @@
 import icons { Icon }
 import site
+import widgets/toasts
+import ./state/play
 import ./state/progress
 import ./views/bench { Bench }
 import ./views/caption { Caption }
+import ./views/curtain_call { CurtainCall }
 import ./views/gallery { Gallery }
 import ./views/notebook { Notebook }
 import ./views/stage { Stage }
@@ -22,9 +25,10 @@ view Page() {
       <section class="workshop" aria-label="Workshop">
         <Caption/>
         <Stage key={progress.puzzle}/>
-        <Bench/>
+        if play.game.is_solved { <CurtainCall/> } else { <Bench/> }
       </section>
       <Notebook/>
     </main>
+    <toasts.ToastList/>
   </div>
 }

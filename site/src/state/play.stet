@@ -1,5 +1,6 @@
 // The game that's being played. It's worked out afresh from the puzzle and the moves, so nothing
 // that the page keeps can alter the chain.
+import ../rules/apprentice { Advice, advise }
 import ../rules/chain { Kilograms, is_full_set }
 import ../rules/cord { Cord }
 import ../rules/game { Game }
@@ -88,4 +89,21 @@ pub fn name_weights() {
   progress.save_move(:name(@answer))
   if @correction is some(position) { move_cursor(position) }
   if @game.is_solved { progress.save_monument(@game.stars()) }
+}
+
+// The apprentice talks the player through their first gate for nothing.
+live is_lesson = @commission == :gate and progress.journal.monument_for(:gate) is none
+
+// A hint lasts until the next reading or answer, so it follows the player's sketch until then.
+pub live advice: Advice? = if not @game.is_solved
+    and (@is_lesson or @moves.last() == :ask_for_hint) {
+  advise(@survey, @sketch)
+} else {
+  none
+}
+
+pub fn ask_for_hint() {
+  if @advice is not none or @game.is_solved { return }
+  cancel_line()
+  progress.save_move(:ask_for_hint)
 }

@@ -1,4 +1,6 @@
 // The line over the stage, which says how things stand.
+import icons { Icon }
+import ../rules/apprentice { Advice }
 import ../rules/line { Corner }
 import ../rules/survey { Point }
 import ../state/play
@@ -7,16 +9,27 @@ import ./wording { signed }
 pub view Caption() {
   <div class="caption">
     <p role="status">{message()}</p>
+    if not play.game.is_solved {
+      <button class="ghost" disabled={play.advice is not none} on.click={play.ask_for_hint()}>
+        <Icon name={icons.lightbulb}/>"Hint (+1)"
+      </button>
+    }
   </div>
 }
 
 fn message() -> Text {
-  if play.game.is_solved { return "You’ve named every weight." }
+  if play.game.is_solved {
+    return "You’ve named every weight. “As hangs the flexible line, so but inverted will stand the "
+      + "rigid arch,” as Robert Hooke put it in 1675."
+  }
+
   if play.correction is some(position) {
-    return "Not quite. The architect lifts the curtain at {position}, where your cord is furthest from the chain."
+    return "Not quite. The architect lifts the curtain at {position}, "
+      + "where your cord is furthest from the chain."
   }
 
   if play.line_start is not none { return "Choose a second point to rule the line through." }
+  if play.advice is some(advice) { return put_in_words(advice) }
   if play.cord is some(cord) { return about_cord(cord.misses(play.survey)) }
   weights = play.commission.weight_count.with_noun("weight", "weights")
   if play.sketch.guesses.size > play.commission.weight_count {
@@ -25,7 +38,8 @@ fn message() -> Text {
 
   match play.sketch.highest_corner_at(play.commission, play.cursor) {
     some(corner) => about_corner(corner)
-    none => "The chain behind this curtain carries {weights}. Pull tassels to read its height, and rule lines to find where it kinks."
+    none => "The chain behind this curtain carries {weights}. Lift the curtain to read its height, "
+      + "and rule lines to find where it kinks."
   }
 }
 
@@ -40,4 +54,26 @@ fn about_cord(misses: [Point]) -> Text {
 fn about_corner(corner: Corner) -> Text {
   "Two lines meet at {corner.point.position}, with slopes of {signed(corner.slope_in)} and "
     + "{signed(corner.slope_out)}. If the chain kinks here, the difference is its weight."
+}
+
+fn put_in_words(advice: Advice) -> Text {
+  match advice {
+    :lift(position, :find_end_stretch) =>
+      "Behind the curtain, a chain runs straight from each hook until a weight kinks it. "
+        + "Lift the curtain at tassel {position} to read its height."
+    :lift(position, :test_crossing) =>
+      "Two stretches’ lines cross near {position}, but the chain may cut that corner. "
+        + "Lift the curtain at {position} to see."
+    :lift(position, :find_slope) =>
+      "The chain cuts the corner, so there’s a stretch that you haven’t found. "
+        + "Lift the curtain at {position} to get its slope."
+    :rule(line) => "The chain must be straight from {line.left.position} to {line.right.position}. "
+      + "Drag from one ringed pin to the other, to see where that stretch is heading."
+    :hang(kink) => "At {kink.point.position} the slope goes from {signed(kink.slope_in)} to "
+      + "{signed(kink.slope_out)}, and each kilogram adds 1. "
+      + "Choose that corner, and hang {kink.weight()} kg from the tray."
+    :take_off(position) => "The chain is straight at {position}, so take your weight off there."
+    :name =>
+      "Every kink is accounted for, and your cord passes through every pin. Name the weights."
+  }
 }

@@ -2,6 +2,7 @@
 import icons { Icon }
 import ../state/play
 import ../state/progress
+import ./score { Score }
 import ./wording { slope_text }
 
 pub view Notebook() {
@@ -16,8 +17,9 @@ pub view Notebook() {
     <Lines/>
     <Weights/>
     <footer>
+      <Score game={play.game}/>
       <button class="primary" disabled={not play.can_name} on.click={play.name_weights()}>
-        "Name the weights"
+        if play.game.is_solved { "The arch stands" } else { "Name the weights" }
       </button>
     </footer>
   </aside>

@@ -2,6 +2,7 @@
 import ../drawing/projection { Projection, stage_height, stage_width }
 import ../state/play
 import ../state/pointer
+import ./beacons { Beacons }
 import ./chalk { Construction, Preview, SlopeTags }
 import ./curtain { Curtain, Pins, Tassels }
 import ./finale { Finale }
@@ -46,5 +47,6 @@ view MarkedCurtain() {
   if play.line_start is some(start) {
     <Preview projection={@projection} start={start} aim={pointer.aim}/>
   }
+  if play.advice is some(advice) { <Beacons projection={@projection} advice={advice}/> }
   <Pins projection={@projection} points={play.survey.points()} cursor={play.cursor}/>
 }
