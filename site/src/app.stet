@@ -1,23 +1,31 @@
 import icons { Icon }
 import site
 import widgets/toasts
+import widgets/tooltips
+import ./state/keyboard
 import ./state/play
 import ./state/progress
 import ./views/bench { Bench }
 import ./views/caption { Caption }
 import ./views/curtain_call { CurtainCall }
 import ./views/gallery { Gallery }
+import ./views/help { Help }
 import ./views/notebook { Notebook }
 import ./views/stage { Stage }
 
 const config = site.Config { base: "./" }
 
 view Page() {
-  <div class="page dark">
+  var is_helping = false
+
+  <div class="page dark" on.keydown={keyboard.press(event)}>
     <header>
       <h1>"Weights on a " <em>"Hidden Chain"</em></h1>
       <button class="ghost" on.click={progress.open_new_chain(progress.puzzle.commission)}>
         <Icon name={icons.refresh_cw}/>"New chain"
+      </button>
+      <button class="ghost" on.click={@is_helping = true}>
+        <Icon name={icons.book_open}/>"How to play"
       </button>
     </header>
     <Gallery/>
@@ -29,6 +37,8 @@ view Page() {
       </section>
       <Notebook/>
     </main>
+    if @is_helping { <Help on.close={@is_helping = false}/> }
+    <tooltips.Tooltips/>
     <toasts.ToastList/>
   </div>
 }

@@ -1,5 +1,6 @@
 // The game that's being played. It's worked out afresh from the puzzle and the moves, so nothing
 // that the page keeps can alter the chain.
+import extra/undo { History }
 import ../rules/apprentice { Advice, advise }
 import ../rules/chain { Kilograms, is_full_set }
 import ../rules/cord { Cord }
@@ -24,11 +25,30 @@ task reset_for_each_puzzle {
   cancel_line()
 }
 
+pub var history = History<Sketch>.new()
+
+// Undo mustn't bring back another puzzle's sketch, or wipe out another tab's work.
+task forget_history {
+  restart on progress.puzzle, progress.outside_changes
+
+  @history.clear()
+}
+
 fn change_sketch(change: fn(edit Sketch)) {
   if @game.is_solved { return }
   var changed = copy @sketch
-  change(edit changed)
+  @history.change(edit changed, change)
   progress.save_sketch(changed)
+}
+
+pub fn undo_change() {
+  var earlier = copy @sketch
+  if not @game.is_solved and @history.undo(edit earlier) { progress.save_sketch(earlier) }
+}
+
+pub fn redo_change() {
+  var later = copy @sketch
+  if not @game.is_solved and @history.redo(edit later) { progress.save_sketch(later) }
 }
 
 // The position that the plumb line is at, which is where the buttons and the keys act.

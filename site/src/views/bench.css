@@ -11,7 +11,7 @@ output b { color: var(--brass); }
 .tray button[aria-pressed="true"] { background: #771c2c; box-shadow: inset 0 0 0 1px var(--brass); }
 
 @media (max-width: 640px) {
-  .bench { justify-content: center; }
-  .tray { width: 100%; }
+  .bench { column-gap: 0; }
+  .tray { order: 1; width: 100%; }
   .tray button { flex: 1; max-width: 3rem; }
 }

@@ -8,6 +8,26 @@ pub view Bench() {
   <div class="bench">
     <PlumbLineTools/>
     <Tray/>
+    <div class="tools">
+      <button
+        class="icon ghost"
+        aria-label="Undo"
+        data-tip="Undo a line or a weight"
+        disabled={not play.history.can_undo()}
+        on.click={play.undo_change()}
+      >
+        <Icon name={icons.undo_2}/>
+      </button>
+      <button
+        class="icon ghost"
+        aria-label="Redo"
+        data-tip="Redo"
+        disabled={not play.history.can_redo()}
+        on.click={play.redo_change()}
+      >
+        <Icon name={icons.redo_2}/>
+      </button>
+    </div>
   </div>
 }
 

@@ -1,0 +1,59 @@
+import test_tabs { css, role }
+import ./app
+import ./player { open_footbridge, point_to, slopes, weights }
+
+with test_tabs
+
+test "a game can be played by keys, which do nothing once it's won" {
+  tab = open_footbridge()
+  for key in ["left", "l", "9", "backspace", "right", "right", "right", "4"] { tab.press(key) }
+  for _ in 4..11 { tab.press("right") }
+  tab.press("6")
+  expect tab.texts(css(".pin")) == ["40", "35", "38"]
+  tab.press_in("Name the weights", "enter")
+  for key in ["l", "9", "ctrl+z"] { tab.press(key) }
+  expect weights(tab) == ["4 kg at 4", "6 kg at 11"] and tab.is_visible("Cost 1")
+}
+
+test "Undo takes back lines and weights, but not readings" {
+  tab = open_footbridge()
+  tab.click("Lift here")
+  tab.click("Position 0, 40 cm")
+  tab.click("Position 1, 35 cm")
+  tab.click("Hang 3 kg")
+  tab.click("Undo")
+  expect weights(tab).is_empty() and slopes(tab) == ["−5"]
+  tab.click("Undo")
+  expect slopes(tab).is_empty() and tab.is_disabled("Undo") and tab.is_visible("Cost 1")
+  tab.press("ctrl+shift+z")
+  expect slopes(tab) == ["−5"]
+}
+
+test "Undo doesn't reach past another tab's work, or into another puzzle" {
+  (tab, other) = (open_footbridge(), open_footbridge())
+  tab.click("Hang 3 kg")
+  other.click("Hang 5 kg")
+  expect weights(tab) == ["5 kg at 1"] and tab.is_disabled("Undo")
+  tab.click("Hang 3 kg")
+  tab.click("Citadel")
+  expect tab.is_disabled("Undo")
+}
+
+test "Escape drops a line in the middle of a drag" {
+  tab = open_footbridge()
+  point_to(tab, 0.0, 40.0)
+  tab.pointer_down()
+  point_to(tab, 5.0, 30.0)
+  tab.press("escape")
+  tab.pointer_up()
+  expect slopes(tab).is_empty()
+}
+
+test "keys don't reach the game through the help" {
+  tab = open_footbridge()
+  tab.click("How to play")
+  expect tab.is_visible(role(:dialog))
+  tab.press("l")
+  tab.press("escape")
+  expect not tab.is_visible(role(:dialog)) and tab.is_visible("Cost 0")
+}

@@ -1,0 +1,69 @@
+// How to play.
+import widgets/dialog
+import widgets/shortcuts
+import ../rules/chain { heaviest, lightest }
+import ../state/keyboard
+import ./weights { Weight }
+
+pub view Help(on.close) {
+  <dialog.Dialog class="help" aria-label="How to play" on.close={on.close()}>
+    <h2 tabindex="-1" autofocus>"How to play"</h2>
+    <p>
+      "An architect has hung weights from a light chain, to design an arch. "
+      "Each is a whole number of kilograms from {lightest} to {heaviest}, at a numbered position."
+    </p>
+    <Diagram/>
+    <Steps/>
+    <p>
+      "A reading or a hint costs 1. A wrong answer costs 2, which includes a reading that shows "
+      "it up. Par earns three stars. Lines and weights are free, so try things."
+    </p>
+    <details>
+      <summary>"Why the slope gives the weight"</summary>
+      <p>
+        "The chain’s sideways pull is the same all along it, so a weight is held up only by the "
+        "change in slope. The architect has spaced the positions one centimeter apart for each "
+        "kilogram of that pull, which makes the change in slope equal to the weight."
+      </p>
+    </details>
+    <details>
+      <summary>"Keys"</summary>
+      <p>"Type a digit to hang that weight at the plumb line."</p>
+      <shortcuts.Sheet commands={keyboard.commands}/>
+    </details>
+    <footer><button class="primary" on.click={on.close()}>"Back to the curtain"</button></footer>
+  </dialog.Dialog>
+}
+
+view Steps() {
+  <ol>
+    <li>
+      <b>"Read. "</b>
+      "Click a tassel, or choose a position and press Lift here, to get the chain’s height there."
+    </li>
+    <li>
+      <b>"Rule. "</b>
+      "Drag between two pins on one straight stretch. Every stretch has a whole slope, so a line "
+      "whose slope isn’t whole is drawn dashed."
+    </li>
+    <li>
+      <b>"Hang. "</b>
+      "Where neighboring stretches meet, hang the difference of their slopes. "
+      "Beware: two lines may meet at a corner that the chain cuts off."
+    </li>
+    <li><b>"Name. "</b> "Once your cord passes through every pin, name the weights."</li>
+  </ol>
+}
+
+view Diagram() {
+  <svg viewBox="0 0 520 170" role="img" aria-label="Slopes of −3 and +2 meet at a weight of 5 kg.">
+    <path class="line" d="M 0 20 L 450 170 M 0 153.3 L 520 37.8"/>
+    for (x, y) in [(30, 30), (90, 50), (420, 60), (492, 44)] key x {
+      <circle cx={x} cy={y} r="6" fill="url(#brass)"/>
+    }
+    <text class="slope" x="160" y="58">"−3"</text>
+    <text class="slope" x="335" y="62">"+2"</text>
+    <g transform="translate(240 100)"><Weight kilograms={5}/></g>
+    <text x="425" y="116">"2 − (−3) = 5 kg"</text>
+  </svg>
+}
