@@ -22,15 +22,15 @@ view Page() {
     <header>
       <h1>"Weights on a " <em>"Hidden Chain"</em></h1>
       <button class="ghost" on.click={progress.open_new_chain(progress.puzzle.commission)}>
-        <Icon name={icons.refresh_cw}/>"New chain"
+        <Icon name={icons.refresh_cw}/><span>"New chain"</span>
       </button>
       <button class="ghost" on.click={@is_helping = true}>
-        <Icon name={icons.book_open}/>"How to play"
+        <Icon name={icons.book_open}/><span>"How to play"</span>
       </button>
     </header>
     <Gallery/>
     <main>
-      <section class="workshop" aria-label="Workshop">
+      <section id="workshop" aria-label="Workshop">
         <Caption/>
         <Stage key={progress.puzzle}/>
         if play.game.is_solved { <CurtainCall/> } else { <Bench/> }

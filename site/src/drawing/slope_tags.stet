@@ -1,34 +1,32 @@
-// Finds room on each construction line for the tag that gives its slope.
+// Finds room beside each construction line for the tag that gives its slope.
 import ../rules/line { Line }
 import ../rules/survey { Point }
 import ./projection { Place, Projection, floor_y, left_x, right_x }
 
-// A tag that's this far from everything else is as good as one that's further.
-const enough_room = 56.0
+const enough_room = 48.0
 
-// Returns a place on each line, as near to where it was ruled as is clear of the pins and tags.
-pub fn place_tags(lines: [Line], pins: [Point], projection: Projection) -> List<Place> {
+// The lengths of leader to try. Above a line is best, since nothing else is drawn inside the sag.
+const leader_lengths = [66.0, 100.0, 134.0, -36.0, -70.0, -104.0]
+
+// A leader runs to the tag from its `foot`, which is halfway between the line's two points.
+pub data Tag { foot: Place, place: Place }
+
+pub fn place_tags(lines: [Line], pins: [Point], projection: Projection) -> List<Tag> {
   var taken = pins.map(pin => projection.place(pin))
+  var tags = List<Tag>()
   for line in lines {
-    middle = projection.place(line.left).toward(projection.place(line.right), 0.5)
-    best = places_along(line, projection)
-      .max_by(place => (room_at(place, taken), -place.distance_to(middle)))
-    taken.push(best else middle)
+    foot = projection.place(line.left).toward(projection.place(line.right), 0.5)
+    tilt = (line.slope() / F64(projection.commission.step())).atan()
+    choices = leader_lengths.map(length => foot.offset(-length * tilt.sin(), -length * tilt.cos()))
+    place = choices.first_where(choice => is_free(choice, taken)) else foot
+    taken.push(place)
+    tags.push(Tag { foot, place })
   }
 
-  taken[pins.size..]
+  tags
 }
 
-fn places_along(line: Line, projection: Projection) -> List<Place> {
-  (start, end) = projection.ends_of(line)
-  top_y = projection.y(projection.commission.ceiling())
-  List
-    .filled_by(100, i => start.toward(end, F64(i) / 100.0))
-    .filter(place => left_x + 40.0 < place.x < right_x - 40.0 and top_y <= place.y < floor_y - 20.0)
-}
-
-fn room_at(place: Place, taken: [Place]) -> F64 {
-  var room = enough_room
-  for other in taken { room = min(room, place.distance_to(other)) }
-  room
+fn is_free(place: Place, taken: [Place]) -> Bool {
+  is_on_cloth = left_x < place.x < right_x and 58.0 < place.y < floor_y - 15.0
+  is_on_cloth and taken.all(other => place.distance_to(other) >= enough_room)
 }

@@ -7,10 +7,10 @@ import ../state/play
 import ./wording { signed }
 
 pub view Caption() {
-  <div class="caption">
+  <div class="caption" tabindex="-1">
     <p role="status">{message()}</p>
-    if not play.game.is_solved {
-      <button class="ghost" disabled={play.advice is not none} on.click={play.ask_for_hint()}>
+    if play.advice is none and not play.game.is_solved {
+      <button class="ghost" on.click={play.ask_for_hint()}>
         <Icon name={icons.lightbulb}/>"Hint (+1)"
       </button>
     }
@@ -20,7 +20,7 @@ pub view Caption() {
 fn message() -> Text {
   if play.game.is_solved {
     return "You’ve named every weight. “As hangs the flexible line, so but inverted will stand the "
-      + "rigid arch,” as Robert Hooke put it in 1675."
+      + "rigid arch.” (Robert Hooke)"
   }
 
   if play.correction is some(position) {
@@ -59,8 +59,8 @@ fn about_corner(corner: Corner) -> Text {
 fn put_in_words(advice: Advice) -> Text {
   match advice {
     :lift(position, :find_end_stretch) =>
-      "Behind the curtain, a chain runs straight from each hook until a weight kinks it. "
-        + "Lift the curtain at tassel {position} to read its height."
+      "The hidden chain runs straight from each hook to a weight. "
+        + "Lift the curtain at tassel {position} to see its height."
     :lift(position, :test_crossing) =>
       "Two stretches’ lines cross near {position}, but the chain may cut that corner. "
         + "Lift the curtain at {position} to see."

@@ -1,6 +1,7 @@
 .chalk-line { stroke: var(--sky-chalk); stroke-width: 1.8; opacity: 0.85; pointer-events: none; }
 .chalk-line.fractional { stroke: #e3b9c0; stroke-dasharray: 9 7; opacity: 0.6; }
 
+.leader { stroke: var(--sky-chalk); opacity: 0.45; pointer-events: none; }
 .slope-tag { font-size: 0.9em; font-weight: bold; pointer-events: none; }
 .slope-tag rect { fill: var(--sky-chalk); }
 .slope-tag.fractional rect { fill: #e3b9c0; }

@@ -19,19 +19,23 @@ pub view Construction(projection: Projection, survey: Survey, sketch: Sketch) {
 }
 
 pub view SlopeTags(projection: Projection, survey: Survey, sketch: Sketch) {
-  live places = place_tags(sketch.lines, pins_in_sight(survey, sketch), projection)
+  live tags = place_tags(sketch.lines, pins_in_sight(survey, sketch), projection)
 
-  for i, line in sketch.lines key line { <SlopeTag place={@places[i]} line={line}/> }
+  for i, tag in @tags key i {
+    <path class="leader" d="M {tag.foot.text()} L {tag.place.text()}"/>
+  }
+  for i, line in sketch.lines key line { <SlopeTag place={@tags[i].place} line={line}/> }
 }
 
 // The line that's being ruled, which has no other end until the pointer has moved.
 pub view Preview(projection: Projection, start: Point, aim: Point?) {
   <circle class="ring" r="13" transform={projection.place(start).translation()}/>
   if aim is some(end) and Line.through(start, end) is some(line) {
+    tip = projection.place(end)
     <g class="preview">
       <ChalkLine projection={projection} line={line}/>
-      <circle class="ring" r="13" transform={projection.place(end).translation()}/>
-      <SlopeTag place={projection.place(end).offset(0.0, 34.0)} line={line}/>
+      <circle class="ring" r="13" transform={tip.translation()}/>
+      <SlopeTag place={tip.offset(0.0, if tip.y < 130.0 { 40.0 } else { -60.0 })} line={line}/>
     </g>
   }
 }

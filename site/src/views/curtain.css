@@ -14,7 +14,7 @@
 .tassel:hover:not(.read) path { fill: #fbe3a0; scale: 1.15; }
 .tassel.read { cursor: default; }
 .tassel.read path { scale: 1 0.5; opacity: 0.35; }
-.tassel.chosen circle { fill: var(--brass); r: 0.8em; }
+.tassel.chosen circle { fill: var(--brass); r: 0.73em; }
 .tassel.chosen text { fill: var(--soot); font-weight: bold; }
 
 .pin { cursor: crosshair; animation: appear 0.5s ease-in; }

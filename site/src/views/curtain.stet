@@ -58,8 +58,8 @@ pub view Tassels(projection: Projection, survey: Survey, cursor: Int) {
     >
       <rect x={-@width / 2.0} width={@width} height="75" fill="transparent"/>
       <path d="M -1 0 V 9 a 4.5 4.5 0 0 0 -2 8 L -7 34 q 7 3 14 0 L 3 17 a 4.5 4.5 0 0 0 -2 -8 V 0 Z"/>
-      <circle cy="55" r="15"/>
-      <text y="55">{position}</text>
+      <circle cy="53" r="15"/>
+      <text y="53">{position}</text>
     </g>
   }
 }

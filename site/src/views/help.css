@@ -1,5 +1,6 @@
 .help { width: min(40rem, 100vw - 1rem); max-width: none; }
-h2 { font-size: 1.5rem; outline: none; }
+header { display: flex; align-items: center; justify-content: space-between; }
+h2 { font-size: 1.5rem; }
 ol { display: grid; gap: 0.25rem; padding-left: 1.2rem; }
 b { color: var(--brass); }
 

@@ -1,4 +1,5 @@
 // How to play.
+import icons { Icon }
 import widgets/dialog
 import widgets/shortcuts
 import ../rules/chain { heaviest, lightest }
@@ -7,7 +8,12 @@ import ./weights { Weight }
 
 pub view Help(on.close) {
   <dialog.Dialog class="help" aria-label="How to play" on.close={on.close()}>
-    <h2 tabindex="-1" autofocus>"How to play"</h2>
+    <header>
+      <h2>"How to play"</h2>
+      <button class="icon ghost" aria-label="Close" on.click={on.close()}>
+        <Icon name={icons.x}/>
+      </button>
+    </header>
     <p>
       "An architect has hung weights from a light chain, to design an arch. "
       "Each is a whole number of kilograms from {lightest} to {heaviest}, at a numbered position."
@@ -31,7 +37,6 @@ pub view Help(on.close) {
       <p>"Type a digit to hang that weight at the plumb line."</p>
       <shortcuts.Sheet commands={keyboard.commands}/>
     </details>
-    <footer><button class="primary" on.click={on.close()}>"Back to the curtain"</button></footer>
   </dialog.Dialog>
 }
 

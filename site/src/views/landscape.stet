@@ -14,8 +14,8 @@ pub view Landscape(commission: Commission) {
     for star in 1..=50 {
       <circle
         class="star"
-        cx={star * star * 37 % 997}
-        cy={star * 113 % 331}
+        cx={star * 383 % 997}
+        cy={star * star * 113 % 331}
         r={0.7 + 0.4 * F64(star % 3)}
       />
     }
@@ -28,7 +28,7 @@ pub view Landscape(commission: Commission) {
     />
     <path
       class="near-hills"
-      d="M 0 392 Q 160 372 280 432 T 490 474 L 0 500 Z M 1000 384 Q 850 380 760 432 T 570 474 L 1000 500 Z"
+      d="M 0 392 Q 160 372 280 432 Q 380 471 490 471 L 0 500 Z M 1000 384 Q 850 380 760 432 Q 680 471 570 471 L 1000 500 Z"
     />
     <path
       class="ripples"

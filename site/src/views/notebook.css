@@ -48,9 +48,9 @@ ul { display: grid; grid-template-columns: repeat(auto-fill, minmax(4.1rem, 1fr)
 .weights { grid-template-columns: repeat(auto-fill, minmax(5.6rem, 1fr)); }
 .weights .entry { border-color: #cfa752; background: #fbe9bb; }
 
-footer { display: grid; gap: 0.5rem; margin-top: auto; }
-footer .primary { min-height: 2.6rem; background: #771c2c; color: var(--chalk); font-size: 1.1rem; }
-footer .primary:hover:enabled { background: #922437; }
+.primary { min-height: 2.6rem; background: #771c2c; color: var(--chalk); font-size: 1.1rem; }
+.primary:disabled { background: #e3d5b6; color: #6d5a43; opacity: 1; }
+.primary:hover:enabled { background: #922437; }
 
 @media (pointer: coarse) {
   .entry { min-height: 2.5rem; }

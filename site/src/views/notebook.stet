@@ -13,16 +13,20 @@ pub view Notebook() {
         "Chain {progress.puzzle.number} · {play.commission.weight_count.with_noun("weight", "weights")}"
       </p>
     </header>
+    <Score game={play.game}/>
+    <button class="primary" disabled={not play.can_name} on.click={name_weights()}>
+      if play.game.is_solved { "The arch stands" } else { "Name the weights" }
+    </button>
     <Heights/>
     <Lines/>
     <Weights/>
-    <footer>
-      <Score game={play.game}/>
-      <button class="primary" disabled={not play.can_name} on.click={play.name_weights()}>
-        if play.game.is_solved { "The arch stands" } else { "Name the weights" }
-      </button>
-    </footer>
   </aside>
+}
+
+// On a phone the notebook is under the stage, which is where the verdict shows.
+fn name_weights() {
+  play.name_weights()
+  Window.scroll_into_view("workshop")
 }
 
 view Heights() {
