@@ -33,3 +33,13 @@ test "sliding off a tassel, missing the tassels or touching one spends no readin
   tab.finger_up()
   expect tab.texts(css("output")) == ["Position 8"] and tab.count(css(".opening")) == 0
 }
+
+test "a finger pulls a tassel with its second tap" {
+  tab = open_footbridge()
+  for _ in 0..2 {
+    tab.finger_down(stage(), x_of(8.0), y_of(-2.0))
+    tab.finger_up()
+  }
+
+  expect tab.texts(css(".pin")) == ["40", "16", "38"]
+}

@@ -66,3 +66,18 @@ test "a second finger doesn't disturb a line, and an interrupted touch rules non
   drag_line(tab, (0.0, 40.0), (5.0, 30.0))
   expect slopes(tab) == ["−2"]
 }
+
+test "a click that slips off the edge of a pin is still a click" {
+  tab = open_footbridge()
+  drag_line(tab, (0.3, 40.0), (0.4, 40.0))
+  expect tab.attribute("Position 0, 40 cm", "aria-pressed") == "true"
+}
+
+test "going Back with a finger down doesn't leave the stage waiting for it" {
+  tab = open_footbridge()
+  tab.click("New chain")
+  tab.finger_down(stage(), x_of(8.0), y_of(30.0))
+  tab.back()
+  drag_line(tab, (0.0, 40.0), (5.0, 30.0))
+  expect slopes(tab) == ["−2"]
+}

@@ -18,11 +18,10 @@ pub live game = Game.replay(@chain, @moves)
 pub live survey = @game.survey
 pub live commission = progress.puzzle.commission
 
-task reset_for_each_puzzle {
+task reset_cursor_for_each_puzzle {
   restart on progress.puzzle
 
   @cursor = 1
-  cancel_line()
 }
 
 pub var history = History<Sketch>.new()
@@ -61,6 +60,7 @@ pub fn can_lift(position: Int) -> Bool {
 }
 
 pub fn lift_curtain(position: Int) {
+  cancel_line()
   if can_lift(position) { progress.save_move(:lift(position)) }
 }
 

@@ -3,11 +3,15 @@ import ../drawing/projection { Place, Projection, stage_width }
 import ../rules/snap { Spot, pin_near, snap }
 import ../rules/survey { Point }
 import ./play
+import ./progress
+
+// A press that strays by fewer pixels than this is still a click.
+pub const drag_threshold = 7.0
 
 type Gesture = moving_cursor | pulling_tassel(position: Int) | holding_pin(Point) | ruling
 
 // Only the first pointer to go down is followed.
-data Press { pointer_id: Int, gesture: Gesture }
+data Press { pointer_id: Int, start: Place, gesture: Gesture }
 
 var current: Press? = none
 
@@ -15,6 +19,15 @@ var current: Press? = none
 pub var aim: Point? = none
 
 live projection = Projection { commission: play.commission }
+
+// Each puzzle has a new stage, which would never hear the end of a press on the old one.
+task let_go_for_each_puzzle {
+  restart on progress.puzzle
+
+  cancel()
+}
+
+pub fn on_screen(event: PointerEvent) -> Place { Place { x: event.client_x, y: event.client_y } }
 
 fn spot_of(event: PointerEvent) -> Spot {
   scale = stage_width / event.width
@@ -45,50 +58,62 @@ fn tassel_at(spot: Spot) -> Int? {
   if spot.height < 0.0 and play.commission.is_between_hooks(position) { position } else { none }
 }
 
-fn gesture_of(event: PointerEvent) -> Gesture? {
+fn press_of(event: PointerEvent) -> Press? {
   held = try @current
-  if held.pointer_id == event.id { held.gesture } else { none }
+  if held.pointer_id == event.id { held } else { none }
 }
 
 pub fn press(event: PointerEvent) {
   is_second_pointer = @current is some(held) and held.pointer_id != event.id
   if event.button != 0 or is_second_pointer or play.game.is_solved { return }
-  play.move_cursor(pin_under(event)?.position else spot_of(event).nearest_position(play.commission))
-  @current = Press { pointer_id: event.id, gesture: begin_gesture(event) }
+  gesture = begin_gesture(event)
+  @current = Press { pointer_id: event.id, start: on_screen(event), gesture }
+  if gesture is :holding_pin(pin) { play.move_cursor(pin.position) } else { follow(event) }
+}
+
+fn follow(event: PointerEvent) {
+  play.move_cursor(spot_of(event).nearest_position(play.commission))
 }
 
 fn begin_gesture(event: PointerEvent) -> Gesture {
-  // A reading can't be taken back, and a finger is wider than a tassel, so it never pulls one.
+  // A reading can't be taken back, and a finger is wider than a tassel, so its first tap only
+  // chooses one.
   if tassel_at(spot_of(event)) is some(position) {
-    return if event.touch { :moving_cursor } else { :pulling_tassel(position) }
+    is_meant = not event.touch or position == play.cursor
+    return if is_meant { :pulling_tassel(position) } else { :moving_cursor }
   }
 
   if pin_under(event) is some(pin) { :holding_pin(pin) } else { :moving_cursor }
 }
 
 pub fn move(event: PointerEvent) {
-  match gesture_of(event) {
-    none => if @current is none { @aim = pin_under(event) }
-    some(:moving_cursor) => play.move_cursor(spot_of(event).nearest_position(play.commission))
-    some(:pulling_tassel(_)) => {}
-    some(:holding_pin(pin)) => if pin_under(event) != pin {
+  if @current is none { @aim = pin_under(event) }
+  held = press_of(event) else return
+  match held.gesture {
+    :moving_cursor => follow(event)
+    :pulling_tassel(position) => if tassel_at(spot_of(event)) != position {
+      @current = Press { ..held, gesture: :moving_cursor }
+    }
+    :holding_pin(pin) => if is_dragged_off(pin, held, event) {
       play.start_line(pin)
-      @current = Press { pointer_id: event.id, gesture: :ruling }
+      @current = Press { ..held, gesture: :ruling }
       @aim = line_end_under(event)
     }
-    some(:ruling) => @aim = line_end_under(event)
+    :ruling => @aim = line_end_under(event)
   }
 }
 
+fn is_dragged_off(pin: Point, held: Press, event: PointerEvent) -> Bool {
+  held.start.distance_to(on_screen(event)) >= drag_threshold and pin_under(event) != pin
+}
+
 pub fn release(event: PointerEvent) {
-  gesture = gesture_of(event) else return
+  held = press_of(event) else return
   @current = none
   @aim = none
-  match gesture {
+  match held.gesture {
     :moving_cursor => play.cancel_line()
-    :pulling_tassel(position) => if tassel_at(spot_of(event)) == position {
-      play.lift_curtain(position)
-    }
+    :pulling_tassel(position) => if is_on_stage(event) { play.lift_curtain(position) }
     :holding_pin(pin) => click_pin(pin)
     :ruling => if is_on_stage(event) {
       play.finish_line(line_end_under(event))
