@@ -12,6 +12,7 @@ import ./views/gallery { Gallery }
 import ./views/help { Help }
 import ./views/notebook { Notebook }
 import ./views/stage { Stage }
+import ./views/weights { CarriedWeight }
 
 const config = site.Config { base: "./" }
 
@@ -37,6 +38,7 @@ view Page() {
       </section>
       <Notebook/>
     </main>
+    <CarriedWeight/>
     if @is_helping { <Help on.close={@is_helping = false}/> }
     <tooltips.Tooltips/>
     <toasts.ToastList/>

@@ -18,7 +18,7 @@ test "a newcomer who does as the captions say builds the gate in par" {
   tab.click("Position 11, 23 cm")
   tab.click("Position 12, 26 cm")
   expect caption(tab).starts_with("At 5 the slope goes from −5 to +3")
-  expect caption(tab).contains("hang 8 kg")
+  expect caption(tab).contains("drag the 8 kg weight")
   for _ in 5..11 { tab.click("Move left") }
   tab.click("Hang 8 kg")
   tab.click("Name the weights")

@@ -1,17 +1,18 @@
 // The keyboard's shortcuts.
 import widgets/shortcuts { Command }
 import ../rules/chain { Kilograms, heaviest, lightest }
+import ./carrying
 import ./play
 import ./pointer
 
-pub type Action = step(Int) | lift | hang(Kilograms) | drop_line | undo | redo
+pub type Action = step(Int) | lift | hang(Kilograms) | let_go | undo | redo
 
 pub const commands: List<Command<Action>> = [
   Command { id: :step(-1), label: "Move the plumb line left", keys: "left" },
   Command { id: :step(1), label: "Move it right", keys: "right" },
   Command { id: :lift, label: "Lift the curtain there", keys: "l" },
   Command { id: :hang(0), label: "Take off the weight there", keys: "backspace" },
-  Command { id: :drop_line, label: "Drop a half-ruled line", keys: "escape" },
+  Command { id: :let_go, label: "Cancel a line or a drag", keys: "escape" },
   Command { id: :undo, label: "Undo a line or a weight", keys: "mod+z" },
   Command { id: :redo, label: "Redo", keys: "mod+shift+z" },
 ]
@@ -30,7 +31,10 @@ pub fn press(event: KeyEvent) {
     :step(steps) => play.move_cursor(play.cursor + steps)
     :lift => play.lift_curtain(play.cursor)
     :hang(weight) => play.hang(play.cursor, weight)
-    :drop_line => pointer.cancel()
+    :let_go => {
+      pointer.cancel()
+      carrying.put_back()
+    }
     :undo => play.undo_change()
     :redo => play.redo_change()
   }

@@ -18,12 +18,6 @@ pub live game = Game.replay(@chain, @moves)
 pub live survey = @game.survey
 pub live commission = progress.puzzle.commission
 
-task reset_cursor_for_each_puzzle {
-  restart on progress.puzzle
-
-  @cursor = 1
-}
-
 pub var history = History<Sketch>.new()
 
 // Undo mustn't bring back another puzzle's sketch, or wipe out another tab's work.
@@ -52,6 +46,12 @@ pub fn redo_change() {
 
 // The position that the plumb line is at, which is where the buttons and the keys act.
 pub var cursor = 1
+
+task reset_cursor_for_each_puzzle {
+  restart on progress.puzzle
+
+  @cursor = 1
+}
 
 pub fn move_cursor(position: Int) { @cursor = position.clamp(1, @commission.span - 1) }
 
@@ -87,6 +87,15 @@ pub fn erase(line: Line) { change_sketch(it => it.erase(line)) }
 pub fn hang(position: Int, weight: Kilograms) {
   cancel_line()
   change_sketch(it => it.hang(position, weight))
+}
+
+// Either end of the move may be the tray, which is none. It's one step for Undo.
+pub fn move_weight(weight: Kilograms, from: Int?, to: Int?) {
+  cancel_line()
+  change_sketch(it => {
+    if from is some(position) { it.hang(position, 0) }
+    if to is some(position) { it.hang(position, weight) }
+  })
 }
 
 live answer = @sketch.answer(@commission)

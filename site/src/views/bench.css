@@ -5,7 +5,7 @@ output b { color: var(--brass); }
 
 .tray { gap: 0; }
 .tray span { margin-right: 0.3rem; }
-.tray button { width: 2.3rem; min-width: 0; padding: 0.15rem; border-radius: 6px; }
+.tray button { width: 2.3rem; min-width: 0; padding: 0.15rem; border-radius: 6px; cursor: grab; touch-action: none; }
 .tray svg { display: block; width: 100%; height: auto; }
 .tray button:hover { background: #fff2; }
 .tray button[aria-pressed="true"] { background: #771c2c; box-shadow: inset 0 0 0 1px var(--brass); }

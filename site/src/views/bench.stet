@@ -1,8 +1,9 @@
 // The controls under the stage, which all act at the plumb line.
 import icons { Icon }
-import ../rules/chain { heaviest, lightest }
+import ../rules/chain { Kilograms, heaviest, lightest }
 import ../state/play
 import ./weights { Weight }
+import ../state/carrying
 
 pub view Bench() {
   <div class="bench">
@@ -46,20 +47,32 @@ view PlumbLineTools() {
   </div>
 }
 
-// Pressing the weight that already hangs at the plumb line takes it off.
 view Tray() {
   <div class="tools tray" role="group" aria-label="Weights">
     <span class="muted">"Hang"</span>
-    for weight in lightest..=heaviest {
-      is_hung = play.sketch.weight_at(play.cursor) == weight
-      <button
-        class="plain"
-        aria-label="Hang {weight} kg"
-        aria-pressed={is_hung}
-        on.click={play.hang(play.cursor, if is_hung { 0 } else { weight })}
-      >
-        <svg viewBox="-21 8 42 49" aria-hidden="true"><Weight kilograms={weight}/></svg>
-      </button>
-    }
+    for weight in lightest..=heaviest { <TrayWeight weight={weight}/> }
   </div>
+}
+
+// Pressing the weight that already hangs at the plumb line takes it off.
+view TrayWeight(weight: Kilograms) {
+  live is_hung = play.sketch.weight_at(play.cursor) == weight
+
+  fn toggle(event: PointerEvent) {
+    if carrying.is_end_of_drag(event) { return }
+    play.hang(play.cursor, if @is_hung { 0 } else { weight })
+  }
+
+  <button
+    class="plain"
+    aria-label="Hang {weight} kg"
+    aria-pressed={@is_hung}
+    on.click={toggle(event)}
+    on.pointerdown={carrying.pick_up(event, weight, none)}
+    on.pointermove={carrying.move(event)}
+    on.pointerup={carrying.drop(event)}
+    on.pointercancel={carrying.put_back()}
+  >
+    <svg viewBox="-21 8 42 49" aria-hidden="true"><Weight kilograms={weight}/></svg>
+  </button>
 }

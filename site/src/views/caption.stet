@@ -71,7 +71,7 @@ fn put_in_words(advice: Advice) -> Text {
       + "Drag from one ringed pin to the other, to see where that stretch is heading."
     :hang(kink) => "At {kink.point.position} the slope goes from {signed(kink.slope_in)} to "
       + "{signed(kink.slope_out)}, and each kilogram adds 1. "
-      + "Choose that corner, and hang {kink.weight()} kg from the tray."
+      + "So drag the {kink.weight()} kg weight from the tray to that corner."
     :take_off(position) => "The chain is straight at {position}, so take your weight off there."
     :name =>
       "Every kink is accounted for, and your cord passes through every pin. Name the weights."

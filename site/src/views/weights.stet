@@ -3,6 +3,7 @@ import ../drawing/projection { Place, Projection, floor_y, polyline }
 import ../rules/cord { Cord }
 import ../rules/sketch { Sketch }
 import ../rules/survey { Survey }
+import ../state/carrying
 
 // It hangs from the origin, and is drawn larger the heavier it is.
 pub view Weight(kilograms: Int) {
@@ -19,6 +20,20 @@ pub view Weight(kilograms: Int) {
 
 fn scale_of(kilograms: Int) -> F64 { 0.85 + 0.05 * F64(kilograms) }
 
+pub view CarriedWeight() {
+  if carrying.carry is some(held) and held.place is some(place) {
+    <svg
+      class="carried"
+      viewBox="-22 0 44 56"
+      aria-hidden="true"
+      style.left="{place.x}px"
+      style.top="{place.y}px"
+    >
+      <Weight kilograms={held.weight}/>
+    </svg>
+  }
+}
+
 pub view Guesses(projection: Projection, survey: Survey, sketch: Sketch, cord: Cord?) {
   if cord is some(strung) {
     <TrialCord projection={projection} survey={survey} cord={strung}/>
@@ -27,7 +42,15 @@ pub view Guesses(projection: Projection, survey: Survey, sketch: Sketch, cord: C
     height = hanging_height(guess.position, survey, sketch, cord)
     y = min(projection.exact_y(height), floor_y - 44.0 * scale_of(guess.weight))
 
-    <g class="guess" transform="translate({projection.x(guess.position)})">
+    <g
+      class="guess"
+      class.held={carrying.carry?.origin == guess.position}
+      transform="translate({projection.x(guess.position)})"
+      on.pointerdown={carrying.pick_up(event, guess.weight, guess.position)}
+      on.pointermove={carrying.move(event)}
+      on.pointerup={carrying.drop(event)}
+      on.pointercancel={carrying.put_back()}
+    >
       <g class="hoist" style.translate="0 {y}px"><Weight kilograms={guess.weight}/></g>
     </g>
   }

@@ -1,5 +1,4 @@
 import test_tabs { css, open_tab }
-import ./app
 
 with test_tabs
 
@@ -11,4 +10,9 @@ test "the page fits its window, and a hint doesn't move the stage or spill onto 
   expect tab.bounding_box(css("#stage")) == stage
   expect not tab.bounding_box(css(".caption p")).overlaps(stage)
   expect not tab.overflows_horizontally(css("html"))
+}
+
+test "clicking, typing and reloading at random breaks nothing" {
+  set_time_limit(120s)
+  open_tab(each("/", "/?arch=cathedral&chain=7")).run_random_steps(80)
 }
