@@ -6,6 +6,7 @@ test "the page fits its window, and a hint doesn't move the stage or spill onto 
   tab = open_tab("/?arch=cathedral&chain=1")
   tab.resize(each(360, 800, 1024, 1280), 800)
   stage = tab.bounding_box(css("#stage"))
+  expect not tab.bounding_box(css(".caption p")).overlaps(stage)
   tab.click("Hint (+1)")
   expect tab.bounding_box(css("#stage")) == stage
   expect not tab.bounding_box(css(".caption p")).overlaps(stage)

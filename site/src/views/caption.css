@@ -1,9 +1,8 @@
 /* It keeps room for the longest message, so that the stage never moves under the pointer. */
 .caption { display: flex; align-items: center; gap: 0.75rem; height: 3.1rem; outline: none; }
-p { flex: 1; margin: 0; font-size: 1.15rem; line-height: 1.3; }
+p { flex: 1; margin: 0; font-size: clamp(1rem, 1.45vw, 1.15rem); line-height: 1.3; }
 
 @media (max-width: 760px) {
   .caption { height: 5.2rem; }
-  p { font-size: 1rem; }
   button { flex-direction: column; gap: 0; height: auto; padding: 0.2rem; font-size: 0.85rem; }
 }

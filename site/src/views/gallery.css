@@ -22,8 +22,8 @@ small { color: #b9a88d; font-size: 0.85rem; }
 .stars { color: var(--brass); }
 
 @media (max-width: 1000px) {
-  nav { gap: 0.15rem; }
-  button { grid-template-columns: 1fr; justify-items: center; padding: 0.3rem 0.1rem; font-size: 0.8rem; }
+  nav { gap: 0.15rem; overflow-x: auto; }
+  button { grid-template-columns: 1fr; justify-items: center; padding: 0.3rem 0.1rem; font-size: clamp(0.7rem, 3vw, 0.9rem); }
   svg { grid-row: auto; width: 2.2rem; margin-bottom: 0.15rem; }
-  small { font-size: 0.7rem; }
+  small { font-size: 0.88em; }
 }
