@@ -43,3 +43,11 @@ test "a finger pulls a tassel with its second tap" {
 
   expect tab.texts(css(".pin")) == ["40", "16", "38"]
 }
+
+test "the tassel's number, the plumb line and the opening all line up with the pin" {
+  tab = open_footbridge()
+  pull_tassels(tab, [2])
+  expect tab.attribute(css(".tassel.read", text: "2"), "transform") == "translate(185 505)"
+  expect tab.attribute(css(".plumb-line"), "d") == "M 185 0 V 505"
+  expect tab.attribute(css("[transform='translate(185 505)'] .rod"), "d") == "M 0 0 V -315"
+}

@@ -2,6 +2,7 @@ import test_tabs { css }
 import ./app
 import ./player {
   caption, click_at, drag_line, hang, open_footbridge, pull_tassels, solve_footbridge, weights,
+  x_of, y_of,
 }
 
 with test_tabs
@@ -39,6 +40,10 @@ test "weights can't be named while there are too few, too many, or their cord mi
   expect tab.is_disabled("Name the weights")
   tab.click("Take off the 4 kg at 12")
   expect tab.is_enabled("Name the weights") and tab.count(css(".cord.fits")) == 1
+  heights = [40, 35, 30, 25, 20, 19, 18, 17, 16, 15, 14, 13, 18, 23, 28, 33, 38]
+  places =
+    List.filled_by(17, at => "{x_of(F64(at)).to_fixed(1)},{y_of(F64(heights[at])).to_fixed(1)}")
+  expect tab.attribute(css(".cord"), "points") == places.join(" ")
 }
 
 test "a wrong answer that fits the readings earns one that it doesn't fit" {
@@ -66,4 +71,14 @@ test "the chain is drawn only once it's named, and its arch has a pinnacle for e
   expect tab.attribute(css(".medallion", text: "6"), "transform") == "translate(657.5,196.5)"
   expect tab.count(css("[transform='translate(657.5,196.5)'] .course")) == 6
   expect tab.count(css(".pinnacle")) == 2
+}
+
+test "in the end the curtain is gone, and the chain has turned over to lie inside the stones" {
+  tab = open_footbridge()
+  tab.set_reduced_motion(true)
+  expect tab.is_visible(css(".tassel"))
+  solve_footbridge(tab)
+  expect not tab.is_visible(css(".tassel"))
+  crown = tab.bounding_box(css(".medallion", text: "6"))
+  expect crown.y < tab.bounding_box(css(".links")).y < crown.y + crown.height
 }

@@ -17,6 +17,10 @@ test "lines run on through their pins to both posts, and their corner is marked"
   // The second line is 24 cm up the left post and 8 up the right. The corner is at 4, 20 cm up.
   expect tab.count(css(".chalk-line[d='M 80.0,253.0 L 920.0,421.0']")) == 1
   expect tab.attribute(css(".corner"), "transform") == "translate(290.0,295.0)"
+
+  // The second tag stands 66 square off its line, from halfway between its pins.
+  expect tab.attribute(css(".slope-tag", text: "−1"), "transform") == "translate(512.9,272.3)"
+  expect tab.count(css(".leader[d='M 500.0,337.0 L 512.9,272.3']")) == 1
   tab.click("Erase the −5 line through 0 and 2")
   expect slopes(tab) == ["−1"] and tab.count(css(".corner")) == 0
 }

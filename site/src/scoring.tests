@@ -9,6 +9,10 @@ test "a newcomer who does as the captions say builds the gate in par" {
   expect caption(tab).contains("Lift the curtain at tassel 1 ")
   tab.click("Lift here")
   expect caption(tab).starts_with("The chain must be straight from 0 to 1.")
+  for pin in ["80.0,85.0", "150.0,155.0"] {
+    expect tab.count(css(".beacon[transform='translate({pin})']")) == 1
+  }
+
   tab.click("Position 0, 30 cm")
   tab.click("Position 1, 25 cm")
   expect caption(tab).contains("Lift the curtain at tassel 11 ")

@@ -36,3 +36,9 @@ test "every puzzle has a chain that obeys statics, clears the floor and has plai
     }
   }
 }
+
+// Saved games and shared links hold only the number, so the generator mustn't change its answers.
+test "a puzzle keeps the chain that it's always had" {
+  weights = Puzzle { commission: :cathedral, number: 2 }.chain().weights
+  expect [4, 7, 12, 18, 23, 26].map(position => Int(weights[position])) == [5, 2, 2, 7, 9, 7]
+}
