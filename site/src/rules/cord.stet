@@ -78,13 +78,11 @@ pub proof fn only_the_answer_fits(chain: Chain, survey: Survey, weights: [Kilogr
     gaps[at - 1] - 2 * gaps[at] + gaps[at + 1] == (weights[at] - chain.weights[at]) * span
   }
 
+  // With the same weights the gap is straight, and it's zero at both hooks, so it's zero all along.
   if weights == chain.weights {
     is_straight_up_to(gaps, span)
     prove gaps[span] == 0 and gaps[span] == span * gaps[1]
     prove every at in 0..=span { gaps[at] == 0 }
-  } else if every at, height in chain.heights { cord.scaled_heights[at] == height * span } {
-    prove every at in 0..=span { gaps[at] == 0 }
-    prove every at in 0..=span { weights[at] == chain.weights[at] }
   }
 }
 
@@ -94,8 +92,5 @@ proof fn is_straight_up_to(values: [Int], last: Int) {
   require every at in 1..values.size - 1 { values[at - 1] - 2 * values[at] + values[at + 1] == 0 }
   claim every at in 0..=last { values[at] == at * values[1] }
 
-  if last > 1 {
-    is_straight_up_to(values, last - 1)
-    prove values[last - 2] - 2 * values[last - 1] + values[last] == 0
-  }
+  if last > 1 { is_straight_up_to(values, last - 1) }
 }
