@@ -40,6 +40,7 @@ pub fn Game.replay(chain: Chain, moves: [Move]) -> Game {
 // The chain, once the player has named all of it.
 pub fn Game.revealed(self) -> Chain? {
   claim (result is not none) == @is_solved
+  claim result is none or result == @chain
 
   if @is_solved { @chain } else { none }
 }
@@ -57,6 +58,11 @@ pub fn Game.play(edit self, move: Move) {
   // No move changes the chain, or takes back a reading.
   claim identical(@chain, old @chain)
   claim every at, known in old @survey.heights { known is none or @survey.heights[at] == known }
+
+  // Lifting the curtain in one place shows nothing anywhere else.
+  claim if move is :lift(position) {
+    every at, known in @survey.heights { at == position or known == old @survey.heights[at] }
+  }
 
   // The game is won by naming every weight and position, and in no other way.
   claim @is_solved == (old @is_solved or move == :name(@chain.weights))
