@@ -47,7 +47,7 @@ pub view Banks(commission: Commission) {
   <g class="valley at-{commission.name}">
     <path
       class="shore"
-      d="M 0 528 Q 130 520 200 552 T 300 580 H 0 Z M 1000 524 Q 870 522 800 554 T 700 580 H 1000 Z"
+      d="M 0 528 Q 130 520 200 552 T 300 580 V 590 H 0 Z M 1000 524 Q 870 522 800 554 T 700 580 V 590 H 1000 Z"
     />
     for (x, y, size) in [
       (16, 535, 1.15), (168, 548, 0.6), (822, 550, 0.5), (845, 545, 0.7), (986, 530, 1.0),
