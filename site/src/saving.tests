@@ -1,8 +1,12 @@
+import json
 import test_tabs { css, open_blank_tab, open_tab }
 import ./app
 import ./player {
   click_at, drag_line, hang, open_footbridge, pull_tassels, slopes, solve_footbridge, weights,
 }
+import ./rules/commission { Commission }
+import ./rules/journal { Attempt, Journal }
+import ./rules/puzzle { Puzzle }
 
 with test_tabs
 
@@ -69,4 +73,31 @@ test "the game can be played when what's saved is damaged, and nothing more can 
   tab.click("Move right")
   tab.click("Lift here")
   expect tab.texts(css(".pin")) == ["30", "25", "20", "26"]
+}
+
+// Its wrong answer is 12 cm out at each of 7, 8 and 9, and earned the reading at 7.
+const first_version_journal = `{"attempts":[{"puzzle":{"commission":"footbridge","number":1},`
+  + `"moves":[{"lift":1},"ask_for_hint",{"name":[0,0,0,0,0,0,0,4,0,6,0,0,0,0,0,0,0]}],`
+  + `"sketch":{"lines":[{"left":{"position":0,"height":40},"right":{"position":1,"height":35}}],`
+  + `"guesses":[{"position":7,"weight":4},{"position":9,"weight":6}]}}],`
+  + `"monuments":[{"puzzle":{"commission":"gate","number":4},"stars":2}]}`
+
+test "a game that the first version saved opens as it was left" {
+  tab = open_blank_tab()
+  tab.store(:local, "journal", first_version_journal)
+  tab.visit("/")
+  expect tab.texts(css(".heights li")) == ["at 0 40", "at 1 35", "at 7 17", "at 16 38"]
+  expect slopes(tab) == ["−5"] and weights(tab) == ["4 kg at 7", "6 kg at 9"]
+  expect tab.texts(css(".score p")) == ["Cost 4 Par 4", "2 readings + 1 wrong answer + 1 hint"]
+  expect tab.is_visible("Gate, 2 of 3 stars")
+}
+
+// The chains are pinned by a test that runs as native code, but the page runs as JavaScript.
+test "a link opens the chain that's pinned for its number" {
+  puzzle = Puzzle { commission: each(Commission.all), number: each(1, 999) }
+  won = Attempt { puzzle, moves: [:name(puzzle.chain().weights)] }
+  tab = open_blank_tab()
+  tab.store(:local, "journal", json.encode(Journal { attempts: [won] }))
+  tab.visit("/?arch={puzzle.commission.name}&chain={puzzle.number}")
+  expect tab.count(css("#stage.solved")) == 1
 }

@@ -1,3 +1,6 @@
+import codec
+import sha256
+
 // This works in newtons and meters, as a textbook would, and shares no arithmetic with the game.
 fn textbook_height(chain: Chain, position: Int) -> F64 {
   gravity = 9.81
@@ -41,4 +44,31 @@ test "every puzzle has a chain that obeys statics, clears the floor and has plai
 test "a puzzle keeps the chain that it's always had" {
   weights = Puzzle { commission: :cathedral, number: 2 }.chain().weights
   expect [4, 7, 12, 18, 23, 26].map(position => Int(weights[position])) == [5, 2, 2, 7, 9, 7]
+}
+
+// A digest of every weight and height of a commission's chains, in the order of their numbers.
+fn fingerprint(commission: Commission) -> Text {
+  var listing = ""
+  for number in 1..=999 {
+    chain = Puzzle { commission, number }.chain()
+    for at, height in chain.heights { listing.add("{chain.weights[at]}:{height} ") }
+    listing.add("\n")
+  }
+
+  codec.hex(sha256.sha256(listing)[..8])
+}
+
+// If this fails, some saved games and links now open another chain. The cause may be a change to
+// the hints, which `is_fair` consults, or to std's random numbers. Don't paste in the new digest.
+test "every one of the 5,994 puzzles keeps its chain" {
+  set_time_limit(120s)
+  (commission, pinned) = each(
+    (Commission.gate, "960e113be9fe76be"),
+    (Commission.footbridge, "dde4894f7cf40408"),
+    (Commission.cloister, "e54777b41df912db"),
+    (Commission.aqueduct, "63570ddda78eaf2c"),
+    (Commission.citadel, "cbaf4a68f3ade22a"),
+    (Commission.cathedral, "7d2e31e583e9b9bd"),
+  )
+  expect fingerprint(commission) == pinned
 }
