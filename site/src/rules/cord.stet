@@ -46,7 +46,9 @@ pub fn Cord.misses(self, survey: Survey) -> List<Point> {
 // Whether the cord passes exactly through every reading.
 pub fn Cord.fits(self, survey: Survey) -> Bool {
   claim result == every at, known in survey.heights {
-    if known is some(height) { @gap(at, height) == 0 }
+    if known is some(height) {
+      at < @scaled_heights.size and @scaled_heights[at] == height * @span
+    }
   }
 
   for position, known in survey.heights {

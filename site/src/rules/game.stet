@@ -20,6 +20,7 @@ pub type Game {
 
 pub fn Game.new(take chain: Chain) -> Game {
   claim result.chain == chain and not result.is_solved
+  claim result.hints == 0 and result.corrections.is_empty()
   claim every at in 1..chain.commission.span { result.survey.heights[at] is none }
 
   (commission, span) = (chain.commission, chain.commission.span)
@@ -31,6 +32,12 @@ pub fn Game.new(take chain: Chain) -> Game {
 
 pub fn Game.replay(chain: Chain, moves: [Move]) -> Game {
   claim result.chain == chain
+  claim result.is_solved == any move in moves { move == :name(chain.weights) }
+
+  // A saved game shows only the heights that its moves earned.
+  claim every at in 1..chain.commission.span {
+    result.survey.heights[at] is none or moves.has(:lift(at)) or result.corrections.has(at)
+  }
 
   var game = Game(chain)
   for move in moves { game.play(move) }
@@ -54,14 +61,56 @@ pub fn Game.stars(self) -> Int {
   if over_par <= 0 { 3 } else if over_par <= 3 { 2 } else { 1 }
 }
 
+// This game knows the height at the position, and elsewhere just what the earlier one knew.
+spec fn Game.adds_only(self, position: Int, earlier: Game) -> Bool {
+  @survey.heights.size == earlier.survey.heights.size and every at, known in @survey.heights {
+    if at == position { known is not none } else { known == earlier.survey.heights[at] }
+  }
+}
+
+// The answer has the right number of weights, and no reading rules it out.
+spec fn is_possible(weights: [Kilograms], survey: Survey) -> Bool {
+  is_full_set(survey.commission, weights) and Cord(survey, weights).fits(survey)
+}
+
 pub fn Game.play(edit self, move: Move) {
-  // No move changes the chain, or takes back a reading.
+  // No move changes the chain, or takes back a reading, and none does anything after the win.
   claim identical(@chain, old @chain)
   claim every at, known in old @survey.heights { known is none or @survey.heights[at] == known }
+  claim if old @is_solved { identical(self, old self) }
 
-  // Lifting the curtain in one place shows nothing anywhere else.
-  claim if move is :lift(position) {
-    every at, known in @survey.heights { at == position or known == old @survey.heights[at] }
+  // Lifting the curtain shows the height there, and nothing anywhere else.
+  claim if not old @is_solved and move is :lift(position) {
+    @adds_only(position, old self) and @corrections == old @corrections
+  }
+
+  // A hint shows no height, and only a hint is counted as one.
+  claim if move is :ask_for_hint { @survey == old @survey and @corrections == old @corrections }
+  claim @hints == old @hints + if move is :ask_for_hint and not old @is_solved { 1 } else { 0 }
+
+  // A wrong answer that could have been right is counted, and shows one new height, where it's
+  // furthest out. Any other answer shows nothing and costs nothing.
+  claim if move is :name(weights) {
+    if not @is_solved and is_possible(weights, old @survey) {
+      @corrections.last() is some(position)
+        and @corrections == old @corrections + [position]
+        and (old @survey).is_unread(position)
+        and @adds_only(position, old self)
+        and is_widest_gap(position, Cord(old @survey, weights), @chain)
+    } else {
+      @survey == old @survey and @corrections == old @corrections
+    }
+  }
+
+  // A player is never left with an answer that's been refused, and yet fits all that they've seen.
+  claim if move is :name(weights) and not @is_solved { not is_possible(weights, @survey) }
+
+  // Whatever the move, even a kind that's added later, it never shows two heights.
+  claim every first in 0..@survey.heights.size {
+    every second in 0..first {
+      @survey.heights[first] == old @survey.heights[first]
+        or @survey.heights[second] == old @survey.heights[second]
+    }
   }
 
   // The game is won by naming every weight and position, and in no other way.
@@ -90,11 +139,6 @@ fn Game.lift(edit self, position: Int) {
 // An answer that the readings already rule out tells the player nothing, so it costs nothing. For
 // any other wrong answer, the architect lifts the curtain where it's furthest out.
 fn Game.name(edit self, weights: [Kilograms]) {
-  // A player is never left with an answer that's been refused, and yet fits all that they've seen.
-  claim if is_full_set(@survey.commission, weights) and not @is_solved {
-    not Cord(@survey, weights).fits(@survey)
-  }
-
   if not is_full_set(@survey.commission, weights) { return }
   cord = Cord(@survey, weights)
   proof only_the_answer_fits(@chain, @survey, weights, cord)
@@ -108,11 +152,16 @@ fn Game.name(edit self, weights: [Kilograms]) {
   }
 }
 
+// A tie goes to the leftmost. Saved games are replayed, so that mustn't change.
+spec fn is_widest_gap(position: Int, cord: Cord, chain: Chain) -> Bool {
+  if not 0 <= position < chain.heights.size { return false }
+  widest = cord.gap(position, chain.heights[position])
+  (every at, height in chain.heights { cord.gap(at, height) <= widest })
+    and (every at in 0..position { cord.gap(at, chain.heights[at]) < widest })
+}
+
 fn widest_gap(cord: Cord, chain: Chain) -> Int {
-  claim 0 <= result < chain.heights.size
-  claim every at, height in chain.heights {
-    cord.gap(at, height) <= cord.gap(result, chain.heights[result])
-  }
+  claim is_widest_gap(result, cord, chain)
 
   var widest = 0
   for at, height in chain.heights {

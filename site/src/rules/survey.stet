@@ -11,6 +11,11 @@ pub data Survey { commission: Commission, heights: List<Int?> }
     and heights[0] is not none
     and heights[commission.span] is not none
 
+// The curtain can be lifted at this position, and hasn't been.
+pub spec fn Survey.is_unread(self, position: Int) -> Bool {
+  0 < position < @commission.span and @heights[position] is none
+}
+
 pub fn Survey.point_at(self, position: Int) -> Point? {
   known = try @heights.get(position)
   Point { position, height: try known }
