@@ -19,5 +19,7 @@ test "any two whole slopes through a point have their corner there" (at: i8, a: 
   first = line_through((position - 5, -5 * slope), (position - 2, -2 * slope))
   second = line_through((position + 1, other), (position + 3, 3 * other))
   expect first.corner_with(second)?.point == Point { position, height: 0 }
+  expect first.corner_with(second)?.slope_in == min(slope, other)
+  expect first.corner_with(second)?.weight() == (slope - other).abs()
   expect second.corner_with(first) == first.corner_with(second)
 }
