@@ -68,3 +68,26 @@ test "a friend who opens the link gets the same chain, still hidden" {
   friend = open_tab(tab.address(), browser: "friend")
   expect friend.texts(css(".pin")) == ["40", "38"] and friend.count(css(".stone")) == 0
 }
+
+test "the hints find the corner that the chain cuts, and a weight where it's straight" {
+  tab = open_footbridge()
+  pull_tassels(tab, [1, 15])
+  drag_line(tab, (0.0, 40.0), (1.0, 35.0))
+  drag_line(tab, (15.0, 33.0), (16.0, 38.0))
+
+  // The lines 40 - 5x and 5x - 42 cross at 8.2.
+  tab.click("Hint (+1)")
+  expect caption(tab).starts_with("Two stretches’ lines cross near 8,")
+  pull_tassels(tab, [8])
+  tab.click("Hint (+1)")
+  expect caption(tab).starts_with("The chain cuts the corner,") and caption(tab).contains(" at 9 ")
+  pull_tassels(tab, [9])
+  tab.click("Hint (+1)")
+  expect caption(tab).starts_with("The chain must be straight from 8 to 9.")
+  drag_line(tab, (8.0, 16.0), (9.0, 15.0))
+  hang(tab, 9, 8)
+  expect caption(tab).starts_with("The chain is straight at 8,")
+  tab.click("Take off the 9 kg at 8")
+  expect caption(tab).starts_with("At 4 the slope goes from −5 to −1,")
+  expect tab.attribute(css(".beacon"), "transform") == "translate(290.0,295.0)"
+}
