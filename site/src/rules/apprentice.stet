@@ -1,8 +1,11 @@
 // The architect's apprentice knows a sure method, and gives the hints. She sees only the survey.
-import ./chain { heaviest }
+import ./chain { Chain, heaviest }
+import ./convexity { are_in_line, is_on_chain, runs_along, stretch_after }
 import ./line { Corner, Line }
 import ./sketch { Sketch }
-import ./survey { Survey }
+import ./survey { Point, Survey }
+
+part proofs/apprentice
 
 pub type Purpose = find_end_stretch | test_crossing | find_slope
 
@@ -13,7 +16,25 @@ pub type Advice =
   | take_off(position: Int)
   | name
 
+// The chain could be the one behind the curtain. What she says is true of every such chain.
+pub spec fn could_be(chain: Chain, survey: Survey) -> Bool {
+  chain.commission == survey.commission
+    and every at, known in survey.heights { known is none or known == chain.heights[at] }
+}
+
+// The line joins two pins, and the chain runs straight from one to the other.
+spec fn is_straight(line: Line, chain: Chain, survey: Survey) -> Bool {
+  survey.has_pin(line.left)
+    and survey.has_pin(line.right)
+    and runs_along(line, chain)
+    and every at in line.left.position + 1..line.right.position { chain.weights[at] == 0 }
+}
+
 pub fn advise(survey: Survey, sketch: Sketch) -> Advice {
+  claim every chain: Chain {
+    if could_be(chain, survey) and result is :rule(line) { is_straight(line, chain, survey) }
+  }
+
   stretches = known_stretches(survey)
   if stretches.first_where(line => not sketch.has_line(line)) is some(line) { return :rule(line) }
   if next_reading(survey) is some((position, purpose)) { return :lift(position, purpose) }
@@ -57,13 +78,28 @@ pub fn next_reading(survey: Survey) -> (Int, Purpose)? {
 // The lines that the chain is sure to run along, from left to right. It can't kink between
 // neighboring positions, and since it only bends upward, nor can it among three points in line.
 fn known_stretches(survey: Survey) -> List<Line> {
+  claim every chain: Chain {
+    if could_be(chain, survey) { are_stretches(result, chain, survey) }
+  }
+
   points = survey.points()
   var stretches = List<Line>()
   for i in 1..points.size {
+    invariant every known in stretches { is_certain(known, survey) }
+    invariant every known in stretches { known.left.position < points[i - 1].position }
+    invariant are_distinct(stretches)
+
     line = Line { left: points[i - 1], right: points[i] }
     is_sure = line.right.position == line.left.position + 1
       or (points.get(i + 1) is some(third) and line.has(third))
+    prove if is_sure { is_certain(line, survey) }
     if is_sure and not stretches.any(known => known.lies_along(line)) { stretches.push(line) }
+  }
+
+  prove every chain: Chain {
+    if could_be(chain, survey) { are_stretches(stretches, chain, survey) }
+  } by {
+    certain_lines_are_stretches(stretches, chain, survey)
   }
 
   stretches

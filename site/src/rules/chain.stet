@@ -27,6 +27,13 @@ pub type Chain {
     @weights[at] == 0 or is_readable(@heights[at - 1], @heights[at], @heights[at + 1], @commission)
   }
 
+// How far the chain climbs in the step after a position.
+pub spec fn Chain.slope_after(self, position: Int) -> Int {
+  require 0 <= position < @commission.span
+
+  @heights[position + 1] - @heights[position]
+}
+
 // Whether a chain through three neighboring heights turns by at least 1 in 7, or about 8 degrees.
 fn is_readable(before: Int, middle: Int, after: Int, commission: Commission) -> Bool {
   // One step past a readable kink, the chain is at least two marks of the ruler off its old line.

@@ -16,6 +16,11 @@ pub spec fn Survey.is_unread(self, position: Int) -> Bool {
   0 < position < @commission.span and @heights[position] is none
 }
 
+// The point is a hook or a reading.
+pub spec fn Survey.has_pin(self, point: Point) -> Bool {
+  0 <= point.position < @heights.size and @heights[point.position] == point.height
+}
+
 pub fn Survey.point_at(self, position: Int) -> Point? {
   known = try @heights.get(position)
   Point { position, height: try known }
@@ -24,6 +29,13 @@ pub fn Survey.point_at(self, position: Int) -> Point? {
 // The hooks and the readings, from left to right.
 pub fn Survey.points(self) -> List<Point> {
   claim every point in result { @heights.get(point.position) == some(some(point.height)) }
+  claim every at, known in @heights {
+    known is none or any point in result { point.position == at }
+  }
+
+  claim every later in 0..result.size {
+    every earlier in 0..later { result[earlier].position < result[later].position }
+  }
 
   var points = List<Point>()
   for position, known in @heights {
