@@ -30,9 +30,35 @@ spec fn is_straight(line: Line, chain: Chain, survey: Survey) -> Bool {
     and every at in line.left.position + 1..line.right.position { chain.weights[at] == 0 }
 }
 
+// The position is still unread, and her reason for reading it is true.
+spec fn is_worth_reading(position: Int, purpose: Purpose, chain: Chain, survey: Survey) -> Bool {
+  survey.is_unread(position) and match purpose {
+    :find_end_stretch => position == 1 or position == chain.commission.span - 1
+    :test_crossing => any pair: (Line, Line) { cross_near(pair, position, chain, survey) }
+
+    // The chain cuts the corner, by a third stretch from the last position to this one.
+    :find_slope => survey.heights[position - 1] is not none and any pair: (Line, Line) {
+      cross_near(pair, position - 1, chain, survey)
+        and pair.0.climb() < chain.slope_after(position - 1) < pair.1.climb()
+    }
+  }
+}
+
+spec fn cross_near(pair: (Line, Line), position: Int, chain: Chain, survey: Survey) -> Bool {
+  is_straight(pair.0, chain, survey)
+    and is_straight(pair.1, chain, survey)
+    and pair.0.crosses_near(pair.1, position)
+}
+
 pub fn advise(survey: Survey, sketch: Sketch) -> Advice {
   claim every chain: Chain {
     if could_be(chain, survey) and result is :rule(line) { is_straight(line, chain, survey) }
+  }
+
+  claim every chain: Chain {
+    if could_be(chain, survey) and result is :lift(position, purpose) {
+      is_worth_reading(position, purpose, chain, survey)
+    }
   }
 
   stretches = known_stretches(survey)
@@ -55,6 +81,15 @@ pub fn advise(survey: Survey, sketch: Sketch) -> Advice {
 
 // Where to lift the curtain next, or none once every stretch is known.
 pub fn next_reading(survey: Survey) -> (Int, Purpose)? {
+  claim every chain: Chain {
+    if could_be(chain, survey) {
+      match result {
+        some((position, purpose)) => is_worth_reading(position, purpose, chain, survey)
+        none => known_stretches(survey).size > survey.commission.weight_count
+      }
+    }
+  }
+
   stretches = known_stretches(survey)
   if stretches.size > survey.commission.weight_count { return none }
 
@@ -64,10 +99,30 @@ pub fn next_reading(survey: Survey) -> (Int, Purpose)? {
     if not is_found { return (beside, :find_end_stretch) }
   }
 
-  doubtful =
-    neighbors(stretches).filter(((left, right)) => not is_seen_to_kink(left, right, survey))
+  prove any line in stretches { is_pinned_at(line, 0, survey) or not line.is_whole() }
+  prove any line in stretches { is_pinned_at(line, span, survey) or not line.is_whole() }
+  doubtful = doubtful_corners(stretches, survey)
+  prove every chain: Chain {
+    if could_be(chain, survey) { not doubtful.is_empty() }
+  } by {
+    some_corner_is_unseen(stretches, chain, survey)
+  }
+
   (left, right) = try doubtful.max_by(((before, after)) => suspicion(before, after))
+  prove are_neighbors(left, right, stretches) and not meet_at_a_pin(left, right, survey)
+  prove every chain: Chain {
+    if could_be(chain, survey) { left.crosses(right) }
+  } by {
+    later_is_steeper(left, right, chain)
+  }
+
   position = try left.whole_position_before_crossing(right)
+  prove every chain: Chain {
+    if could_be(chain, survey) { is_next_reading(position, chain, survey) }
+  } by {
+    crossing_is_worth_reading(stretches, left, right, position, chain, survey)
+  }
+
   if survey.point_at(position) is none {
     (position, :test_crossing)
   } else {
@@ -82,12 +137,15 @@ fn known_stretches(survey: Survey) -> List<Line> {
     if could_be(chain, survey) { are_stretches(result, chain, survey) }
   }
 
+  claim every at in 0..survey.commission.span { has_step(result, at, survey) }
+
   points = survey.points()
   var stretches = List<Line>()
   for i in 1..points.size {
     invariant every known in stretches { is_certain(known, survey) }
     invariant every known in stretches { known.left.position < points[i - 1].position }
     invariant are_distinct(stretches)
+    invariant every at in 0..points[i - 1].position { has_step(stretches, at, survey) }
 
     line = Line { left: points[i - 1], right: points[i] }
     is_sure = line.right.position == line.left.position + 1
@@ -106,10 +164,27 @@ fn known_stretches(survey: Survey) -> List<Line> {
 }
 
 fn neighbors(lines: [Line]) -> List<(Line, Line)> {
+  claim result.size == max(lines.size - 1, 0)
+  claim every i in 0..lines.size - 1 { result[i] == (lines[i], lines[i + 1]) }
+
   List.filled_by(max(lines.size - 1, 0), i => (lines[i], lines[i + 1]))
 }
 
+fn doubtful_corners(stretches: [Line], survey: Survey) -> List<(Line, Line)> {
+  claim every pair in result {
+    are_neighbors(pair.0, pair.1, stretches) and not meet_at_a_pin(pair.0, pair.1, survey)
+  }
+
+  claim if result.is_empty() {
+    every i in 0..stretches.size - 1 { meet_at_a_pin(stretches[i], stretches[i + 1], survey) }
+  }
+
+  neighbors(stretches).filter(((left, right)) => not is_seen_to_kink(left, right, survey))
+}
+
 fn is_seen_to_kink(left: Line, right: Line, survey: Survey) -> Bool {
+  claim result == meet_at_a_pin(left, right, survey)
+
   left.corner_with(right) is some(corner) and survey.point_at(corner.point.position) == corner.point
 }
 

@@ -87,3 +87,182 @@ proof fn certain_lines_are_stretches(lines: [Line], chain: Chain, survey: Survey
     another_line_is_another_stretch(lines[earlier], lines[later], chain)
   }
 }
+
+spec fn is_pinned_at(line: Line, at: Int, survey: Survey) -> Bool {
+  0 <= at < survey.heights.size
+    and survey.heights[at] is some(height)
+    and line.level_at(at) == height
+}
+
+// If both ends of the step after `at` have pins, one of the lines goes through them.
+spec fn has_step(lines: [Line], at: Int, survey: Survey) -> Bool {
+  require 0 <= at < survey.commission.span
+
+  survey.heights[at] is none or survey.heights[at + 1] is none or any line in lines {
+    not line.is_whole() or (is_pinned_at(line, at, survey) and is_pinned_at(line, at + 1, survey))
+  }
+}
+
+spec fn meet_at_a_pin(left: Line, right: Line, survey: Survey) -> Bool {
+  left.crosses(right) and any at in 0..survey.heights.size {
+    is_pinned_at(left, at, survey) and is_pinned_at(right, at, survey)
+  }
+}
+
+// A line along a stretch is under the chain, and touches it only along that stretch.
+proof fn lies_under(line: Line, at: Int, chain: Chain) {
+  require runs_along(line, chain) and 0 <= at <= chain.commission.span
+  claim line.level_at(at) <= chain.heights[at]
+  claim (line.level_at(at) == chain.heights[at])
+    == (stretch_after(chain, at - 1) <= stretch_of(line, chain) <= stretch_after(chain, at))
+
+  convexity.stays_above(chain, line.left.position, at)
+}
+
+proof fn lines_that_meet_are_neighbors(left: Line, right: Line, chain: Chain, survey: Survey) {
+  require could_be(chain, survey) and runs_along(left, chain) and runs_along(right, chain)
+  require meet_at_a_pin(left, right, survey)
+  claim stretch_of(right, chain) <= stretch_of(left, chain) + 1
+
+  convexity.stretches_at_hooks(chain)
+  prove every at in 0..survey.heights.size {
+    if is_pinned_at(left, at, survey) and is_pinned_at(right, at, survey) {
+      stretch_of(right, chain) <= stretch_of(left, chain) + 1
+    }
+  } by {
+    lies_under(left, at, chain)
+    lies_under(right, at, chain)
+    if 0 < at < chain.commission.span { convexity.bends_at(chain, at) }
+  }
+}
+
+proof fn none_is_skipped(lines: [Line], last: Int, chain: Chain, survey: Survey) {
+  require could_be(chain, survey) and are_stretches(lines, chain, survey) and 0 <= last < lines.size
+  require every i in 0..lines.size - 1 { meet_at_a_pin(lines[i], lines[i + 1], survey) }
+  claim stretch_of(lines[last], chain) <= stretch_of(lines[0], chain) + last
+
+  if last > 0 {
+    none_is_skipped(lines, last - 1, chain, survey)
+    lines_that_meet_are_neighbors(lines[last - 1], lines[last], chain, survey)
+  }
+}
+
+// If both end stretches are known and another isn't, two of the lines aren't seen to meet.
+proof fn some_corner_is_unseen(lines: [Line], chain: Chain, survey: Survey) {
+  spec span = chain.commission.span
+
+  require could_be(chain, survey) and are_stretches(lines, chain, survey)
+  require lines.size <= chain.commission.weight_count
+  require any line in lines { is_pinned_at(line, 0, survey) }
+  require any line in lines { is_pinned_at(line, span, survey) }
+
+  claim any i in 0..lines.size - 1 { not meet_at_a_pin(lines[i], lines[i + 1], survey) }
+
+  convexity.stretches_at_hooks(chain)
+  prove every line in lines {
+    if is_pinned_at(line, 0, survey) { stretch_of(line, chain) == 0 }
+  } by {
+    lies_under(line, 0, chain)
+  }
+
+  prove every line in lines {
+    if is_pinned_at(line, span, survey) { stretch_of(line, chain) == chain.commission.weight_count }
+  } by {
+    lies_under(line, span, chain)
+  }
+
+  if every i in 0..lines.size - 1 { meet_at_a_pin(lines[i], lines[i + 1], survey) } {
+    none_is_skipped(lines, lines.size - 1, chain, survey)
+  }
+}
+
+// The crossing is worth reading, or if it's been read, the position after it is.
+spec fn is_next_reading(crossing: Int, chain: Chain, survey: Survey) -> Bool {
+  0 < crossing < survey.commission.span
+    and if survey.heights[crossing] is none {
+      is_worth_reading(crossing, :test_crossing, chain, survey)
+    } else {
+      is_worth_reading(crossing + 1, :find_slope, chain, survey)
+    }
+}
+
+// The lines of two stretches cross between those stretches.
+proof fn cross_between(left: Line, right: Line, crossing: Int, chain: Chain) {
+  require runs_along(left, chain)
+    and runs_along(right, chain)
+    and left.crosses_near(right, crossing)
+  require left.climb() < right.climb()
+  claim left.left.position < crossing <= right.left.position
+  claim left.level_at(crossing) >= right.level_at(crossing)
+  claim left.level_at(crossing + 1) < right.level_at(crossing + 1)
+
+  (first, last) = (left.left.position + 1, right.left.position)
+  lies_under(right, first, chain)
+  lies_under(left, last, chain)
+  gains_on(left, right, crossing, crossing + 1)
+  if crossing < first { gains_on(left, right, crossing + 1, first) }
+  if crossing > last { gains_on(left, right, last, crossing) }
+}
+
+proof fn gains_on(slow: Line, fast: Line, from: Int, to: Int) {
+  require slow.climb() < fast.climb() and from <= to
+  claim fast.level_at(to) - slow.level_at(to)
+    >= fast.level_at(from) - slow.level_at(from) + (to - from)
+
+  prove (fast.climb() - slow.climb()) * (to - from) >= to - from
+}
+
+proof fn later_is_steeper(left: Line, right: Line, chain: Chain) {
+  require runs_along(left, chain) and runs_along(right, chain)
+  require stretch_of(left, chain) < stretch_of(right, chain)
+  claim left.left.position < right.left.position and left.climb() < right.climb()
+
+  (a, b) = (left.left.position, right.left.position)
+  convexity.steepens(chain, min(a, b), max(a, b))
+}
+
+spec fn are_neighbors(left: Line, right: Line, lines: [Line]) -> Bool {
+  any i in 0..lines.size - 1 { lines[i] == left and lines[i + 1] == right }
+}
+
+proof fn crossing_is_worth_reading(
+  lines: [Line],
+  left: Line,
+  right: Line,
+  crossing: Int,
+  chain: Chain,
+  survey: Survey,
+) {
+  require could_be(chain, survey) and are_stretches(lines, chain, survey)
+  require every at in 0..survey.commission.span { has_step(lines, at, survey) }
+  require are_neighbors(left, right, lines) and not meet_at_a_pin(left, right, survey)
+  require left.crosses_near(right, crossing)
+  claim is_next_reading(crossing, chain, survey)
+
+  prove cross_near((left, right), crossing, chain, survey)
+
+  later_is_steeper(left, right, chain)
+  cross_between(left, right, crossing, chain)
+  if survey.heights[crossing] is none { return }
+
+  // The chain leaves the crossing along neither line, so it's on a stretch between theirs.
+  convexity.steepens(chain, left.left.position, crossing)
+  convexity.steepens(chain, crossing, right.left.position)
+  convexity.bends_at(chain, crossing)
+  lies_under(left, crossing, chain)
+  lies_under(right, crossing, chain)
+  lies_under(right, crossing + 1, chain)
+  prove not (is_pinned_at(left, crossing, survey) and is_pinned_at(right, crossing, survey))
+  prove stretch_of(left, chain) < stretch_after(chain, crossing) < stretch_of(right, chain)
+
+  // None of the lines is on that stretch, so the next position can't have been read.
+  prove every line in lines {
+    not (is_pinned_at(line, crossing, survey) and is_pinned_at(line, crossing + 1, survey))
+  } by {
+    lies_under(line, crossing, chain)
+    lies_under(line, crossing + 1, chain)
+  }
+
+  prove has_step(lines, crossing, survey)
+  prove survey.is_unread(crossing + 1)
+}
