@@ -50,22 +50,43 @@ spec fn cross_near(pair: (Line, Line), position: Int, chain: Chain, survey: Surv
     and pair.0.crosses_near(pair.1, position)
 }
 
+// The chain kinks at the corner, with those slopes, under the weight that's their difference.
+spec fn is_kink(corner: Corner, chain: Chain) -> Bool {
+  at = corner.point.position
+  0 < at < chain.commission.span
+    and corner.point.height == chain.heights[at]
+    and corner.slope_in == chain.slope_after(at - 1)
+    and corner.slope_out == chain.slope_after(at)
+    and corner.slope_out - corner.slope_in == chain.weights[at]
+}
+
+spec fn is_true(advice: Advice, chain: Chain, survey: Survey, sketch: Sketch) -> Bool {
+  match advice {
+    :lift(position, purpose) => is_worth_reading(position, purpose, chain, survey)
+    :rule(line) => is_straight(line, chain, survey)
+    :hang(corner) => is_kink(corner, chain)
+    :take_off(position) => (chain.weights.get(position) else 0) == 0
+      and any guess in sketch.guesses { guess.position == position }
+    :name => every at, weight in chain.weights { sketch.weight_at(at) == weight }
+  }
+}
+
 pub fn advise(survey: Survey, sketch: Sketch) -> Advice {
   claim every chain: Chain {
-    if could_be(chain, survey) and result is :rule(line) { is_straight(line, chain, survey) }
-  }
-
-  claim every chain: Chain {
-    if could_be(chain, survey) and result is :lift(position, purpose) {
-      is_worth_reading(position, purpose, chain, survey)
-    }
+    if could_be(chain, survey) { is_true(result, chain, survey, sketch) }
   }
 
   stretches = known_stretches(survey)
   if stretches.first_where(line => not sketch.has_line(line)) is some(line) { return :rule(line) }
   if next_reading(survey) is some((position, purpose)) { return :lift(position, purpose) }
 
-  kinks = neighbors(stretches).filter_map(((left, right)) => left.corner_with(right))
+  kinks = corners_between(stretches)
+  prove every chain: Chain {
+    if could_be(chain, survey) { are_all_kinks(kinks, chain) }
+  } by {
+    all_stretches_give_all_kinks(stretches, kinks, chain, survey)
+  }
+
   for guess in sketch.guesses {
     if not kinks.any(kink => kink.point.position == guess.position) {
       return :take_off(guess.position)
@@ -168,6 +189,12 @@ fn neighbors(lines: [Line]) -> List<(Line, Line)> {
   claim every i in 0..lines.size - 1 { result[i] == (lines[i], lines[i + 1]) }
 
   List.filled_by(max(lines.size - 1, 0), i => (lines[i], lines[i + 1]))
+}
+
+fn corners_between(stretches: [Line]) -> List<Corner> {
+  claim are_corners_between(result, stretches)
+
+  neighbors(stretches).filter_map(((left, right)) => left.corner_with(right))
 }
 
 fn doubtful_corners(stretches: [Line], survey: Survey) -> List<(Line, Line)> {

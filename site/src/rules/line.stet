@@ -71,19 +71,21 @@ pub fn Line.has(self, point: Point) -> Bool {
 
 pub fn Line.lies_along(self, other: Line) -> Bool { @has(other.left) and @has(other.right) }
 
+// The corner is on both lines, and has their slopes.
+pub spec fn Corner.joins(self, a: Line, b: Line) -> Bool {
+  a.crosses(b)
+    and @slope_in == min(a.climb(), b.climb())
+    and @slope_out == max(a.climb(), b.climb())
+    and @point.height == a.level_at(@point.position)
+    and @point.height == b.level_at(@point.position)
+}
+
 // Where two lines cross, if both have whole slopes and they cross at a whole position.
 pub fn Line.corner_with(self, other: Line) -> Corner? {
   claim if result is some(corner) { @has(corner.point) and other.has(corner.point) }
 
   // A corner has the lines' own slopes, so its weight is the difference between them.
-  claim if result is some(corner) {
-    @crosses(other)
-      and corner.slope_in == min(@climb(), other.climb())
-      and corner.slope_out == max(@climb(), other.climb())
-      and corner.point.height == @level_at(corner.point.position)
-      and corner.point.height == other.level_at(corner.point.position)
-  }
-
+  claim if result is some(corner) { corner.joins(self, other) }
   claim if result is some(corner) { corner.weight() == (@climb() - other.climb()).abs() }
 
   // No corner is missed.

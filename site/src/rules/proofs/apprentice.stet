@@ -266,3 +266,156 @@ proof fn crossing_is_worth_reading(
   prove has_step(lines, crossing, survey)
   prove survey.is_unread(crossing + 1)
 }
+
+spec fn are_corners_between(corners: [Corner], lines: [Line]) -> Bool {
+  (every corner in corners {
+    any i in 0..lines.size - 1 { corner.joins(lines[i], lines[i + 1]) }
+  })
+    and every i in 0..lines.size - 1 {
+      every at: Int {
+        if lines[i].crosses(lines[i + 1]) and lines[i].level_at(at) == lines[i + 1].level_at(at) {
+          any corner in corners { corner.point.position == at }
+        }
+      }
+    }
+}
+
+proof fn stretches_count_up(lines: [Line], from: Int, to: Int, chain: Chain, survey: Survey) {
+  require are_stretches(lines, chain, survey) and 0 <= from <= to < lines.size
+  decreases to - from
+  claim stretch_of(lines[to], chain) - stretch_of(lines[from], chain) >= to - from
+
+  if from < to { stretches_count_up(lines, from, to - 1, chain, survey) }
+}
+
+// With more lines than weights, there's no room for a stretch to have been skipped.
+proof fn has_every_stretch(lines: [Line], index: Int, chain: Chain, survey: Survey) {
+  require are_stretches(lines, chain, survey) and lines.size > chain.commission.weight_count
+  require 0 <= index < lines.size
+  claim stretch_of(lines[index], chain) == index
+
+  stretches_count_up(lines, 0, index, chain, survey)
+  stretches_count_up(lines, index, lines.size - 1, chain, survey)
+  convexity.stretches_at_hooks(chain)
+  convexity.steepens(chain, lines[lines.size - 1].left.position, chain.commission.span - 1)
+}
+
+// Somewhere before `end`, the weight hangs that begins this stretch.
+proof fn stretch_begins(chain: Chain, stretch: Int, end: Int) {
+  require 0 <= end < chain.commission.span and 0 < stretch <= stretch_after(chain, end)
+  claim any at in 1..end + 1 { begins(chain, stretch, at) }
+
+  convexity.stretches_at_hooks(chain)
+  convexity.bends_at(chain, end)
+  if stretch <= stretch_after(chain, end - 1) {
+    stretch_begins(chain, stretch, end - 1)
+  } else {
+    prove begins(chain, stretch, end)
+  }
+}
+
+spec fn begins(chain: Chain, stretch: Int, at: Int) -> Bool {
+  0 < at < chain.commission.span
+    and stretch_after(chain, at - 1) == stretch - 1
+    and stretch_after(chain, at) == stretch
+}
+
+// The lines of neighboring stretches meet at the weight between them.
+proof fn meet_at_their_kink(left: Line, right: Line, at: Int, chain: Chain) {
+  require runs_along(left, chain) and runs_along(right, chain)
+  require stretch_of(right, chain) == stretch_of(left, chain) + 1
+    and begins(chain, stretch_of(right, chain), at)
+  claim left.crosses(right) and left.level_at(at) == right.level_at(at)
+  claim every corner: Corner {
+    if corner.joins(left, right) { is_kink(corner, chain) }
+  }
+
+  (first, second) = (left.left.position, right.left.position)
+  later_is_steeper(left, right, chain)
+  lies_under(left, at, chain)
+  lies_under(right, at, chain)
+  convexity.bends_at(chain, at)
+  convexity.steepens(chain, min(first, at - 1), max(first, at - 1))
+  convexity.steepens(chain, min(second, at), max(second, at))
+  prove every corner: Corner {
+    if corner.joins(left, right) { corner.point.position == at }
+  } by {
+    gains_on(left, right, min(at, corner.point.position), max(at, corner.point.position))
+  }
+}
+
+proof fn corner_is_a_kink(corner: Corner, left: Line, right: Line, chain: Chain) {
+  require runs_along(left, chain) and runs_along(right, chain) and corner.joins(left, right)
+
+  spec stretch = stretch_of(right, chain)
+
+  require stretch == stretch_of(left, chain) + 1
+
+  claim is_kink(corner, chain)
+
+  stretch_begins(chain, stretch, right.left.position)
+  prove every at in 1..right.left.position + 1 {
+    if begins(chain, stretch, at) { is_kink(corner, chain) }
+  } by {
+    meet_at_their_kink(left, right, at, chain)
+  }
+}
+
+proof fn kink_has_a_corner(
+  lines: [Line],
+  corners: [Corner],
+  at: Int,
+  chain: Chain,
+  survey: Survey,
+) {
+  require are_stretches(lines, chain, survey) and lines.size > chain.commission.weight_count
+  require are_corners_between(corners, lines)
+    and 0 < at < chain.commission.span
+    and chain.weights[at] > 0
+  claim any corner in corners { corner.point.position == at }
+
+  before = stretch_after(chain, at - 1)
+  convexity.bends_at(chain, at)
+  convexity.stretches_at_hooks(chain)
+  convexity.steepens(chain, at, chain.commission.span - 1)
+  has_every_stretch(lines, before, chain, survey)
+  has_every_stretch(lines, before + 1, chain, survey)
+  meet_at_their_kink(lines[before], lines[before + 1], at, chain)
+}
+
+spec fn are_all_kinks(corners: [Corner], chain: Chain) -> Bool {
+  (every corner in corners { is_kink(corner, chain) }) and every at in 1..chain.commission.span {
+    if chain.weights[at] > 0 {
+      any corner in corners { corner.point.position == at }
+    }
+  }
+}
+
+proof fn all_stretches_give_all_kinks(
+  lines: [Line],
+  corners: [Corner],
+  chain: Chain,
+  survey: Survey,
+) {
+  require are_stretches(lines, chain, survey) and lines.size > chain.commission.weight_count
+  require are_corners_between(corners, lines)
+  claim are_all_kinks(corners, chain)
+
+  prove every corner in corners {
+    every i in 0..lines.size - 1 {
+      if corner.joins(lines[i], lines[i + 1]) { is_kink(corner, chain) }
+    }
+  } by {
+    has_every_stretch(lines, i, chain, survey)
+    has_every_stretch(lines, i + 1, chain, survey)
+    corner_is_a_kink(corner, lines[i], lines[i + 1], chain)
+  }
+
+  prove every at in 1..chain.commission.span {
+    if chain.weights[at] > 0 {
+      any corner in corners { corner.point.position == at }
+    }
+  } by {
+    kink_has_a_corner(lines, corners, at, chain, survey)
+  }
+}
