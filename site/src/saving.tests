@@ -101,3 +101,13 @@ test "a link opens the chain that's pinned for its number" {
   tab.visit("/?arch={puzzle.commission.name}&chain={puzzle.number}")
   expect tab.count(css("#stage.solved")) == 1
 }
+
+// Were it to pass over just the hidden chain itself, its choice would depend on that chain.
+test "New chain goes by the hooks, and always changes them" {
+  tab = open_tab("/")
+  for _ in 0..20 {
+    hooks = tab.texts(css(".pin"))
+    tab.click("New chain")
+    expect tab.texts(css(".pin")) != hooks
+  }
+}

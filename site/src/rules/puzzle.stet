@@ -24,6 +24,20 @@ pub fn Puzzle.chain(self) -> Chain {
   }
 }
 
+// Whether two puzzles look the same before the curtain is lifted. It tells nothing that's hidden.
+pub fn Puzzle.looks_like(self, other: Puzzle) -> Bool {
+  claim result == have_same_hooks(@chain(), other.chain())
+
+  Game(@chain()).survey == Game(other.chain()).survey
+}
+
+spec fn have_same_hooks(a: Chain, b: Chain) -> Bool {
+  span = a.commission.span
+  a.commission == b.commission
+    and a.heights[0] == b.heights[0]
+    and a.heights[span] == b.heights[span]
+}
+
 fn propose(commission: Commission, edit rng: Rng) -> Chain? {
   var weights = List<Kilograms>.filled(commission.span + 1, 0)
   for position in choose_positions(commission, edit rng) {

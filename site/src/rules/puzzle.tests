@@ -72,3 +72,15 @@ test "every one of the 5,994 puzzles keeps its chain" {
   )
   expect fingerprint(commission) == pinned
 }
+
+// New chain draws numbers until it finds one with other hooks that isn't among the 100 saved games.
+test "whatever the hooks, over half of a commission's puzzles have other ones" {
+  set_time_limit(120s)
+  commission = each(Commission.all)
+  var counts = Map<(Int, Int), Int>()
+  for number in 1..=999 {
+    counts.get_or_insert(Game(Puzzle { commission, number }.chain()).survey.hooks(), 0) += 1
+  }
+
+  expect counts.all((_, count) => count < 499)
+}

@@ -48,11 +48,12 @@ pub fn open_commission(commission: Commission) {
 }
 
 // The smallest commissions have fewer chains than numbers, so a new number alone isn't enough.
+// Other hooks make sure of another chain, without a look at the one that's hidden.
 pub fn open_new_chain(commission: Commission) {
   loop {
     candidate = Puzzle { commission, number: 1 + Random.below(chains_per_commission) }
     is_tried = @journal.attempts.any(earlier => earlier.puzzle == candidate)
-    if not is_tried and candidate.chain() != @puzzle.chain() { return open(candidate) }
+    if not is_tried and not candidate.looks_like(@puzzle) { return open(candidate) }
   }
 }
 
