@@ -16,6 +16,9 @@ import ./views/weights { CarriedWeight }
 
 const config = site.Config { base: "./" }
 
+// The gallery shows a monument's chain, so one is saved only with the stars that a win earns.
+claim before progress.save_monument(stars) { stars > 0 }
+
 view Page() {
   var is_helping = false
 

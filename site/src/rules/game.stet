@@ -1,4 +1,5 @@
-// One attempt at one chain. This is the only module that can see the chain before it's been named.
+// One attempt at one chain. The page gets its chain inside a Game, which gives it out only once
+// it's been named. package.stet rules out the other ways to get one.
 import ./chain { Chain, Kilograms, is_full_set }
 import ./cord { Cord, only_the_answer_fits }
 import ./survey { Survey }
@@ -30,16 +31,17 @@ pub fn Game.new(take chain: Chain) -> Game {
   Game { chain, survey: Survey { commission, heights } }
 }
 
-pub fn Game.replay(chain: Chain, moves: [Move]) -> Game {
-  claim result.chain == chain
-  claim result.is_solved == any move in moves { move == :name(chain.weights) }
+// The game as it stands once these moves have been played.
+pub fn Game.replay(self, moves: [Move]) -> Game {
+  claim result.chain == @chain
+  claim result.is_solved == (@is_solved or any move in moves { move == :name(@chain.weights) })
 
   // A saved game shows only the heights that its moves earned.
-  claim every at in 1..chain.commission.span {
-    result.survey.heights[at] is none or moves.has(:lift(at)) or result.corrections.has(at)
+  claim every at, known in result.survey.heights {
+    known == @survey.heights[at] or moves.has(:lift(at)) or result.corrections.has(at)
   }
 
-  var game = Game(chain)
+  var game = copy self
   for move in moves { game.play(move) }
   game
 }
@@ -56,6 +58,8 @@ pub fn Game.revealed(self) -> Chain? {
 pub fn Game.cost(self) -> Int { @survey.readings().size + @corrections.size + @hints }
 
 pub fn Game.stars(self) -> Int {
+  claim (result > 0) == @is_solved
+
   if not @is_solved { return 0 }
   over_par = @cost() - @survey.commission.par()
   if over_par <= 0 { 3 } else if over_par <= 3 { 2 } else { 1 }

@@ -1,5 +1,6 @@
 // What's kept between visits. A chain is never saved, since its puzzle always gives the same one.
 import json { Json }
+import ./chain { Chain }
 import ./commission { Commission }
 import ./game { Move }
 import ./puzzle { Puzzle }
@@ -9,6 +10,9 @@ const attempts_kept = 100
 
 pub data Attempt { puzzle: Puzzle, moves: List<Move> = [], sketch: Sketch = Sketch {} }
 pub data Monument { puzzle: Puzzle, stars: Int }
+
+// A monument is saved only for a game that's been won, so its chain is no secret.
+pub fn Monument.arch(self) -> Chain { @puzzle.chain() }
 
 // The attempt that was opened or changed most recently is last. There's at most one monument for
 // each commission, which is the best arch that's been built for it.

@@ -13,7 +13,8 @@ const least_gap = 2
 pub type ChainNumber = Int where 1 <= it <= chains_per_commission
 pub data Puzzle { commission: Commission, number: ChainNumber }
 
-// Draws chains from the puzzle's own random numbers, until one is fit to play.
+// Draws chains from the puzzle's own random numbers, until one is fit to play. package.stet keeps
+// this from the state and the views.
 pub fn Puzzle.chain(self) -> Chain {
   claim result.commission == @commission
 
@@ -24,11 +25,13 @@ pub fn Puzzle.chain(self) -> Chain {
   }
 }
 
+pub fn Puzzle.start(self) -> Game { Game(@chain()) }
+
 // Whether two puzzles look the same before the curtain is lifted. It tells nothing that's hidden.
 pub fn Puzzle.looks_like(self, other: Puzzle) -> Bool {
   claim result == have_same_hooks(@chain(), other.chain())
 
-  Game(@chain()).survey == Game(other.chain()).survey
+  @start().survey == other.start().survey
 }
 
 spec fn have_same_hooks(a: Chain, b: Chain) -> Bool {

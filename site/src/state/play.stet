@@ -4,7 +4,6 @@ import extra/undo { History }
 import ../rules/apprentice { Advice, advise }
 import ../rules/chain { Kilograms, is_full_set }
 import ../rules/cord { Cord }
-import ../rules/game { Game }
 import ../rules/line { Line }
 import ../rules/sketch { Sketch }
 import ../rules/survey { Point }
@@ -13,8 +12,8 @@ import ./progress
 live moves = progress.attempt.moves
 pub live sketch = progress.attempt.sketch
 
-live chain = progress.puzzle.chain()
-pub live game = Game.replay(@chain, @moves)
+live unplayed = progress.puzzle.start()
+pub live game = @unplayed.replay(@moves)
 pub live survey = @game.survey
 pub live commission = progress.puzzle.commission
 
@@ -117,7 +116,8 @@ pub fn name_weights() {
   cancel_line()
   progress.save_move(:name(@answer))
   if @correction is some(position) { move_cursor(position) }
-  if @game.is_solved { progress.save_monument(@game.stars()) }
+  played = @game
+  if played.is_solved { progress.save_monument(played.stars()) }
 }
 
 // The apprentice talks the player through their first gate for nothing.

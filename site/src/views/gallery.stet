@@ -2,7 +2,7 @@
 import ../drawing/masonry { standing_nodes }
 import ../drawing/projection { polyline }
 import ../rules/commission { Commission }
-import ../rules/puzzle { Puzzle }
+import ../rules/journal { Monument }
 import ../state/progress
 import ./wording { star_row }
 
@@ -29,7 +29,7 @@ view CommissionButton(commission: Commission) {
   >
     <svg viewBox="0 60 1000 480" aria-hidden="true">
       if @monument is some(built) {
-        <LittleArch puzzle={built.puzzle}/>
+        <LittleArch monument={built}/>
       } else {
         <path class="veil" d="M 80 300 H 920"/>
       }
@@ -43,6 +43,6 @@ view CommissionButton(commission: Commission) {
   </button>
 }
 
-view LittleArch(puzzle: Puzzle) {
-  <polyline points={polyline(standing_nodes(puzzle.chain()).map(node => node.place))}/>
+view LittleArch(monument: Monument) {
+  <polyline points={polyline(standing_nodes(monument.arch()).map(node => node.place))}/>
 }
