@@ -174,3 +174,31 @@ fn widest_gap(cord: Cord, chain: Chain) -> Int {
 
   widest
 }
+
+// Two games are the same in every field that other modules can read.
+spec fn Game.looks_like(self, other: Game) -> Bool {
+  @survey == other.survey
+    and @corrections == other.corrections
+    and @hints == other.hints
+    and @is_solved == other.is_solved
+}
+
+// The move reads where the two chains differ, or gives an answer that could be right.
+spec fn could_tell_apart(move: Move, game: Game, twin: Game) -> Bool {
+  match move {
+    :lift(at) => game.chain.heights.get(at) != twin.chain.heights.get(at)
+    :name(weights) => is_possible(weights, game.survey)
+    :ask_for_hint => false
+  }
+}
+
+// After any other move, two games that looked alike still do, whatever their chains. Nothing calls
+// this, which is here to be proved.
+pub fn keeps_its_secret(edit game: Game, edit twin: Game, move: Move) {
+  claim if (old game).looks_like(old twin) and not could_tell_apart(move, old game, old twin) {
+    game.looks_like(twin)
+  }
+
+  game.play(move)
+  twin.play(move)
+}
