@@ -55,7 +55,15 @@ pub fn Game.revealed(self) -> Chain? {
 }
 
 // A wrong answer costs two, since the reading that shows it up is counted as well.
-pub fn Game.cost(self) -> Int { @survey.readings().size + @corrections.size + @hints }
+pub fn Game.cost(self) -> Int {
+  // Every height that's known is paid for, apart from the two hooks'.
+  claim result
+    == @survey.heights[1..@survey.commission.span].count(known => known is not none)
+      + @corrections.size
+      + @hints
+
+  @survey.readings().size + @corrections.size + @hints
+}
 
 pub fn Game.stars(self) -> Int {
   claim (result > 0) == @is_solved

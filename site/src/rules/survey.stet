@@ -29,6 +29,7 @@ pub fn Survey.point_at(self, position: Int) -> Point? {
 // The hooks and the readings, from left to right.
 pub fn Survey.points(self) -> List<Point> {
   claim every point in result { @heights.get(point.position) == some(some(point.height)) }
+  claim result.size == @heights.count(known => known is not none)
   claim every at, known in @heights {
     known is none or any point in result { point.position == at }
   }
@@ -46,7 +47,11 @@ pub fn Survey.points(self) -> List<Point> {
 }
 
 pub fn Survey.readings(self) -> List<Point> {
-  @points().filter(point => @commission.is_between_hooks(point.position))
+  claim every point in result { @has_pin(point) and 0 < point.position < @commission.span }
+  claim result.size == @heights[1..@commission.span].count(known => known is not none)
+
+  points = @points()
+  points[1..points.size - 1]
 }
 
 // The heights of the left hook and the right one.
