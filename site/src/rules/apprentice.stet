@@ -60,6 +60,7 @@ spec fn is_kink(corner: Corner, chain: Chain) -> Bool {
     and corner.slope_out - corner.slope_in == chain.weights[at]
 }
 
+// What each hint tells the player about the chain. views/caption.stet has the words.
 spec fn is_true(advice: Advice, chain: Chain, survey: Survey, sketch: Sketch) -> Bool {
   match advice {
     :lift(position, purpose) => is_worth_reading(position, purpose, chain, survey)
@@ -120,9 +121,9 @@ pub fn next_reading(survey: Survey) -> (Int, Purpose)? {
     if not is_found { return (beside, :find_end_stretch) }
   }
 
-  prove any line in stretches { is_pinned_at(line, 0, survey) or not line.is_whole() }
-  prove any line in stretches { is_pinned_at(line, span, survey) or not line.is_whole() }
   doubtful = doubtful_corners(stretches, survey)
+
+  // A stretch is still missing, so neither `try` below gives up.
   prove every chain: Chain {
     if could_be(chain, survey) { not doubtful.is_empty() }
   } by {
@@ -163,9 +164,9 @@ fn known_stretches(survey: Survey) -> List<Line> {
   points = survey.points()
   var stretches = List<Line>()
   for i in 1..points.size {
-    invariant every known in stretches { is_certain(known, survey) }
+    // The pins vouch for each line, and no two lines are the same.
+    invariant are_distinct(stretches) and every known in stretches { is_certain(known, survey) }
     invariant every known in stretches { known.left.position < points[i - 1].position }
-    invariant are_distinct(stretches)
     invariant every at in 0..points[i - 1].position { has_step(stretches, at, survey) }
 
     line = Line { left: points[i - 1], right: points[i] }

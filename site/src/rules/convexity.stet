@@ -47,10 +47,7 @@ pub proof fn steepens(chain: Chain, from: Int, to: Int) {
       and chain.slope_after(from) < chain.slope_after(to)
   }
 
-  if from < to {
-    steepens(chain, from, to - 1)
-    bends_at(chain, to)
-  }
+  if from < to { steepens(chain, from, to - 1) }
 }
 
 // The chain never goes below the line of a stretch, and touches it only along that stretch.
@@ -65,8 +62,6 @@ pub proof fn stays_above(chain: Chain, start: Int, at: Int) {
   claim (chain.heights[at] == level)
     == (stretch_after(chain, at - 1) <= stretch_after(chain, start) <= stretch_after(chain, at))
 
-  stretches_at_hooks(chain)
-  if 0 < at < chain.commission.span { bends_at(chain, at) }
   if at > start {
     stays_above(chain, start, at - 1)
     steepens(chain, start, at - 1)
@@ -99,11 +94,8 @@ pub proof fn three_in_line(chain: Chain, line: Line, third: Point) {
   stays_above(chain, middle.position, third.position)
   first_gap = first.height - (middle.height - slope * before)
   third_gap = third.height - (middle.height + slope * after)
-  prove first_gap * after + third_gap * before == 0
-  prove first_gap >= 0 and third_gap >= 0
   both_are_zero(first_gap, after, third_gap, before)
   steepens(chain, first.position, middle.position)
-  prove middle.height - first.height == slope * before
   prove line.climb() == slope
 }
 

@@ -74,8 +74,9 @@ pub proof fn only_the_answer_fits(chain: Chain, survey: Survey, weights: [Kilogr
     chain.heights[at - 1] - 2 * chain.heights[at] + chain.heights[at + 1] == chain.weights[at]
   }
 
-  // The gap between the two bends only where their weights differ.
   gaps = range_list(0, span + 1).map(at => cord.scaled_heights[at] - chain.heights[at] * span)
+
+  // The gap between the two bends only where their weights differ.
   prove every at in 1..span {
     gaps[at - 1] - 2 * gaps[at] + gaps[at + 1] == (weights[at] - chain.weights[at]) * span
   }

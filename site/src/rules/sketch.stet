@@ -61,10 +61,6 @@ pub fn Sketch.corners(self, commission: Commission) -> List<Corner> {
 
   var corners = List<Corner>()
   for i, line in @lines {
-    invariant every done in 0..i {
-      has_crossings(corners, @lines[done], @lines[..done], commission)
-    }
-
     for j, earlier in @lines[..i] {
       invariant every done in 0..i {
         has_crossings(corners, @lines[done], @lines[..done], commission)

@@ -1,4 +1,6 @@
-// Why the apprentice is always right.
+// Why the apprentice is always right. First, her lines lie along different stretches. Second, while
+// a stretch is missing, two of them cross where a reading would tell her more. Last, once she has
+// more lines than there are weights, their corners are just the chain's kinks.
 part of apprentice
 
 // The line joins two neighboring pins, or has a third pin further along it.
@@ -52,8 +54,6 @@ proof fn certain_line_is_straight(line: Line, chain: Chain, survey: Survey) {
     convexity.three_in_line(chain, line, third)
   }
 
-  prove runs_along(line, chain)
-
   convexity.stays_above(chain, line.left.position, line.right.position)
   convexity.steepens(chain, line.left.position, line.right.position - 1)
 }
@@ -64,10 +64,7 @@ proof fn another_line_is_another_stretch(a: Line, b: Line, chain: Chain) {
   claim stretch_of(a, chain) < stretch_of(b, chain)
 
   convexity.steepens(chain, a.left.position, b.left.position)
-  convexity.bends_at(chain, b.left.position)
   convexity.stays_above(chain, a.left.position, b.left.position)
-  convexity.stays_above(chain, a.left.position, b.right.position)
-  convexity.stays_above(chain, b.left.position, b.right.position)
 }
 
 proof fn certain_lines_are_stretches(lines: [Line], chain: Chain, survey: Survey) {
@@ -124,7 +121,6 @@ proof fn lines_that_meet_are_neighbors(left: Line, right: Line, chain: Chain, su
   require meet_at_a_pin(left, right, survey)
   claim stretch_of(right, chain) <= stretch_of(left, chain) + 1
 
-  convexity.stretches_at_hooks(chain)
   prove every at in 0..survey.heights.size {
     if is_pinned_at(left, at, survey) and is_pinned_at(right, at, survey) {
       stretch_of(right, chain) <= stretch_of(left, chain) + 1
@@ -132,7 +128,6 @@ proof fn lines_that_meet_are_neighbors(left: Line, right: Line, chain: Chain, su
   } by {
     lies_under(left, at, chain)
     lies_under(right, at, chain)
-    if 0 < at < chain.commission.span { convexity.bends_at(chain, at) }
   }
 }
 
@@ -158,7 +153,6 @@ proof fn some_corner_is_unseen(lines: [Line], chain: Chain, survey: Survey) {
 
   claim any i in 0..lines.size - 1 { not meet_at_a_pin(lines[i], lines[i + 1], survey) }
 
-  convexity.stretches_at_hooks(chain)
   prove every line in lines {
     if is_pinned_at(line, 0, survey) { stretch_of(line, chain) == 0 }
   } by {
@@ -199,7 +193,6 @@ proof fn cross_between(left: Line, right: Line, crossing: Int, chain: Chain) {
   (first, last) = (left.left.position + 1, right.left.position)
   lies_under(right, first, chain)
   lies_under(left, last, chain)
-  gains_on(left, right, crossing, crossing + 1)
   if crossing < first { gains_on(left, right, crossing + 1, first) }
   if crossing > last { gains_on(left, right, last, crossing) }
 }
@@ -208,8 +201,6 @@ proof fn gains_on(slow: Line, fast: Line, from: Int, to: Int) {
   require slow.climb() < fast.climb() and from <= to
   claim fast.level_at(to) - slow.level_at(to)
     >= fast.level_at(from) - slow.level_at(from) + (to - from)
-
-  prove (fast.climb() - slow.climb()) * (to - from) >= to - from
 }
 
 proof fn later_is_steeper(left: Line, right: Line, chain: Chain) {
@@ -239,8 +230,6 @@ proof fn crossing_is_worth_reading(
   require left.crosses_near(right, crossing)
   claim is_next_reading(crossing, chain, survey)
 
-  prove cross_near((left, right), crossing, chain, survey)
-
   later_is_steeper(left, right, chain)
   cross_between(left, right, crossing, chain)
   if survey.heights[crossing] is none { return }
@@ -250,9 +239,7 @@ proof fn crossing_is_worth_reading(
   convexity.steepens(chain, crossing, right.left.position)
   convexity.bends_at(chain, crossing)
   lies_under(left, crossing, chain)
-  lies_under(right, crossing, chain)
   lies_under(right, crossing + 1, chain)
-  prove not (is_pinned_at(left, crossing, survey) and is_pinned_at(right, crossing, survey))
   prove stretch_of(left, chain) < stretch_after(chain, crossing) < stretch_of(right, chain)
 
   // None of the lines is on that stretch, so the next position can't have been read.
@@ -260,11 +247,9 @@ proof fn crossing_is_worth_reading(
     not (is_pinned_at(line, crossing, survey) and is_pinned_at(line, crossing + 1, survey))
   } by {
     lies_under(line, crossing, chain)
-    lies_under(line, crossing + 1, chain)
   }
 
   prove has_step(lines, crossing, survey)
-  prove survey.is_unread(crossing + 1)
 }
 
 spec fn are_corners_between(corners: [Corner], lines: [Line]) -> Bool {
@@ -297,7 +282,6 @@ proof fn has_every_stretch(lines: [Line], index: Int, chain: Chain, survey: Surv
   stretches_count_up(lines, 0, index, chain, survey)
   stretches_count_up(lines, index, lines.size - 1, chain, survey)
   convexity.stretches_at_hooks(chain)
-  convexity.steepens(chain, lines[lines.size - 1].left.position, chain.commission.span - 1)
 }
 
 // Somewhere before `end`, the weight hangs that begins this stretch.
@@ -305,13 +289,7 @@ proof fn stretch_begins(chain: Chain, stretch: Int, end: Int) {
   require 0 <= end < chain.commission.span and 0 < stretch <= stretch_after(chain, end)
   claim any at in 1..end + 1 { begins(chain, stretch, at) }
 
-  convexity.stretches_at_hooks(chain)
-  convexity.bends_at(chain, end)
-  if stretch <= stretch_after(chain, end - 1) {
-    stretch_begins(chain, stretch, end - 1)
-  } else {
-    prove begins(chain, stretch, end)
-  }
+  if stretch <= stretch_after(chain, end - 1) { stretch_begins(chain, stretch, end - 1) }
 }
 
 spec fn begins(chain: Chain, stretch: Int, at: Int) -> Bool {
@@ -334,7 +312,6 @@ proof fn meet_at_their_kink(left: Line, right: Line, at: Int, chain: Chain) {
   later_is_steeper(left, right, chain)
   lies_under(left, at, chain)
   lies_under(right, at, chain)
-  convexity.bends_at(chain, at)
   convexity.steepens(chain, min(first, at - 1), max(first, at - 1))
   convexity.steepens(chain, min(second, at), max(second, at))
   prove every corner: Corner {
@@ -375,9 +352,6 @@ proof fn kink_has_a_corner(
   claim any corner in corners { corner.point.position == at }
 
   before = stretch_after(chain, at - 1)
-  convexity.bends_at(chain, at)
-  convexity.stretches_at_hooks(chain)
-  convexity.steepens(chain, at, chain.commission.span - 1)
   has_every_stretch(lines, before, chain, survey)
   has_every_stretch(lines, before + 1, chain, survey)
   meet_at_their_kink(lines[before], lines[before + 1], at, chain)
@@ -407,7 +381,6 @@ proof fn all_stretches_give_all_kinks(
     }
   } by {
     has_every_stretch(lines, i, chain, survey)
-    has_every_stretch(lines, i + 1, chain, survey)
     corner_is_a_kink(corner, lines[i], lines[i + 1], chain)
   }
 

@@ -6,7 +6,6 @@ proof fn never_parallel(a: Line, b: Line, closing_speed: Int) {
   claim closing_speed == (a.climb() - b.climb()) * (run_of(a) * run_of(b)) and closing_speed != 0
 
   prove rise_of(a) == a.climb() * run_of(a) and rise_of(b) == b.climb() * run_of(b)
-  prove run_of(a) * run_of(b) > 0
 }
 
 spec fn run_of(line: Line) -> Int { line.right.position - line.left.position }
@@ -24,20 +23,13 @@ proof fn gap_closes(a: Line, b: Line, closing_speed: Int, gap: Int, steps: Int) 
 
   (runs, speed) = (run_of(a) * run_of(b), a.climb() - b.climb())
   lead = b.level_at(a.left.position) - a.left.height
-  prove rise_of(b) == b.climb() * run_of(b)
   prove gap == lead * runs and runs > 0
   whole_steps = steps.floor_div(closing_speed.abs())
   if speed > 0 {
-    prove closing_speed > 0
     common_factor_cancels(lead, speed, runs, whole_steps)
   } else {
-    prove closing_speed < 0
     common_factor_cancels(-lead, -speed, runs, whole_steps)
   }
-
-  near = a.left.position + whole_steps
-  prove a.level_at(near) - b.level_at(near) == speed * whole_steps - lead
-  prove a.level_at(near + 1) - b.level_at(near + 1) == speed * whole_steps + speed - lead
 }
 
 proof fn common_factor_cancels(above: Int, below: Int, factor: Int, quotient: Int) {
@@ -48,8 +40,4 @@ proof fn common_factor_cancels(above: Int, below: Int, factor: Int, quotient: In
 proof fn cross_once(a: Line, b: Line, near: Int, at: Int) {
   require a.crosses_near(b, near) and a.level_at(at) == b.level_at(at)
   claim at == near
-
-  speed = a.climb() - b.climb()
-  prove a.level_at(near) - b.level_at(near) == speed * (near - at)
-  prove a.level_at(near + 1) - b.level_at(near + 1) == speed * (near - at) + speed
 }
