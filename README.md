@@ -30,45 +30,74 @@ to play" lists the keys.
 
 The browser keeps your last 100 games, and your best arch for each commission. The address names
 the chain, so it can be sent to a friend. Each commission has 999 numbers, though the small ones
-repeat: the Gate has only about two dozen different chains.
+repeat: the Gate has only about two dozen different chains. New chain always gives one whose hooks
+are at other heights than the last.
 
 ## The rules that it keeps
 
-These are proved for every call that returns. The claims are in site/src/rules.
+These are proved for every call that returns, so a panic or an endless loop isn't ruled out. The
+claims are in site/src/rules.
 
 | Rule | What's proved | Where |
 |-|-|-|
 | Whole weights at whole positions, in balance | At every position between the hooks, the pulls of the two sides hold up exactly the weight there. So the chain is straight where nothing hangs. | chain.stet |
 | No kink is too slight to read | One step past any kink, the chain is at least two marks of the ruler off its old line. | chain.stet |
-| Every height comes from one unchanging chain | No move changes the chain or an earlier reading, every reading is the chain's height, and lifting the curtain in one place gives no height elsewhere. | game.stet |
-| The arch is earned | A game is won by naming exactly the chain's weights and positions, and in no other way. Only then does it give out its chain. | game.stet |
+| Every height comes from one unchanging chain | No move changes the chain or an earlier reading, and every reading is the chain's height. | game.stet |
+| A move shows only what's paid for | A lift shows the height there and no other, and a hint shows none. A wrong answer that fits the readings shows one new height, where it's furthest out. Any other wrong answer shows nothing and is free. The cost is the number of readings, hints and wrong answers that fitted. | game.stet |
+| A game keeps its secret | Two games that look alike still do after the same move, whatever their chains, unless it reads where they differ or gives an answer that fits the readings. | game.stet |
+| The arch is earned | A game is won by naming exactly the chain's weights and positions, and in no other way. Only then does it give out its chain, or earn a star. | game.stet |
 | A refusal is fair | Only the right answer fits every height, and after any other full answer the player has a reading that rules it out. | cord.stet, game.stet |
-| Lines never snap to anything hidden | A line's end is a hook, a reading, a corner of the player's own lines, or the nearest mark of the ruler. The code that snaps is never given the chain. | snap.stet |
+| A corner gives its weight | Two lines have a corner just when they have whole slopes and cross at a whole position. It has their slopes, and its weight is the difference. A sketch has each such corner that's on the curtain, and none that its lines don't make. | line.stet, sketch.stet |
+| The hints are true | Each is true of every chain that fits the readings. The chain is straight where a hint says so, and has the kink, slopes and weight that one gives. A hinted tassel is unread, two stretches' lines do cross there if it says so, and a corner that's said to be cut is cut by a third stretch. The hint to name the weights comes only when they're right. | apprentice.stet |
+| Lines never snap to anything hidden | A line's end is a hook, a reading, a corner of the player's own lines, or a mark that depends only on the pointer and the commission. The code that snaps is never given the chain. | snap.stet |
+
+It's also proved that the page saves an arch for the gallery only with a star (app.stet), which
+rests on Stet's experimental model of a page.
+
+The compiler checks the `only` lines of package.stet, which keep `Puzzle.chain` from the state and
+the views. Two of their modules could still peek, and it's only tested that they don't:
+state/play.stet, which replays the saved moves, and views/gallery.stet, which draws the arches that
+have been won.
 
 These are only tested.
 
 - All 5,994 puzzles have a chain, which matches a textbook calculation in newtons and meters,
   clears the floor, and turns by over 8° at each kink.
-- The hints use only the readings. On sampled puzzles they solve a fresh game in par, and finish a
-  muddled one. The generator rejects any chain for which they'd need more readings than par.
-- Finding the corners and the nearest pin, the score, and saving.
+- All 5,994 chains are pinned by digests, in native code. Twelve are checked in the page too, as is
+  a game in the first version's saved form. `stet test --js` checks all of them as JavaScript.
+- Until the win, the page says, draws, snaps and saves the same for two chains with the same hooks
+  and readings, apart from the puzzle's number. That's tried on one pair of Footbridges. New chain
+  goes by the hooks alone.
+- The hints' words are true of the hidden chain, from the start of every puzzle, after any readings
+  of any Gate, and in sampled muddled games. That includes "a stretch that you haven't found", which
+  isn't in the proof.
+- On sampled puzzles the hints solve a fresh game in par, and finish a muddled one. The generator
+  rejects any chain for which they'd need more readings than par.
+- Finding the nearest pin or ruler mark, how many stars a win earns, and saving.
 - On sampled puzzles, the stones cover the overturned chain with no gaps or overlaps.
-- All that the page draws, and what its controls do, including interrupted drags and two tabs. The
-  finale's last frame is tested, and the frames before it were only looked at.
+- That the page gives the rules the right game and sketch, all that it draws, and what its controls
+  do, including interrupted drags and two tabs. The finale's last frame is tested, and the frames
+  before it were only looked at.
 
-The chain is worked out in the browser, so someone with a debugger can find it.
+A link's number, and the numbers, weights and lines of a saved game, are checked against their types
+at run time, as they're read.
+
+A wrong answer tells a little more than a reading does, since the hidden chain decides where it's
+shown up. The gallery goes on showing an arch after its game has been forgotten. And the chain is
+worked out in the browser, so someone with a debugger can find it.
 
 ## The code
 
 | In site/src | What it has |
 |-|-|
 | rules/ | The chain, the generator, the game, the lines and the hints, with no vars or views |
+| rules/proofs/, rules/convexity.stet | The lemmas behind the claims about corners and hints |
 | drawing/ | The geometry of the stage, the slope tags and the stones |
 | state/ | The open puzzle, the saved journal, and what the pointer and the keys are doing |
 | views/ | The markup, with a style sheet beside each file |
 
 Saved games and links hold a puzzle's number and not its chain, so a change to the generator, or to
-the hints that it consults, changes what they open.
+the hints that it consults, can change what they open. A test fails if any chain changes.
 
 The page uses Stet's look, icons, dialog, toasts, tooltips, shortcuts and undo. It leaves out
 extra/data_table, since the notebook's entries are a few buttons that have to fit beside the stage,

@@ -4,7 +4,8 @@ stet 56 sha384:658c0ceddce032c2ec93ad0d6c2df790ca35b82e3f3ce2910de0543e517042ed5
 limits site
   may connect to self
 
-  // No view or handler can get at a chain that hasn't been won, or try out moves on one to peek.
+  // These are the ways to get a chain, or to try moves on one. Each is kept to the one module that
+  // needs it, and twins.tests checks that those don't peek.
   only site/src/rules/journal may use site/src/rules/puzzle.Puzzle.chain
   only site/src/views/gallery may use site/src/rules/journal.Monument.arch
   only site/src/state/progress may use site/src/rules/journal.Journal.build

@@ -94,6 +94,7 @@ test "a game that the first version saved opens as it was left" {
 
 // The chains are pinned by a test that runs as native code, but the page runs as JavaScript.
 test "a link opens the chain that's pinned for its number" {
+  set_time_limit(120s)
   puzzle = Puzzle { commission: each(Commission.all), number: each(1, 999) }
   won = Attempt { puzzle, moves: [:name(puzzle.chain().weights)] }
   tab = open_blank_tab()

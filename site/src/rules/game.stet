@@ -1,5 +1,5 @@
 // One attempt at one chain. The page gets its chain inside a Game, which gives it out only once
-// it's been named. package.stet rules out the other ways to get one.
+// it's been named. package.stet limits the other ways to get one.
 import ./chain { Chain, Kilograms, is_full_set }
 import ./cord { Cord, only_the_answer_fits }
 import ./survey { Survey }
