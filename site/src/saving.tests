@@ -112,3 +112,13 @@ test "New chain goes by the hooks, and always changes them" {
     expect tab.texts(css(".pin")) != hooks
   }
 }
+
+test "leafing through new chains forgets no game" {
+  set_time_limit(120s)
+  tab = open_footbridge()
+  tab.click("Lift here")
+  tab.click("Gate")
+  for _ in 0..100 { tab.click("New chain") }
+  tab.click("Footbridge")
+  expect tab.texts(css(".pin")) == ["40", "35", "38"]
+}
