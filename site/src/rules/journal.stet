@@ -11,6 +11,9 @@ const attempts_kept = 100
 pub data Attempt { puzzle: Puzzle, moves: List<Move> = [], sketch: Sketch = Sketch {} }
 pub data Monument { puzzle: Puzzle, stars: Int }
 
+// Whether it has anything of the player's, and hasn't just been opened.
+fn Attempt.is_begun(self) -> Bool { self != Attempt { puzzle: @puzzle } }
+
 // A monument is saved only for a game that's been won, so its chain is no secret.
 pub fn Monument.arch(self) -> Chain { @puzzle.chain() }
 
@@ -24,6 +27,13 @@ pub fn Journal.attempt_at(self, puzzle: Puzzle) -> Attempt {
 }
 
 pub fn Journal.amend(edit self, puzzle: Puzzle, change: fn(edit Attempt)) {
+  // No other game is changed or forgotten, except to make room for 100 that have been begun.
+  claim every other in old @attempts {
+    if other.puzzle != puzzle and other.is_begun() {
+      @attempts.has(other) or @attempts.count(kept => kept.is_begun()) >= 100
+    }
+  }
+
   var attempt = @attempt_at(puzzle)
   change(edit attempt)
   @attempts.retain(other => other.puzzle != puzzle)
