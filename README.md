@@ -28,10 +28,11 @@ reading or a hint costs 1, and a hint lasts until your next reading or answer. A
 up to three over earns two. Lines and weights are free and can be undone, but readings can't. "How
 to play" lists the keys.
 
-The browser keeps your last 100 games, and your best arch for each commission. The address names
-the chain, so it can be sent to a friend. Each commission has 999 numbers, though the small ones
-repeat: the Gate has only about two dozen different chains. New chain always gives one whose hooks
-are at other heights than the last.
+The browser keeps the last 100 games that you've begun, and your best arch for each commission.
+
+The address names the chain, so it can be sent to a friend. Each commission has 999 numbers, though
+the small ones repeat: the Gate has only about two dozen different chains. New chain always gives
+one whose hooks are at other heights than the last.
 
 ## The rules that it keeps
 
@@ -50,6 +51,7 @@ claims are in site/src/rules.
 | A corner gives its weight | Two lines have a corner just when they have whole slopes and cross at a whole position. It has their slopes, and its weight is the difference. A sketch has each such corner that's on the curtain, and none that its lines don't make. | line.stet, sketch.stet |
 | The hints are true | Each is true of every chain that fits the readings. The chain is straight where a hint says so, and has the kink, slopes and weight that one gives. A hinted tassel is unread, two stretches' lines do cross there if it says so, and a corner that's said to be cut is cut by a third stretch. The hint to name the weights comes only when they're right. | apprentice.stet |
 | Lines never snap to anything hidden | A line's end is a hook, a reading, a corner of the player's own lines, or a mark that depends only on the pointer and the commission. The code that snaps is never given the chain. | snap.stet |
+| Games are kept | Opening or changing one game leaves every other that's been begun in the journal as it was, unless 100 begun games remain. That the oldest is then the one to go is only tested. | journal.stet |
 
 It's also proved that the page saves an arch for the gallery only with a star (app.stet), which
 rests on Stet's experimental model of a page.

@@ -37,8 +37,14 @@ pub fn Journal.amend(edit self, puzzle: Puzzle, change: fn(edit Attempt)) {
   var attempt = @attempt_at(puzzle)
   change(edit attempt)
   @attempts.retain(other => other.puzzle != puzzle)
+
+  // A chain that was only opened is kept just while it's the latest for its commission.
+  @attempts.retain(other => other.is_begun() or other.puzzle.commission != puzzle.commission)
   @attempts.push(attempt)
-  if @attempts.size > attempts_kept { @attempts.remove_range(0, @attempts.size - attempts_kept) }
+  if @attempts.count(kept => kept.is_begun()) > attempts_kept {
+    oldest = @attempts.find_where(kept => kept.is_begun()) else panic("some were just counted")
+    _ = @attempts.remove(oldest)
+  }
 }
 
 pub fn Journal.latest_for(self, commission: Commission) -> Puzzle? {
