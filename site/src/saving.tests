@@ -46,6 +46,16 @@ test "Back undoes an accidental New chain" {
   expect tab.texts(css(".pin")) == ["40", "35", "38"]
 }
 
+test "a game that Back returned to is the one that its commission opens" {
+  tab = open_footbridge()
+  tab.click("Lift here")
+  tab.click("New chain")
+  tab.back()
+  tab.click("Citadel")
+  tab.click("Footbridge")
+  expect tab.texts(css(".pin")) == ["40", "35", "38"]
+}
+
 test "two tabs on one chain share their readings" {
   (first, second) = (open_footbridge(), open_footbridge())
   second.click("Move right")
