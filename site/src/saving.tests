@@ -56,6 +56,33 @@ test "a game that Back returned to is the one that its commission opens" {
   expect tab.texts(css(".pin")) == ["40", "35", "38"]
 }
 
+test "however a begun game was reached, its commission and the next visit return to it" {
+  tab = open_footbridge()
+  tab.click("Lift here")
+  tab.click("New chain")
+  tab.click("Hang 3 kg")
+  tab.click("New chain")
+  match each("back", "back twice", "forward", "link") {
+    "back" => tab.back()
+    "back twice" => for _ in 0..2 { tab.back() }
+    "forward" => {
+      for _ in 0..2 { tab.back() }
+      tab.forward()
+    }
+    else => tab.visit("/?arch=footbridge&chain=1")
+  }
+
+  left_at = tab.address()
+  if each(true, false) {
+    tab.click("Citadel")
+    tab.click("Footbridge")
+  } else {
+    tab.visit("/")
+  }
+
+  expect tab.address() == left_at
+}
+
 test "two tabs on one chain share their readings" {
   (first, second) = (open_footbridge(), open_footbridge())
   second.click("Move right")
