@@ -28,7 +28,8 @@ reading or a hint costs 1, and a hint lasts until your next reading or answer. A
 up to three over earns two. Lines and weights are free and can be undone, but readings can't. "How
 to play" lists the keys.
 
-The browser keeps the last 100 games that you've begun, and your best arch for each commission.
+The browser keeps the last 100 games that you've begun, and your best arch for each commission. A
+commission's button returns to the one of its games that you last had open.
 
 The address names the chain, so it can be sent to a friend. Each commission has 999 numbers, though
 the small ones repeat: the Gate has only about two dozen different chains. New chain always gives

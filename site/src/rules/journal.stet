@@ -22,6 +22,10 @@ pub fn Monument.arch(self) -> Chain { @puzzle.chain() }
 pub data Journal { attempts: List<Attempt> = [], monuments: List<Monument> = [] }
 Journal is Json
 
+pub fn Journal.has(self, puzzle: Puzzle) -> Bool {
+  @attempts.any(attempt => attempt.puzzle == puzzle)
+}
+
 pub fn Journal.attempt_at(self, puzzle: Puzzle) -> Attempt {
   @attempts.last_where(attempt => attempt.puzzle == puzzle) else Attempt { puzzle }
 }

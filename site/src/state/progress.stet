@@ -32,8 +32,18 @@ task show_puzzle_in_address {
   if puzzle_in_address() is none { router.replace(address_of(@resumed)) }
 }
 
+// Back, Forward and a link open a game too. A link to a new chain isn't noted until it's played, so
+// a look at a friend's doesn't take the place of the player's own.
+task note_each_return {
+  restart on @puzzle
+
+  if @journal.has(@puzzle) { note_opening(@puzzle) }
+}
+
+fn note_opening(opened: Puzzle) { @saved.change(it => it.amend(opened, _ => {})) }
+
 fn open(wanted: Puzzle) {
-  @saved.change(it => it.amend(wanted, _ => {}))
+  note_opening(wanted)
   router.push(address_of(wanted))
 }
 
@@ -52,8 +62,7 @@ pub fn open_commission(commission: Commission) {
 pub fn open_new_chain(commission: Commission) {
   loop {
     candidate = Puzzle { commission, number: 1 + Random.below(chains_per_commission) }
-    is_tried = @journal.attempts.any(earlier => earlier.puzzle == candidate)
-    if not is_tried and not candidate.looks_like(@puzzle) { return open(candidate) }
+    if not @journal.has(candidate) and not candidate.looks_like(@puzzle) { return open(candidate) }
   }
 }
 
