@@ -1,4 +1,4 @@
-import test_tabs { css, role }
+import test_tabs { css, open_tab, role }
 import ./app
 import ./player { open_footbridge, point_to, slopes, weights }
 
@@ -37,6 +37,15 @@ test "Undo doesn't reach past another tab's work, or into another puzzle" {
   tab.click("Hang 3 kg")
   tab.click("Citadel")
   expect tab.is_disabled("Undo")
+}
+
+test "Undo outlasts a reading of another chain in another tab" {
+  (tab, other) = (open_footbridge(), open_tab("/?arch=citadel&chain=1"))
+  tab.click("Hang 3 kg")
+  tab.click("Take off the 3 kg at 1")
+  other.click("Lift here")
+  tab.press("ctrl+z")
+  expect weights(tab) == ["3 kg at 1"]
 }
 
 test "Escape drops a line in the middle of a drag" {
