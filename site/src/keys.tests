@@ -48,6 +48,15 @@ test "Undo outlasts a reading of another chain in another tab" {
   expect weights(tab) == ["3 kg at 1"]
 }
 
+test "whatever another tab does, Undo is lost just if that changes this sketch" {
+  (tab, other) = (open_footbridge(), open_footbridge())
+  tab.click("Hang 3 kg")
+  other.click(each("Footbridge", "Citadel", "New chain"))
+  other.click(each("Lift here", "Hint (+1)", "Hang 3 kg", "Hang 5 kg"))
+  other.reload()
+  expect tab.is_enabled("Undo") == (weights(tab) == ["3 kg at 1"])
+}
+
 test "Escape drops a line in the middle of a drag" {
   tab = open_footbridge()
   point_to(tab, 0.0, 40.0)
