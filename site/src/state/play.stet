@@ -19,28 +19,36 @@ pub live commission = progress.puzzle.commission
 
 pub var history = History<Sketch>.new()
 
+// The puzzle and the sketch that the history leads up to.
+var last_saved = (progress.puzzle, @sketch)
+
 // Undo mustn't bring back another puzzle's sketch, or wipe out another tab's work.
 task forget_history {
-  restart on progress.puzzle, progress.outside_changes
+  restart on progress.puzzle, @sketch
 
-  @history.clear()
+  if (progress.puzzle, @sketch) != @last_saved { @history.clear() }
+}
+
+fn save_sketch(changed: Sketch) {
+  @last_saved = (progress.puzzle, changed)
+  progress.save_sketch(changed)
 }
 
 fn change_sketch(change: fn(edit Sketch)) {
   if @game.is_solved { return }
   var changed = copy @sketch
   @history.change(edit changed, change)
-  progress.save_sketch(changed)
+  save_sketch(changed)
 }
 
 pub fn undo_change() {
   var earlier = copy @sketch
-  if not @game.is_solved and @history.undo(edit earlier) { progress.save_sketch(earlier) }
+  if not @game.is_solved and @history.undo(edit earlier) { save_sketch(earlier) }
 }
 
 pub fn redo_change() {
   var later = copy @sketch
-  if not @game.is_solved and @history.redo(edit later) { progress.save_sketch(later) }
+  if not @game.is_solved and @history.redo(edit later) { save_sketch(later) }
 }
 
 // The position that the plumb line is at, which is where the buttons and the keys act.

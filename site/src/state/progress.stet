@@ -10,10 +10,7 @@ import ../rules/sketch { Sketch }
 // Its one weight is off center, so it can't be found by symmetry.
 const first_puzzle = Puzzle { commission: :gate, number: 4 }
 
-// How many times another tab has saved.
-pub var outside_changes = 0
-
-live saved = storage.slot("journal", Journal {}, on.outside_change: @outside_changes += 1)
+live saved = storage.slot("journal", Journal {})
 pub live journal = @saved.value
 
 var resumed = @journal.attempts.last()?.puzzle else first_puzzle
