@@ -57,3 +57,14 @@ test "a hung weight stays when it's clicked, moves when it's dragged, and goes i
   tab.pointer_up()
   expect weights(tab).is_empty()
 }
+
+test "a weight that's undone in the middle of its drag isn't left floating" {
+  tab = open_footbridge()
+  hang(tab, 5, 3)
+  point_to(tab, 3.0, 1.5)
+  tab.pointer_down()
+  point_to(tab, 6.0, 10.0)
+  tab.press("ctrl+z")
+  tab.pointer_up()
+  expect tab.count(css(".carried")) == 0 and weights(tab).is_empty()
+}
