@@ -1,4 +1,4 @@
-import test_tabs { BrowserTab, css }
+import test_tabs { BrowserTab, css, wait }
 import ./app
 import ./player { click_at, hang, open_footbridge, point_to, stage, weights, x_of, y_of }
 
@@ -67,4 +67,19 @@ test "a weight that's undone in the middle of its drag isn't left floating" {
   tab.press("ctrl+z")
   tab.pointer_up()
   expect tab.count(css(".carried")) == 0 and weights(tab).is_empty()
+}
+
+test "no drag outlasts its release, whatever happens to the game meanwhile" {
+  set_time_limit(240s)
+  (other, tab) = (open_footbridge(), open_footbridge())
+  hang(tab, 6, 11)
+  hang(tab, 4, 4)
+  wait(1s)
+  tab.hover(each("Hang 7 kg", css(".guess text", text: "4")))
+  tab.pointer_down()
+  point_to(tab, 8.0, 30.0)
+  expect tab.count(css(".carried")) == 1
+  other.click(each("Take off the 4 kg at 4", "Take off the 6 kg at 11", "Name the weights"))
+  tab.pointer_up()
+  expect tab.count(css(".carried")) == 0
 }
