@@ -19,8 +19,9 @@ pub data Carry {
 pub var carry: Carry? = none
 var was_dragged = false
 
-task put_back_for_each_puzzle {
-  restart on progress.puzzle
+// Any change to the game may remove the element that would hear the drag's end.
+task put_back_on_each_change {
+  restart on progress.attempt
 
   put_back()
 }
