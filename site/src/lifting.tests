@@ -1,6 +1,6 @@
 import test_tabs { css }
 import ./app
-import ./player { click_at, open_footbridge, point_to, pull_tassels, stage, x_of, y_of }
+import ./player { click_at, open_footbridge, point_to, press_at, pull_tassels, stage, x_of, y_of }
 
 with test_tabs
 
@@ -50,4 +50,14 @@ test "the tassel's number, the plumb line and the opening all line up with the p
   expect tab.attribute(css(".tassel.read", text: "2"), "transform") == "translate(185 505)"
   expect tab.attribute(css(".plumb-line"), "d") == "M 185 0 V 505"
   expect tab.attribute(css("[transform='translate(185 505)'] .rod"), "d") == "M 0 0 V -315"
+}
+
+test "a double click on the way to the next commission spends none of its readings" {
+  tab = open_footbridge()
+  tab.resize(360, 700)
+  press_at(tab, 4, "4")
+  press_at(tab, 11, "6")
+  tab.click("Name the weights")
+  tab.double_click("On to the Cloister")
+  expect tab.texts(css(".score p")) == ["Cost 0 Par 6", "0 readings"]
 }

@@ -35,6 +35,15 @@ pub fn drag_line(tab: BrowserTab, from: (F64, F64), to: (F64, F64)) {
   tab.pointer_up()
 }
 
+pub fn press_at(tab: BrowserTab, position: Int, key: Str) {
+  cursor = tab.texts(css("output b"))[0].to_int() else panic("the plumb line has no position")
+  for _ in 0..(position - cursor).abs() {
+    tab.press(if position < cursor { "left" } else { "right" })
+  }
+
+  tab.press(key)
+}
+
 pub fn slopes(tab: BrowserTab) -> List<Text> { tab.texts(css(".lines li")) }
 
 pub fn hang(tab: BrowserTab, weight: Int, position: Int) {

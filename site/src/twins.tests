@@ -7,7 +7,7 @@
 import random { Rng }
 import test_tabs { BrowserTab, css, open_tab }
 import ./app
-import ./player { click_at, drag_line, hang, point_to, pull_tassels }
+import ./player { click_at, drag_line, hang, point_to, press_at, pull_tassels }
 
 with test_tabs
 
@@ -46,15 +46,6 @@ fn markup(tab: BrowserTab, path: Str, names: [Text]) -> List<Text> {
   }
 
   found
-}
-
-fn press_at(tab: BrowserTab, position: Int, key: Str) {
-  cursor = tab.texts(css("output b"))[0].to_int() else panic("the plumb line has no position")
-  for _ in 0..(position - cursor).abs() {
-    tab.press(if position < cursor { "left" } else { "right" })
-  }
-
-  tab.press(key)
 }
 
 type Step = read(Int) | pick_pin(Int) | hang(position: Int, weight: Int) | hint | undo | reload
