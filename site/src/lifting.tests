@@ -61,3 +61,21 @@ test "a double click on the way to the next commission spends none of its readin
   tab.double_click("On to the Cloister")
   expect tab.texts(css(".score p")) == ["Cost 0 Par 6", "0 readings"]
 }
+
+// These are the buttons that scroll, each with the y in the window to which it brings the tassels.
+test "no double click pulls a tassel that its first half brought under the pointer" {
+  set_time_limit(240s)
+  (button, y, cost) = each(("Name the weights", 297.0, 2), ("On to the Cloister", 425.0, 0))
+  tab = open_footbridge()
+  tab.resize(390, 500)
+  press_at(tab, 11, "6")
+  press_at(tab, 4, if button == "Name the weights" { "5" } else { "4" })
+  if button != "Name the weights" { tab.click("Name the weights") }
+  box = tab.bounding_box(button)
+  tab.scroll_by(css("html"), 0.0, box.y + box.height / 2.0 - y)
+  tab.point_at(button, box.width * each(0.4, 0.8), box.height / 2.0)
+  tab.double_click(button)
+  tassel = tab.bounding_box(css(".tassel.chosen"))
+  expect tassel.y < y < tassel.y + tassel.height
+  expect tab.texts(css(".total b")) == ["Cost {cost}"]
+}
