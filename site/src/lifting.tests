@@ -52,6 +52,13 @@ test "the tassel's number, the plumb line and the opening all line up with the p
   expect tab.attribute(css("[transform='translate(185 505)'] .rod"), "d") == "M 0 0 V -315"
 }
 
+test "a double click on a tassel itself pulls it" {
+  tab = open_footbridge()
+  point_to(tab, 8.0, -2.0)
+  tab.double_click(stage())
+  expect tab.texts(css(".pin")) == ["40", "16", "38"]
+}
+
 test "a double click on the way to the next commission spends none of its readings" {
   tab = open_footbridge()
   tab.resize(360, 700)

@@ -25,6 +25,7 @@ pub view Stage() {
     aria-label={@description}
     class.solved={play.game.is_solved}
     on.pointerdown={pointer.press(event)}
+    on.mousedown={pointer.ignore_repeated_pull(event)}
     on.pointermove={pointer.move(event)}
     on.pointerup={pointer.release(event)}
     on.pointerleave={pointer.leave()}
