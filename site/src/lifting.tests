@@ -1,6 +1,8 @@
 import test_tabs { css }
 import ./app
-import ./player { click_at, open_footbridge, point_to, press_at, pull_tassels, stage, x_of, y_of }
+import ./player {
+  click_at, drag_line, open_footbridge, point_to, press_at, pull_tassels, stage, x_of, y_of,
+}
 
 with test_tabs
 
@@ -85,4 +87,14 @@ test "no double click pulls a tassel that its first half brought under the point
   tassel = tab.bounding_box(css(".tassel.chosen"))
   expect tassel.y < y < tassel.y + tassel.height
   expect tab.texts(css(".total b")) == ["Cost {cost}"]
+}
+
+test "a click on a corner at the hem spends no reading" {
+  tab = open_footbridge()
+  pull_tassels(tab, [10])
+  drag_line(tab, (0.0, 40.0), (4.0, 20.0))
+  drag_line(tab, (10.0, 14.0), (9.0, 7.0))
+  expect tab.attribute(css(".corner"), "transform") == "translate(500.0,505.0)"
+  click_at(tab, 8.0, -0.2)
+  expect tab.texts(css(".total b")) == ["Cost 1"]
 }
