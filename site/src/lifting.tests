@@ -1,8 +1,13 @@
-import test_tabs { css }
+import json
+import test_tabs { css, open_tab }
 import ./app
 import ./player {
   click_at, drag_line, open_footbridge, point_to, press_at, pull_tassels, stage, x_of, y_of,
 }
+import ./rules/examples { line_through }
+import ./rules/journal { Attempt, Journal }
+import ./rules/puzzle { Puzzle }
+import ./rules/sketch { Sketch }
 
 with test_tabs
 
@@ -97,4 +102,26 @@ test "a click on a corner at the hem spends no reading" {
   expect tab.attribute(css(".corner"), "transform") == "translate(500.0,505.0)"
   click_at(tab, 8.0, -0.2)
   expect tab.texts(css(".total b")) == ["Cost 1"]
+}
+
+test "every part of a corner's diamond is the corner, at the largest scale and the smallest" {
+  set_time_limit(240s)
+  puzzle = Puzzle { commission: each(:gate, :cathedral), number: 1 }
+  tab = open_tab("/?arch={puzzle.commission.name}&chain=1")
+  for height in reverse 0..=3 {
+    lines = [-1, 1].map(slope => line_through((6, height), (6 + slope, height + 1)))
+    attempt = Attempt { puzzle, sketch: Sketch { lines } }
+    tab.store(:local, "journal", json.encode(Journal { attempts: [attempt] }))
+    (box, frame) = (tab.bounding_box(css(".corner")), tab.bounding_box(stage()))
+    for (across, down) in [(0.5, 0.1), (0.2, 0.6), (0.8, 0.6), (0.5, 0.9)] {
+      (x, y) = (box.x + box.width * across - frame.x, box.y + box.height * down - frame.y)
+      tab.point_at(stage(), x * 1000.0 / frame.width, y * 1000.0 / frame.width)
+      tab.pointer_down()
+      tab.pointer_up()
+      expect tab.texts(css("output, .total b")) == ["Position 6", "Cost 0"]
+    }
+  }
+
+  tab.click(css(".tassel.chosen path"))
+  expect tab.is_visible("Cost 1")
 }
