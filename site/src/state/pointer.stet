@@ -8,6 +8,9 @@ import ./progress
 // A press that strays by fewer pixels than this is still a click.
 pub const drag_threshold = 7.0
 
+// How far a corner's diamond reaches in the drawing, with its outline.
+const corner_radius = 11.0
+
 type Gesture = moving_cursor | pulling_tassel(position: Int) | holding_pin(Point) | ruling
 
 // Only the first pointer to go down is followed.
@@ -52,8 +55,11 @@ fn is_on_stage(event: PointerEvent) -> Bool {
   0.0 <= event.x <= event.width and 0.0 <= event.y <= event.height
 }
 
-// The tassels hang under the hem, one for each position between the hooks.
+// The tassels hang under the hem, one for each position between the hooks. A low corner is drawn in
+// front of them.
 fn tassel_at(spot: Spot) -> Int? {
+  reach = corner_radius / @projection.centimeter()
+  if pin_near(spot, reach, play.survey, play.sketch) is not none { return none }
   position = spot.nearest_position(play.commission)
   if spot.height < 0.0 and play.commission.is_between_hooks(position) { position } else { none }
 }
