@@ -13,6 +13,12 @@ test "the page fits its window, and a hint doesn't move the stage or spill onto 
   expect not tab.overflows_horizontally(css("html"))
 }
 
+test "a phone that's held sideways has room for the whole stage" {
+  tab = open_tab("/")
+  tab.resize(844, 340)
+  expect tab.bounding_box(css("#stage")).height < 340.0
+}
+
 test "clicking, typing and reloading at random breaks nothing" {
   set_time_limit(120s)
   open_tab(each("/", "/?arch=cathedral&chain=7")).run_random_steps(80)
