@@ -19,6 +19,20 @@ test "a phone that's held sideways has room for the whole stage" {
   expect tab.bounding_box(css("#stage")).height < 340.0
 }
 
+// A finger that's on the stage doesn't scroll the page.
+test "in a window of any shape, the stage keeps its own and leaves a finger room to scroll" {
+  set_time_limit(120s)
+  tab = open_tab("/")
+  for width in [320, 568, 667, 844, 1000, 1280] {
+    for height in [280, 340, 420, 560, 800] {
+      tab.resize(width, height)
+      stage = tab.bounding_box(css("#stage"))
+      expect stage.height + 44.0 <= F64(height)
+      expect (stage.height - 0.58 * stage.width).abs() < 1.0
+    }
+  }
+}
+
 test "clicking, typing and reloading at random breaks nothing" {
   set_time_limit(120s)
   open_tab(each("/", "/?arch=cathedral&chain=7")).run_random_steps(80)
