@@ -1,6 +1,9 @@
 svg {
   display: block;
   width: 100%;
+  /* A finger on the stage doesn't scroll the page, so the stage must never fill the window. */
+  max-width: calc((100svh - 3rem) * 1000 / 580);
+  margin-inline: auto;
   border-radius: 10px;
   box-shadow: 0 18px 50px #0009;
   font-size: 18px;
@@ -17,6 +20,10 @@ svg {
 @keyframes rise { from { translate: 0 0; visibility: visible; } }
 
 /* The drawing shrinks to fit a phone, so its lettering has to grow. */
+@media (max-height: 420px) {
+  svg { font-size: 22px; }
+}
+
 @media (max-width: 640px) {
   svg { font-size: 30px; }
 }
