@@ -1,6 +1,6 @@
-import test_tabs { css, open_tab, role }
+import test_tabs { BrowserTab, css, open_tab, role }
 import ./app
-import ./player { open_footbridge, point_to, slopes, weights }
+import ./player { drag_line, open_footbridge, point_to, press_at, slopes, weights }
 
 with test_tabs
 
@@ -74,4 +74,19 @@ test "keys don't reach the game through the help" {
   tab.press("l")
   tab.press("escape")
   expect not tab.is_visible(role(:dialog)) and tab.is_visible("Cost 0")
+}
+
+// The lines make a corner at 4, 20 cm up, where the curtain hasn't been lifted.
+fn rule_two_stretches(tab: BrowserTab) {
+  for position in [2, 7, 9] { press_at(tab, position, "l") }
+  for pin in ["0, 40", "2, 30", "7, 17", "9, 15"] { tab.press_in("Position {pin} cm", "enter") }
+}
+
+test "the keyboard can rule a line from a corner" {
+  tab = open_footbridge()
+  rule_two_stretches(tab)
+  for _ in 4..9 { tab.press("left") }
+  tab.press_in("Corner at 4, 20 cm", "enter")
+  tab.press_in("Position 16, 38 cm", "enter")
+  expect slopes(tab) == ["−5", "−1", "+1.50"] and tab.is_visible("Cost 3")
 }
