@@ -90,3 +90,21 @@ test "the keyboard can rule a line from a corner" {
   tab.press_in("Position 16, 38 cm", "enter")
   expect slopes(tab) == ["−5", "−1", "+1.50"] and tab.is_visible("Cost 3")
 }
+
+test "wherever a dragged line can end, the keyboard can end it too" {
+  set_time_limit(240s)
+  (by_keys, by_mouse) = (open_footbridge(), open_tab("/?arch=footbridge&chain=1", browser: "mouse"))
+  for tab in [by_keys, by_mouse] { rule_two_stretches(tab) }
+
+  // These are marks on the cloth and on both posts, a hook, a reading, a corner and an upright.
+  for (position, height) in [(12, 7), (0, 0), (16, 40), (16, 38), (2, 30), (4, 20), (9, 3)] {
+    drag_line(by_mouse, (9.0, 15.0), (F64(position), F64(height)))
+    by_keys.press_in("Position 9, 15 cm", "enter")
+    by_keys.type("Position of another point", "{position}")
+    by_keys.type("Its height in cm", "{height}")
+    by_keys.press("enter")
+    expect by_keys.stored(:local, "journal") == by_mouse.stored(:local, "journal")
+  }
+
+  expect slopes(by_keys) == ["−5", "−1", "−2.67", "+1.67", "+3.57", "+3.29", "−2.14"]
+}
