@@ -16,7 +16,8 @@ tried only in Chromium.
 
 1. **Read.** Click a tassel to lift the curtain there. With a finger, one tap chooses a tassel and
    a second pulls it.
-2. **Rule.** Drag from one pin to another, or pick two heights in the notebook.
+2. **Rule.** Drag from one pin to another, or pick two heights in the notebook. That also lists the
+   corners at the plumb line, and lets you type any other point.
 3. **Hang.** Where two stretches meet, the weight is the difference of their slopes. Drag it there
    from the tray. Two lines may also meet at a corner that the chain cuts off.
 4. **Name.** With the right number of weights hung, a cord shows how they'd really hang. Once it

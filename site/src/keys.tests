@@ -108,3 +108,14 @@ test "wherever a dragged line can end, the keyboard can end it too" {
 
   expect slopes(by_keys) == ["−5", "−1", "−2.67", "+1.67", "+3.57", "+3.29", "−2.14"]
 }
+
+test "a point that's off the curtain can't be picked, and typing one hangs no weight" {
+  tab = open_footbridge()
+  (position, height) =
+    each(("17", "5"), ("-1", "5"), ("3", "41"), ("3", "-1"), ("3", "2.5"), ("", "5"))
+  tab.press_in("Position of another point", "3")
+  tab.type("Position of another point", position)
+  tab.type("Its height in cm", height)
+  tab.press("enter")
+  expect tab.is_disabled("Pick") and tab.count(css(".ring")) == 0 and weights(tab).is_empty()
+}

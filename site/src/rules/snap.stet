@@ -16,6 +16,12 @@ fn Spot.nearest_ruler_mark(self, commission: Commission) -> Point {
   Point { position: @nearest_position(commission), height }
 }
 
+// A point that the player has typed. It's none if that's off the curtain.
+pub fn ruler_mark(position: Int, height: Int, commission: Commission) -> Point? {
+  is_on_curtain = 0 <= position <= commission.span and 0 <= height <= commission.ceiling()
+  if is_on_curtain { Point { position, height } } else { none }
+}
+
 fn Spot.centimeters_to(self, point: Point, commission: Commission) -> F64 {
   across = (@position - F64(point.position)) * F64(commission.step())
   across.hypot(@height - F64(point.height))

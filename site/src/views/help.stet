@@ -35,6 +35,10 @@ pub view Help(on.close) {
     <details>
       <summary>"Keys"</summary>
       <p>"Type a digit to hang that weight at the plumb line."</p>
+      <p>
+        "To rule a line, pick two heights in the notebook. It also lists the corners at the plumb "
+        "line, and lets you type any other point."
+      </p>
       <shortcuts.Sheet commands={keyboard.commands}/>
     </details>
   </dialog.Dialog>

@@ -44,7 +44,13 @@ ul { display: grid; grid-template-columns: repeat(auto-fill, minmax(4.1rem, 1fr)
 .entry:disabled { opacity: 1; }
 .entry:disabled :global(svg) { visibility: hidden; }
 .entry[aria-pressed="true"] { border-color: var(--dark-brass); background: var(--brass); }
-.lines .entry { border-color: #9cc3ca; background: #dff2f3; }
+.other-points, form { display: flex; flex-wrap: wrap; align-items: center; gap: 0.25rem; }
+.other-points { margin-top: 0.35rem; }
+form { flex-direction: row; margin: 0 auto 0 0; }
+input { width: 2.5rem; min-height: 1.75rem; padding: 0 0.2rem; border-color: #cdbb98; background: #fffaf0; text-align: center; }
+.other-points .entry { width: auto; gap: 0.2rem; }
+form .entry:disabled { opacity: 0.5; }
+.lines .entry, .other-points > .entry:not([aria-pressed="true"]) { border-color: #9cc3ca; background: #dff2f3; }
 .weights { grid-template-columns: repeat(auto-fill, minmax(5.6rem, 1fr)); }
 .weights .entry { border-color: #cfa752; background: #fbe9bb; }
 

@@ -1,5 +1,7 @@
 // The notebook lists all that's on the curtain, so the game can be played without pointing at it.
 import icons { Icon }
+import ../rules/snap { ruler_mark }
+import ../rules/survey { Point }
 import ../state/play
 import ../state/progress
 import ./score { Score }
@@ -30,25 +32,58 @@ fn name_weights() {
 }
 
 view Heights() {
-  <section>
+  // A few lines make many corners, so only those at the plumb line are listed.
+  live corners = play.sketch.corners(play.commission).map(corner => corner.point)
+  live corners_here = Set.of(@corners.filter(point => point.position == play.cursor))
+
+  <section tabindex="-1">
     <h3>"Heights" <small>"Pick two to rule a line"</small></h3>
     <ul class="heights">
       for point in play.survey.points() key point.position {
         <li>
-          <button
-            class="plain entry"
-            aria-label="Position {point.position}, {point.height} cm"
-            aria-pressed={play.line_start == point}
-            disabled={play.game.is_solved}
-            on.click={play.pick(point)}
-          >
-            <small>"at {point.position} "</small>
-            <b>{point.height}</b>
-          </button>
+          <PointButton point={point} kind="Position"><small>"at {point.position} "</small></PointButton>
         </li>
       }
     </ul>
+    <div class="other-points">
+      <TypedPoint key={progress.puzzle}/>
+      for point in @corners_here key point {
+        <PointButton point={point} kind="Corner at"><Icon name={icons.diamond}/></PointButton>
+      }
+    </div>
   </section>
+}
+
+view PointButton(point: Point, kind: Str, children: view()) {
+  <button
+    class="plain entry"
+    aria-label="{kind} {point.position}, {point.height} cm"
+    aria-pressed={play.line_start == point}
+    disabled={play.game.is_solved}
+    on.click={play.pick(point)}
+  >
+    children()
+    <b>{point.height}</b>
+  </button>
+}
+
+// This does for the keyboard what dragging a line to a bare place does for a pointer.
+view TypedPoint() {
+  var position: Int? = none
+  var height: Int? = none
+  live point = if @position is some(position) and @height is some(height) {
+    ruler_mark(position, height, play.commission)
+  } else {
+    none
+  }
+
+  <form on.submit={if @point is some(point) { play.pick(point) }}>
+    <small>"at"</small>
+    <input inputmode="numeric" aria-label="Position of another point" value={edit @position}/>
+    <input inputmode="numeric" aria-label="Its height in cm" value={edit @height}/>
+    <small>"cm"</small>
+    <button class="plain entry" disabled={@point is none or play.game.is_solved}>"Pick"</button>
+  </form>
 }
 
 view Lines() {
