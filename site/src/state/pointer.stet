@@ -77,8 +77,8 @@ pub fn press(event: PointerEvent) {
   if gesture is :holding_pin(pin) { play.move_cursor(pin.position) } else { follow(event) }
 }
 
-// The first half of a double click may have scrolled the page, and so put a tassel under the second.
-// This needs a mousedown, since a pointerdown has no count of clicks.
+// The first half of a double click may have scrolled the page, and so put a tassel under the
+// second. This needs a mousedown, since a pointerdown has no count of clicks.
 pub fn ignore_repeated_pull(mouse_down: PointerEvent) {
   if mouse_down.click_count > 1 and @current is some(held) and held.gesture is :pulling_tassel(_) {
     @current = none
