@@ -58,10 +58,10 @@ claims are in site/src/rules.
 It's also proved that the page saves an arch for the gallery only with a star (app.stet), which
 rests on Stet's experimental model of a page.
 
-The compiler checks the `only` lines of package.stet, which keep `Puzzle.chain` from the state and
-the views. Two of their modules could still peek, and it's only tested that they don't:
-state/play.stet, which replays the saved moves, and views/gallery.stet, which draws the arches that
-have been won.
+The compiler checks the `only` lines of package.stet, which keep `Puzzle.chain` and the game's moves
+from the state and the views. Three of their modules could still show a hidden chain, and it's only
+tested that they don't: state/play.stet, which replays the saved moves, state/progress.stet, which
+saves the arches that have been won, and views/gallery.stet, which draws those.
 
 These are only tested.
 
