@@ -41,7 +41,9 @@ view Heights() {
     <ul class="heights">
       for point in play.survey.points() key point.position {
         <li>
-          <PointButton point={point} kind="Position"><small>"at {point.position} "</small></PointButton>
+          <PointButton point={point} kind="Position">
+            <small>"at {point.position} "</small>
+          </PointButton>
         </li>
       }
     </ul>
