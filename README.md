@@ -45,7 +45,7 @@ claims are in site/src/rules.
 |-|-|-|
 | Whole weights at whole positions, in balance | At every position between the hooks, the pulls of the two sides hold up exactly the weight there. So the chain is straight where nothing hangs. | chain.stet |
 | No kink is too slight to read | One step past any kink, the chain is at least two marks of the ruler off its old line. | chain.stet |
-| Every height comes from one unchanging chain | No move changes the chain or an earlier reading, and every reading is the chain's height. | game.stet |
+| Every height comes from one unchanging chain | No move changes the chain or an earlier reading, and every reading is the chain's height. Replaying an unfinished game's moves gives back each lift and counts each hint. | game.stet |
 | A move shows only what's paid for | A lift shows the height there and no other, and a hint shows none. A wrong answer that fits the readings shows one new height, where it's furthest out. Any other wrong answer shows nothing and is free. The cost is the number of readings, hints and wrong answers that fitted. | game.stet |
 | A game keeps its secret | Two games that look alike still do after the same move, whatever their chains, unless it reads where they differ or gives an answer that fits the readings. | game.stet |
 | The arch is earned | A game is won by naming exactly the chain's weights and positions, and in no other way. Only then does it give out its chain, or earn a star. | game.stet |

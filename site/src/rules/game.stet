@@ -41,6 +41,13 @@ pub fn Game.replay(self, moves: [Move]) -> Game {
     known == @survey.heights[at] or moves.has(:lift(at)) or result.corrections.has(at)
   }
 
+  // Until it's won, it loses none of its readings, and is charged for each of its hints.
+  claim if not result.is_solved {
+    every at, known in result.survey.heights { known is not none or not moves.has(:lift(at)) }
+  }
+
+  claim result.is_solved or result.hints == @hints + moves.count(move => move == :ask_for_hint)
+
   var game = copy self
   for move in moves { game.play(move) }
   game
