@@ -12,10 +12,25 @@ tried only in Chromium.
     stet prove          # proves the claims
     stet release        # writes the site to site/dist
 
+## Questions for the owner
+
+The spec doesn't settle these.
+
+1. **May a wrong answer tell more than a height?** It's shown up where it's furthest out, so the
+   hidden chain decides the place. On a fresh Footbridge that leaves about 3 possible chains, where
+   the same reading alone leaves about 6. A bare "no" would tell less, but a refused answer would
+   then still fit every pin, and saved games would replay differently.
+2. **May the gallery show a chain that's behind the curtain again?** It keeps an arch after its game
+   has been forgotten, and a link can then open that game afresh. New chain can also deal a Gate
+   that's been solved under another number, as there are only 23. The gallery could veil the open
+   commission's arch.
+3. **Should there be a list of saved games?** After New chain, only Back or its address leads to the
+   earlier game. And the oldest of 101 is forgotten without a word, even if it's unfinished.
+
 ## How to play
 
-1. **Read.** Click a tassel to lift the curtain there. With a finger, one tap chooses a tassel and
-   a second pulls it.
+1. **Read.** Click a tassel to lift the curtain there. A finger pulls only the tassel at the plumb
+   line, so on any other, one tap chooses it and a second pulls it.
 2. **Rule.** Drag from one pin to another, or pick two heights in the notebook. That also lists the
    corners at the plumb line, and lets you type any other point.
 3. **Hang.** Where two stretches meet, the weight is the difference of their slopes. Drag it there
@@ -52,7 +67,7 @@ claims are in site/src/rules.
 | A refusal is fair | Only the right answer fits every height, and after any other full answer the player has a reading that rules it out. | cord.stet, game.stet |
 | A corner gives its weight | Two lines have a corner just when they have whole slopes and cross at a whole position. It has their slopes, and its weight is the difference. A sketch has each such corner that's on the curtain, and none that its lines don't make. | line.stet, sketch.stet |
 | The hints are true | Each is true of every chain that fits the readings. The chain is straight where a hint says so, and has the kink, slopes and weight that one gives. A hinted tassel is unread, two stretches' lines do cross there if it says so, and a corner that's said to be cut is cut by a third stretch. The hint to name the weights comes only when they're right. | apprentice.stet |
-| Lines never snap to anything hidden | A line's end is a hook, a reading, a corner of the player's own lines, or a mark that depends only on the pointer and the commission. The code that snaps is never given the chain. | snap.stet |
+| Lines never snap to anything hidden | A dragged line's end is a hook, a reading, a corner of the player's own lines, or a mark that depends only on the pointer and the commission. The code that snaps is never given the chain. | snap.stet |
 | Games are kept | Opening or changing one game leaves every other that's been begun in the journal as it was, unless 100 begun games remain. That the oldest is then the one to go is only tested. | journal.stet |
 
 It's also proved that the page saves an arch for the gallery only with a star (app.stet), which
@@ -77,18 +92,18 @@ These are only tested.
   isn't in the proof.
 - On sampled puzzles the hints solve a fresh game in par, and finish a muddled one. The generator
   rejects any chain for which they'd need more readings than par.
-- Finding the nearest pin or ruler mark, how many stars a win earns, and saving.
+- Finding the nearest pin or ruler mark, checking a typed point, how many stars a win earns, saving,
+  and which game a visit returns to.
 - On sampled puzzles, the stones cover the overturned chain with no gaps or overlaps.
 - That the page gives the rules the right game and sketch, all that it draws, and what its controls
   do, including interrupted drags and two tabs. The finale's last frame is tested, and the frames
   before it were only looked at.
 
 A link's number, and the numbers, weights and lines of a saved game, are checked against their types
-at run time, as they're read.
+at run time, as they're read. Those don't keep a line on the curtain, so one that's been edited by
+hand to an enormous height can overflow, and stop that one game from being drawn.
 
-A wrong answer tells a little more than a reading does, since the hidden chain decides where it's
-shown up. The gallery goes on showing an arch after its game has been forgotten. And the chain is
-worked out in the browser, so someone with a debugger can find it.
+The chain is worked out in the browser, so someone with a debugger can find it.
 
 ## The code
 
