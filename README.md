@@ -12,20 +12,11 @@ tried only in Chromium.
     stet prove          # proves the claims
     stet release        # writes the site to site/dist
 
-## Questions for the owner
+## A question for the owner
 
-The spec doesn't settle these.
-
-1. **May a wrong answer tell more than a height?** It's shown up where it's furthest out, so the
-   hidden chain decides the place. On a fresh Footbridge that leaves about 3 possible chains, where
-   the same reading alone leaves about 6. A bare "no" would tell less, but a refused answer would
-   then still fit every pin, and saved games would replay differently.
-2. **May the gallery show a chain that's behind the curtain again?** It keeps an arch after its game
-   has been forgotten, and a link can then open that game afresh. New chain can also deal a Gate
-   that's been solved under another number, as there are only 23. The gallery could veil the open
-   commission's arch.
-3. **Should there be a list of saved games?** After New chain, only Back or its address leads to the
-   earlier game. And the oldest of 101 is forgotten without a word, even if it's unfinished.
+**Which of two sealed wins from before there were seals is the later?** Saves have no dates. The one
+that the gallery was showing is known to be the latest, so it takes the place when it's opened.
+Between two others, the first to be opened keeps it.
 
 ## How to play
 
@@ -40,12 +31,42 @@ The spec doesn't settle these.
 
 There are six commissions, with one to six weights, and the first talks you through itself. A
 reading or a hint costs 1, and a hint lasts until your next reading or answer. A wrong answer costs
-2, which includes a reading that shows it up. Par is two for each weight and earns three stars, and
-up to three over earns two. Lines and weights are free and can be undone, but readings can't. "How
-to play" lists the keys.
+2, which includes a reading that shows it up. That's taken where the answer is furthest out, so it
+may tell more than a height. Par is two for each weight and earns three stars, and up to three over
+earns two. Lines and weights are free and can be undone, but readings can't. "How to play" lists the
+keys.
 
-The browser keeps the last 100 games that you've begun, and your best arch for each commission. A
-commission's button returns to the one of its games that you last had open.
+### A proof or a lucky guess
+
+A chain is **possible** if it has the commission's number of weights, each a whole 2 to 9 kg, at
+different whole positions between the hooks; is in balance with whole slopes; has no height below
+0 cm; and passes through both hooks and every reading. Nothing else counts: not the generator's
+habits, nor the place that was chosen to show up a wrong answer.
+
+- **The lantern** costs 1, and its key is C. It counts the possible chains, shades the curtain
+  between their lowest and highest heights, and states that range at the plumb line. If just one is
+  possible, it says only that. It stays lit until your next reading or answer, and can't be bought
+  again meanwhile. It doesn't end a hint, nor a hint it. Shading makes no pin, and nothing snaps to it.
+- **The verdict** on a win is "Proved" if just one chain was possible. Otherwise it's "Lucky", with
+  the number of others. Stars go by cost alone.
+- **The architect's seal** goes to a proved win under par, with no paid hint, lantern or wrong
+  answer. The first Gate's free lesson doesn't forfeit it.
+- **Look back** steps through a won game's readings in the order taken, from the hooks alone, with
+  each moment's pins, count and shading. It marks any reading that ruled nothing out, any that showed
+  up a wrong answer, and the first that left one chain. A lucky win's last step draws the first other
+  possible chain, comparing weights from the left, by position and then kilograms. Looking back is
+  free and saves nothing, so a reload ends it, as does opening another puzzle.
+
+### What's kept
+
+The browser keeps the last 100 games that you've begun, and forgets the oldest without a word. There
+is no list of saved games. A commission's button returns to the one of its games that you last had
+open, and Back or its address leads to any other.
+
+For each commission, the gallery keeps the arch with most stars, then one with a seal, then the
+later win. It may show any arch once earned, even if that chain is behind the curtain again, and a
+seal outlasts its forgotten game. A game that was won before there were seals brings its seal to the
+gallery when it's opened. Opening a game doesn't make it a later win.
 
 The address names the chain, so it can be sent to a friend. Each commission has 999 numbers, though
 the small ones repeat: the Gate has only about two dozen different chains. New chain always gives
