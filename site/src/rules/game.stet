@@ -5,7 +5,7 @@ import ./cord { Cord, only_the_answer_fits }
 import ./survey { Survey }
 
 // A move that makes no sense, such as lifting the curtain twice in one place, changes nothing.
-pub type Move = lift(Int) | name(List<Kilograms>) | ask_for_hint
+pub type Move = lift(Int) | name(List<Kilograms>) | ask_for_hint | light_lantern
 
 pub type Game {
   chain: Chain,
@@ -13,6 +13,8 @@ pub type Game {
   // For each wrong answer, the position at which the architect showed it up.
   pub readonly corrections: List<Int> = [],
   pub readonly hints: Int = 0,
+  pub readonly lanterns: Int = 0,
+  pub readonly is_lantern_lit: Bool = false,
   pub readonly is_solved: Bool = false,
 }
   claim @survey.commission == @chain.commission
@@ -22,6 +24,7 @@ pub type Game {
 pub fn Game.new(take chain: Chain) -> Game {
   claim result.chain == chain and not result.is_solved
   claim result.hints == 0 and result.corrections.is_empty()
+  claim result.lanterns == 0 and not result.is_lantern_lit
   claim every at in 1..chain.commission.span { result.survey.heights[at] is none }
 
   (commission, span) = (chain.commission, chain.commission.span)
@@ -68,8 +71,9 @@ pub fn Game.cost(self) -> Int {
     == @survey.heights[1..@survey.commission.span].count(known => known is not none)
       + @corrections.size
       + @hints
+      + @lanterns
 
-  @survey.readings().size + @corrections.size + @hints
+  @survey.readings().size + @corrections.size + @hints + @lanterns
 }
 
 pub fn Game.stars(self) -> Int {
@@ -107,6 +111,16 @@ pub fn Game.play(edit self, move: Move) {
   claim if move is :ask_for_hint { @survey == old @survey and @corrections == old @corrections }
   claim @hints == old @hints + if move is :ask_for_hint and not old @is_solved { 1 } else { 0 }
 
+  // Nor does a lantern show a height. It's paid for just when it's lit, and it stays lit until
+  // there's a new reading or a win.
+  claim if move is :light_lantern { @survey == old @survey and @corrections == old @corrections }
+  claim @lanterns == old @lanterns + if @is_lantern_lit and not old @is_lantern_lit { 1 } else { 0 }
+  claim if not old @is_solved {
+    @is_lantern_lit
+      == (move is :light_lantern
+        or (old @is_lantern_lit and @survey == old @survey and not @is_solved))
+  }
+
   // A wrong answer that could have been right is counted, and shows one new height, where it's
   // furthest out. Any other answer shows nothing and costs nothing.
   claim if move is :name(weights) {
@@ -140,11 +154,15 @@ pub fn Game.play(edit self, move: Move) {
     :lift(position) => @lift(position)
     :name(weights) => @name(weights)
     :ask_for_hint => @hints += 1
+    :light_lantern => if not @is_lantern_lit {
+      @lanterns += 1
+      @is_lantern_lit = true
+    }
   }
 }
 
 fn Game.lift(edit self, position: Int) {
-  claim identical(self, Game { ..old self, survey: @survey })
+  claim identical(self, Game { ..old self, survey: @survey, is_lantern_lit: @is_lantern_lit })
 
   // Lifting the curtain gives the height there, and no other.
   claim every at, known in @survey.heights {
@@ -152,7 +170,9 @@ fn Game.lift(edit self, position: Int) {
   }
 
   if not @survey.commission.is_between_hooks(position) { return }
+  if @survey.heights[position] is not none { return }
   @survey.heights[position] = @chain.heights[position]
+  @is_lantern_lit = false
 }
 
 // An answer that the readings already rule out tells the player nothing, so it costs nothing. For
@@ -164,6 +184,7 @@ fn Game.name(edit self, weights: [Kilograms]) {
   if not cord.fits(@survey) { return }
   if weights == @chain.weights {
     @is_solved = true
+    @is_lantern_lit = false
   } else {
     position = widest_gap(cord, @chain)
     @corrections.push(position)
@@ -195,6 +216,8 @@ spec fn Game.looks_like(self, other: Game) -> Bool {
   @survey == other.survey
     and @corrections == other.corrections
     and @hints == other.hints
+    and @lanterns == other.lanterns
+    and @is_lantern_lit == other.is_lantern_lit
     and @is_solved == other.is_solved
 }
 
@@ -203,7 +226,7 @@ spec fn could_tell_apart(move: Move, game: Game, twin: Game) -> Bool {
   match move {
     :lift(at) => game.chain.heights.get(at) != twin.chain.heights.get(at)
     :name(weights) => is_possible(weights, game.survey)
-    :ask_for_hint => false
+    :ask_for_hint | :light_lantern => false
   }
 }
 

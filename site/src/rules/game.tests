@@ -52,3 +52,31 @@ test "par earns three stars, and up to three more earns two" {
   game.play(:name(weights_at(:footbridge, [(5, 6), (11, 4)])))
   expect game.cost() == 4 + hints and game.stars() == stars
 }
+
+test "a lantern is paid for once, and outlasts every move that shows nothing" {
+  moves: List<Move> = [
+    :light_lantern,
+    :ask_for_hint,
+    :lift(1),
+    :lift(16),
+    :name([]),
+    :light_lantern,
+  ]
+  game = footbridge_read_at([1]).replay(moves)
+  expect game.is_lantern_lit and game.lanterns == 1 and game.cost() == 3
+}
+
+test "a reading or an answer puts the lantern out, and it can be bought again until the win" {
+  var game = footbridge_read_at([1, 15])
+  game.play(:light_lantern)
+  game.play(
+    each(
+      Move.lift(3),
+      Move.name(weights_at(:footbridge, [(2, 1), (8, 9)])),
+      Move.name(weights_at(:footbridge, [(5, 6), (11, 4)])),
+    )
+  )
+  expect not game.is_lantern_lit
+  game.play(:light_lantern)
+  expect game.lanterns == if game.is_solved { 1 } else { 2 }
+}
