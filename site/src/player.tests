@@ -60,3 +60,20 @@ pub fn solve_footbridge(tab: BrowserTab) {
   hang(tab, 6, 11)
   tab.click("Name the weights")
 }
+
+pub fn read_by_keys(tab: BrowserTab, positions: [Int]) {
+  for position in positions { press_at(tab, position, "l") }
+}
+
+// The lowest and the highest height that are shaded at one of a Footbridge's positions.
+pub fn shaded_at(tab: BrowserTab, position: Int) -> (F64, F64) {
+  outline = tab.attribute(css(".shading"), "points") else panic("nothing is shaded")
+  var heights = List<F64>()
+  for place in outline.words() {
+    y = place.strip_prefix("{x_of(F64(position)).to_fixed(1)},") else continue
+    heights.push((505.0 - (y.to_float() else panic("that isn't a number"))) / 10.5)
+  }
+
+  [highest, lowest] = heights else panic("the outline should pass each position twice")
+  (lowest, highest)
+}

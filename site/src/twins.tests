@@ -48,15 +48,23 @@ fn markup(tab: BrowserTab, path: Str, names: [Text]) -> List<Text> {
   found
 }
 
-type Step = read(Int) | pick_pin(Int) | hang(position: Int, weight: Int) | hint | undo | reload
+type Step =
+  | read(Int)
+  | pick_pin(Int)
+  | hang(position: Int, weight: Int)
+  | hint
+  | lantern
+  | undo
+  | reload
 
 fn draw_step(edit rng: Rng) -> Step {
-  match rng.below(12) {
+  match rng.below(14) {
     0..=2 => :read(agreed[rng.below(agreed.size)])
     3..=5 => :pick_pin(rng.below(10))
     6..=7 => :hang(rng.between(1, 15), rng.between(2, 9))
     8..=9 => :hint
     10 => :undo
+    11..=12 => :lantern
     else => :reload
   }
 }
@@ -70,6 +78,7 @@ fn take_step(tab: BrowserTab, step: Step) {
     }
     :hang(position, weight) => press_at(tab, position, "{weight}")
     :hint => if tab.is_visible("Hint (+1)") { tab.click("Hint (+1)") }
+    :lantern => tab.press("c")
     :undo => tab.press("ctrl+z")
     :reload => tab.reload()
   }
@@ -95,6 +104,7 @@ test "twins have the same markup, even when the weights that hang are right for 
   steps: List<Step> = [
     :read(1), :read(15), :read(7), :hang(11, 6), :hang(4, 4),
     :pick_pin(0), :pick_pin(1), :pick_pin(3), :pick_pin(4), :pick_pin(1), :pick_pin(2), :hint,
+    :lantern,
   ]
   for tab in [first, second] {
     for step in steps { take_step(tab, step) }
@@ -104,6 +114,7 @@ test "twins have the same markup, even when the weights that hang are right for 
   expect words(first) == words(second)
   drawn = markup(first, ".page", attributes)
   expect drawn.any(line => line.contains("class=cord fits"))
+  expect drawn.any(line => line.contains("class=shading"))
   expect drawn == markup(second, ".page", attributes)
 }
 

@@ -44,8 +44,8 @@ fn Tip.after(self, bend: Int) -> Tip {
   }
 }
 
-// Tips that differ only in height share a row of the tally. In a browser, that's four times as fast
-// as a Map of whole tips.
+// Tips that differ only in height share a row of the tally. In a browser, that's much faster than
+// a Map of whole tips.
 fn Tip.row(self) -> Int {
   require 0 <= @position < 100 and 0 <= @weights_left < 10
 

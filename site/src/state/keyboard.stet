@@ -5,13 +5,14 @@ import ./carrying
 import ./play
 import ./pointer
 
-pub type Action = step(Int) | lift | hang(Kilograms) | let_go | undo | redo
+pub type Action = step(Int) | lift | light_lantern | hang(Kilograms) | let_go | undo | redo
 
 pub const commands: List<Command<Action>> = [
   Command { id: :step(-1), label: "Move the plumb line left", keys: "left" },
   Command { id: :step(1), label: "Move it right", keys: "right" },
   Command { id: :lift, label: "Lift the curtain there", keys: "l" },
   Command { id: :hang(0), label: "Take off the weight there", keys: "backspace" },
+  Command { id: :light_lantern, label: "Light the lantern, to count the chains", keys: "c" },
   Command { id: :let_go, label: "Cancel a line or a drag", keys: "escape" },
   Command { id: :undo, label: "Undo a line or a weight", keys: "mod+z" },
   Command { id: :redo, label: "Redo", keys: "mod+shift+z" },
@@ -30,6 +31,7 @@ pub fn press(event: KeyEvent) {
   match chosen {
     :step(steps) => play.move_cursor(play.cursor + steps)
     :lift => play.lift_curtain(play.cursor)
+    :light_lantern => play.light_lantern()
     :hang(weight) => play.hang(play.cursor, weight)
     :let_go => {
       pointer.cancel()

@@ -2,6 +2,7 @@
 // that the page keeps can alter the chain.
 import extra/undo { History }
 import ../rules/apprentice { Advice, advise }
+import ../rules/census { Census }
 import ../rules/chain { Kilograms, is_full_set }
 import ../rules/cord { Cord }
 import ../rules/line { Line }
@@ -112,8 +113,11 @@ pub live cord: Cord? = if is_full_set(@commission, @answer) { Cord(@survey, @ans
 
 pub live can_name = @cord is some(strung) and strung.fits(@survey) and not @game.is_solved
 
+// The lantern has its own sign, so it ends neither a hint nor the news of a wrong answer.
+live last_move = @moves.last_where(move => move != :light_lantern)
+
 // Where the architect has just shown up the weights that are hanging now.
-pub live correction: Int? = if @moves.last() == :name(@answer) and not @game.is_solved {
+pub live correction: Int? = if @last_move == :name(@answer) and not @game.is_solved {
   @game.corrections.last()
 } else {
   none
@@ -133,7 +137,7 @@ live is_lesson = @commission == :gate and progress.journal.monument_for(:gate) i
 
 // A hint lasts until the next reading or answer, so it follows the player's sketch until then.
 pub live advice: Advice? = if not @game.is_solved
-    and (@is_lesson or @moves.last() == :ask_for_hint) {
+    and (@is_lesson or @last_move == :ask_for_hint) {
   advise(@survey, @sketch)
 } else {
   none
@@ -143,4 +147,13 @@ pub fn ask_for_hint() {
   if @advice is not none or @game.is_solved { return }
   cancel_line()
   progress.save_move(:ask_for_hint)
+}
+
+live is_lantern_lit = @game.is_lantern_lit
+pub live lantern: Census? = if @is_lantern_lit { Census(@survey) } else { none }
+
+pub fn light_lantern() {
+  if @is_lantern_lit or @game.is_solved { return }
+  cancel_line()
+  progress.save_move(:light_lantern)
 }

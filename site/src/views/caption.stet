@@ -9,11 +9,21 @@ import ./wording { signed }
 pub view Caption() {
   <div class="caption" tabindex="-1">
     <p role="status">{message()}</p>
-    if play.advice is none and not play.game.is_solved {
+    if not play.game.is_solved { <PaidHelp/> }
+  </div>
+}
+
+// Neither button moves when the other is pressed, so a double click can't buy both.
+view PaidHelp() {
+  <div class="paid-help">
+    if play.advice is none {
       <button class="ghost" on.click={play.ask_for_hint()}>
         <Icon name={icons.lightbulb}/>"Hint (+1)"
       </button>
     }
+    <button class="ghost" disabled={play.game.is_lantern_lit} on.click={play.light_lantern()}>
+      <Icon name={icons.flame}/>"Lantern (+1)"
+    </button>
   </div>
 }
 

@@ -22,5 +22,6 @@ fn itemize(game: Game) -> Text {
   }
 
   if game.hints > 0 { items.push(game.hints.with_noun("hint", "hints")) }
+  if game.lanterns > 0 { items.push(game.lanterns.with_noun("lantern", "lanterns")) }
   items.join(" + ")
 }

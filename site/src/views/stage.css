@@ -1,3 +1,5 @@
+.proscenium { position: relative; }
+
 svg {
   display: block;
   width: 100%;

@@ -6,6 +6,7 @@ import ./beacons { Beacons }
 import ./chalk { Construction, Preview, SlopeTags }
 import ./curtain { Curtain, Pins, Tassels }
 import ./finale { Finale }
+import ./lantern { LanternSign, Shading }
 import ./weights { Guesses }
 import ./workshop { Backdrop, Posts, Valance }
 
@@ -18,6 +19,13 @@ live description = if play.game.is_solved {
 }
 
 pub view Stage() {
+  <div class="proscenium">
+    <Drawing/>
+    <LanternSign census={play.lantern} cursor={play.cursor}/>
+  </div>
+}
+
+view Drawing() {
   <svg
     id="stage"
     viewBox="0 0 {stage_width} {stage_height}"
@@ -41,6 +49,7 @@ pub view Stage() {
 
 view MarkedCurtain() {
   <Curtain projection={@projection} readings={play.survey.readings()}/>
+  if play.lantern is some(census) { <Shading projection={@projection} ranges={census.ranges}/> }
   <Tassels projection={@projection} survey={play.survey} cursor={play.cursor}/>
   <Construction projection={@projection} survey={play.survey} sketch={play.sketch}/>
   <Guesses projection={@projection} survey={play.survey} sketch={play.sketch} cord={play.cord}/>
