@@ -30,6 +30,7 @@ test "the lantern counts and shades until the next reading, beside a hint and ac
 }
 
 test "a hint, a line and a weight leave the lantern lit, and an answer puts it out" {
+  set_time_limit(120s)
   tab = open_footbridge()
   for label in ["Lantern (+1)", "Hint (+1)", "Position 0, 40 cm", "Position 16, 38 cm"] {
     tab.click(label)

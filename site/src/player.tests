@@ -77,3 +77,18 @@ pub fn shaded_at(tab: BrowserTab, position: Int) -> (F64, F64) {
   [highest, lowest] = heights else panic("the outline should pass each position twice")
   (lowest, highest)
 }
+
+// Each is a weight and its position.
+pub fn name_by_keys(tab: BrowserTab, hung: [(Int, Int)]) {
+  for (weight, position) in hung { press_at(tab, position, "{weight}") }
+  tab.press_in("Name the weights", "enter")
+}
+
+pub fn win_footbridge(readings: [Int]) -> BrowserTab {
+  tab = open_footbridge()
+  read_by_keys(tab, readings)
+  name_by_keys(tab, [(4, 4), (6, 11)])
+  tab
+}
+
+pub fn verdict(tab: BrowserTab) -> Text { tab.texts(css(".caption b")).join("") }

@@ -1,11 +1,15 @@
 // One attempt at one chain. The page gets its chain inside a Game, which gives it out only once
 // it's been named. package.stet limits the other ways to get one.
+import ./census { Census }
 import ./chain { Chain, Kilograms, is_full_set }
 import ./cord { Cord, only_the_answer_fits }
 import ./survey { Survey }
 
 // A move that makes no sense, such as lifting the curtain twice in one place, changes nothing.
 pub type Move = lift(Int) | name(List<Kilograms>) | ask_for_hint | light_lantern
+
+// `others` is how many more chains were possible when the right one was named.
+pub type Verdict = proved | lucky(others: Int)
 
 pub type Game {
   chain: Chain,
@@ -82,6 +86,15 @@ pub fn Game.stars(self) -> Int {
   if not @is_solved { return 0 }
   over_par = @cost() - @survey.commission.par()
   if over_par <= 0 { 3 } else if over_par <= 3 { 2 } else { 1 }
+}
+
+// No move does anything after the win, so the survey is still the one that the answer was given on.
+pub fn Game.verdict(self) -> Verdict? {
+  claim (result is not none) == @is_solved
+
+  if not @is_solved { return none }
+  count = Census(@survey).count
+  if count == 1 { :proved } else { :lucky(count - 1) }
 }
 
 // This game knows the height at the position, and elsewhere just what the earlier one knew.

@@ -16,6 +16,7 @@ pub live sketch = progress.attempt.sketch
 live unplayed = progress.puzzle.start()
 pub live game = @unplayed.replay(@moves)
 pub live survey = @game.survey
+pub live verdict = @game.verdict()
 pub live commission = progress.puzzle.commission
 
 pub var history = History<Sketch>.new()

@@ -1,6 +1,7 @@
 // The line over the stage, which says how things stand.
 import icons { Icon }
 import ../rules/apprentice { Advice }
+import ../rules/game { Verdict }
 import ../rules/line { Corner }
 import ../rules/survey { Point }
 import ../state/play
@@ -8,7 +9,9 @@ import ./wording { signed }
 
 pub view Caption() {
   <div class="caption" tabindex="-1">
-    <p role="status">{message()}</p>
+    <p role="status">
+      if play.verdict is some(verdict) { <Win verdict={verdict}/> } else { {message()} }
+    </p>
     if not play.game.is_solved { <PaidHelp/> }
   </div>
 }
@@ -27,12 +30,17 @@ view PaidHelp() {
   </div>
 }
 
-fn message() -> Text {
-  if play.game.is_solved {
-    return "You’ve named every weight. “As hangs the flexible line, so but inverted will stand the "
-      + "rigid arch.” (Robert Hooke)"
+view Win(verdict: Verdict) {
+  match verdict {
+    :proved => <b>"Proved: no other chain was possible."</b>
+    :lucky(1) => <b>"Lucky: 1 other chain was possible."</b>
+    :lucky(others) => <b>"Lucky: {others.with_commas()} other chains were possible."</b>
   }
+  " You’ve named every weight. “As hangs the flexible line, so but inverted will stand the "
+  "rigid arch.” (Robert Hooke)"
+}
 
+fn message() -> Text {
   if play.correction is some(position) {
     return "Not quite. The architect lifts the curtain at {position}, "
       + "where your cord is furthest from the chain."
