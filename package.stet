@@ -9,13 +9,15 @@ limits site
   only site/src/rules/journal may use site/src/rules/puzzle.Puzzle.chain
   only site/src/views/gallery may use site/src/rules/journal.Monument.arch
   only site/src/state/progress may use site/src/rules/journal.Journal.build
+  only site/src/state/progress may use site/src/rules/journal.Journal.add_late_seal
   only site/src/rules/puzzle may use site/src/rules/chain.Chain.hang
   only site/src/rules/puzzle may use site/src/rules/game.Game.new, site/src/rules/game.Game.play
   only site/src/state/play may use site/src/rules/puzzle.Puzzle.start
   only site/src/state/play may use site/src/rules/game.Game.replay
   only site/src/state/play may use site/src/state/progress.save_monument
+  only site/src/state/play may use site/src/state/progress.save_late_seal
 
   // Any function of game.stet can see the chain, so one that isn't listed here is closed to all.
-  only site/src/rules/game may use site/src/rules/game.stet except site/src/rules/game.Game.new, site/src/rules/game.Game.play, site/src/rules/game.Game.replay, site/src/rules/game.Game.revealed, site/src/rules/game.Game.cost, site/src/rules/game.Game.stars, site/src/rules/game.Game.verdict
+  only site/src/rules/game may use site/src/rules/game.stet except site/src/rules/game.Game.new, site/src/rules/game.Game.play, site/src/rules/game.Game.replay, site/src/rules/game.Game.revealed, site/src/rules/game.Game.cost, site/src/rules/game.Game.stars, site/src/rules/game.Game.verdict, site/src/rules/game.Game.has_seal
 
 ui site/

@@ -17,7 +17,8 @@ import ./views/weights { CarriedWeight }
 const config = site.Config { base: "./" }
 
 // The gallery shows a monument's chain, so one is saved only with the stars that a win earns.
-claim before progress.save_monument(stars) { stars > 0 }
+claim before progress.save_monument(stars, _) { stars > 0 }
+claim before progress.save_late_seal(stars) { stars > 0 }
 
 view Page() {
   var is_helping = false

@@ -92,3 +92,9 @@ pub fn win_footbridge(readings: [Int]) -> BrowserTab {
 }
 
 pub fn verdict(tab: BrowserTab) -> Text { tab.texts(css(".caption b")).join("") }
+
+// Footbridge 1, won after reading 1, 15 and 8, as it was saved before there were seals.
+pub const journal_before_seals = `{"attempts":[{"puzzle":{"commission":"footbridge","number":1},`
+  + `"moves":[{"lift":1},{"lift":15},{"lift":8},{"name":[0,0,0,0,4,0,0,0,0,0,0,6,0,0,0,0,0]}],`
+  + `"sketch":{"lines":[],"guesses":[{"position":4,"weight":4},{"position":11,"weight":6}]}}],`
+  + `"monuments":[{"puzzle":{"commission":"footbridge","number":1},"stars":3}]}`

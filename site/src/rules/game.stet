@@ -97,6 +97,18 @@ pub fn Game.verdict(self) -> Verdict? {
   if count == 1 { :proved } else { :lucky(count - 1) }
 }
 
+pub fn Game.has_seal(self) -> Bool {
+  claim result
+    == (@verdict() == :proved
+      and @cost() < @survey.commission.par()
+      and @hints == 0
+      and @lanterns == 0
+      and @corrections.is_empty())
+
+  is_unaided = @hints == 0 and @lanterns == 0 and @corrections.is_empty()
+  is_unaided and @cost() < @survey.commission.par() and @verdict() == :proved
+}
+
 // This game knows the height at the position, and elsewhere just what the earlier one knew.
 spec fn Game.adds_only(self, position: Int, earlier: Game) -> Bool {
   @survey.heights.size == earlier.survey.heights.size and every at, known in @survey.heights {

@@ -1,4 +1,5 @@
 import ./examples { footbridge, footbridge_read_at, weights_at }
+import ./puzzle { Puzzle }
 
 fn known(game: Game) -> List<(Int, Int)> {
   game.survey.points().map(point => (point.position, point.height))
@@ -79,4 +80,17 @@ test "a reading or an answer puts the lantern out, and it can be bought again un
   expect not game.is_lantern_lit
   game.play(:light_lantern)
   expect game.lanterns == if game.is_solved { 1 } else { 2 }
+}
+
+test "a hint, a lantern or a wrong answer forfeits the seal, even from a proof that's under par" {
+  chain = Puzzle { commission: :cathedral, number: 17 }.chain()
+  near_miss = weights_at(:cathedral, [(2, 8), (10, 4), (14, 4), (17, 4), (20, 3), (24, 7)])
+  aid = each(none, some(Move.ask_for_hint), some(Move.light_lantern), some(Move.name(near_miss)))
+  var game = Game(chain)
+  if aid is some(move) { game.play(move) }
+  for position in [2, 3, 10, 11, 16, 19, 21, 24] { game.play(:lift(position)) }
+  expect game.verdict() is none and not game.has_seal()
+  game.play(:name(chain.weights))
+  expect game.verdict() == :proved and game.cost() < 12
+  expect game.has_seal() == (aid is none)
 }

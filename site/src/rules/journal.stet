@@ -9,7 +9,14 @@ import ./sketch { Sketch }
 const attempts_kept = 100
 
 pub data Attempt { puzzle: Puzzle, moves: List<Move> = [], sketch: Sketch = Sketch {} }
-pub data Monument { puzzle: Puzzle, stars: Int }
+
+pub data Monument {
+  puzzle: Puzzle,
+  stars: Int,
+  has_seal: Bool = false,
+  // The later win that this one's late seal displaced, which may yet turn out to have a seal too.
+  displaced: Puzzle? = none,
+}
 
 // Whether it has anything of the player's, and hasn't just been opened.
 fn Attempt.is_begun(self) -> Bool { self != Attempt { puzzle: @puzzle } }
@@ -38,6 +45,9 @@ pub fn Journal.amend(edit self, puzzle: Puzzle, change: fn(edit Attempt)) {
     }
   }
 
+  // An arch and its seal outlast their game.
+  claim @monuments == old @monuments
+
   var attempt = @attempt_at(puzzle)
   change(edit attempt)
   @attempts.retain(other => other.puzzle != puzzle)
@@ -59,9 +69,41 @@ pub fn Journal.monument_for(self, commission: Commission) -> Monument? {
   @monuments.first_where(monument => monument.puzzle.commission == commission)
 }
 
+fn Monument.outranks(self, other: Monument) -> Bool {
+  claim result
+    == (@stars > other.stars or (@stars == other.stars and @has_seal and not other.has_seal))
+
+  (@stars, @has_seal) > (other.stars, other.has_seal)
+}
+
 pub fn Journal.build(edit self, monument: Monument) {
+  // The new arch takes its commission's place, unless the one that's there outranks it.
+  claim if (old self).monument_for(monument.puzzle.commission) is some(best)
+      and best.outranks(monument) {
+    identical(self, old self)
+  } else {
+    @monument_for(monument.puzzle.commission) == monument
+  }
+
+  // No other commission loses its arch.
+  claim every other in old @monuments {
+    other.puzzle.commission == monument.puzzle.commission or @monuments.has(other)
+  }
+
   commission = monument.puzzle.commission
-  if @monument_for(commission) is some(best) and best.stars > monument.stars { return }
+  if @monument_for(commission) is some(best) and best.outranks(monument) { return }
   @monuments.retain(other => other.puzzle.commission != commission)
   @monuments.push(monument)
+}
+
+// For a sealed game that's just been opened, and may have been won before there were seals. Opening
+// isn't winning, so it doesn't take the place of another seal unless it's known to be the later.
+pub fn Journal.add_late_seal(edit self, puzzle: Puzzle, stars: Int) {
+  sealed = Monument { puzzle, stars, has_seal: true }
+  best = @monument_for(puzzle.commission) else return @build(sealed)
+  if best.has_seal {
+    if best.displaced == puzzle { @build(sealed) }
+  } else {
+    @build(Monument { ..sealed, displaced: if best.puzzle == puzzle { none } else { best.puzzle } })
+  }
 }

@@ -32,3 +32,26 @@ test "of the chains that were only opened, each commission keeps its latest" {
   expect journal.attempts.map(attempt => attempt.puzzle)
     == Commission.all.map(commission => Puzzle { commission, number: 3 })
 }
+
+fn gate(number: Int) -> Puzzle { Puzzle { commission: :gate, number } }
+
+test "a seal beats a later win without one, and gives way to a later win with one" {
+  var journal = Journal {}
+  for (number, has_seal, kept) in [
+    (1, false, 1), (2, false, 2), (3, true, 3), (4, false, 3), (5, true, 5),
+  ] {
+    journal.build(Monument { puzzle: gate(number), stars: 3, has_seal })
+    expect journal.monuments.map(monument => monument.puzzle) == [gate(kept)]
+  }
+}
+
+test "in whatever order sealed games are opened, the gallery ends with the one that was won last" {
+  var journal = Journal {}
+  for number in 1..=3 { journal.build(Monument { puzzle: gate(number), stars: 3 }) }
+  for number in [each(1..=3), each(1..=3), 3, each(1..=3)] {
+    journal.add_late_seal(gate(number), 3)
+    expect journal.monument_for(:gate)?.has_seal == true
+  }
+
+  expect journal.monuments == [Monument { puzzle: gate(3), stars: 3, has_seal: true }]
+}

@@ -17,6 +17,7 @@ live unplayed = progress.puzzle.start()
 pub live game = @unplayed.replay(@moves)
 pub live survey = @game.survey
 pub live verdict = @game.verdict()
+pub live has_seal = @game.has_seal()
 pub live commission = progress.puzzle.commission
 
 pub var history = History<Sketch>.new()
@@ -130,7 +131,14 @@ pub fn name_weights() {
   progress.save_move(:name(@answer))
   if @correction is some(position) { move_cursor(position) }
   played = @game
-  if played.is_solved { progress.save_monument(played.stars()) }
+  if played.is_solved { progress.save_monument(played.stars(), @has_seal) }
+}
+
+task bring_each_seal_to_the_gallery {
+  restart on progress.puzzle
+
+  opened = @game
+  if opened.is_solved and @has_seal { progress.save_late_seal(opened.stars()) }
 }
 
 // The apprentice talks the player through their first gate for nothing.

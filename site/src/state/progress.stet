@@ -75,7 +75,12 @@ pub fn save_sketch(sketch: Sketch) {
   @saved.change(it => it.amend(current, entry => entry.sketch = sketch))
 }
 
-pub fn save_monument(stars: Int) {
-  monument = Monument { puzzle: @puzzle, stars }
+pub fn save_monument(stars: Int, has_seal: Bool) {
+  monument = Monument { puzzle: @puzzle, stars, has_seal }
   @saved.change(it => it.build(monument))
+}
+
+pub fn save_late_seal(stars: Int) {
+  current = @puzzle
+  @saved.change(it => it.add_late_seal(current, stars))
 }

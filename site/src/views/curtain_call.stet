@@ -4,6 +4,7 @@ import icons { Icon }
 import widgets/toasts
 import ../state/play
 import ../state/progress
+import ./seal { Seal }
 import ./wording { star_row }
 
 pub view CurtainCall() {
@@ -12,7 +13,9 @@ pub view CurtainCall() {
       <span class="stars" role="img" aria-label="{play.game.stars()} of 3 stars">
         {star_row(play.game.stars())}
       </span>
+      if play.has_seal { <span class="stars"><Seal/></span> }
       " {against_par(play.game.cost() - play.commission.par())}"
+      if play.has_seal { ", with the architect’s seal" }
     </p>
     <button on.click={await copy_link()}><Icon name={icons.link}/>"Challenge a friend"</button>
     if play.commission.next() is some(next) {

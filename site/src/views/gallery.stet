@@ -4,6 +4,7 @@ import ../drawing/projection { polyline }
 import ../rules/commission { Commission }
 import ../rules/journal { Monument }
 import ../state/progress
+import ./seal { Seal }
 import ./wording { star_row }
 
 pub view Gallery() {
@@ -19,7 +20,8 @@ view CommissionButton(commission: Commission) {
     class="plain"
     aria-label={
       if @monument is some(built) {
-        "{commission.title}, {built.stars} of 3 stars"
+        seal = if built.has_seal { ", with the architect’s seal" } else { "" }
+        "{commission.title}, {built.stars} of 3 stars{seal}"
       } else {
         "{commission.title}"
       }
@@ -36,7 +38,10 @@ view CommissionButton(commission: Commission) {
     </svg>
     <span>{commission.title}</span>
     if @monument is some(built) {
-      <small class="stars">{star_row(built.stars)}</small>
+      <small class="stars">
+        {star_row(built.stars)}
+        if built.has_seal { <Seal/> }
+      </small>
     } else {
       <small>{commission.weight_count.with_noun("weight", "weights")}</small>
     }
