@@ -1,6 +1,6 @@
 // Counts the chains that are still possible. It works from a Survey alone, so all that it finds
 // follows from the hooks and the readings.
-import ./chain { heaviest, lightest }
+import ./chain { Kilograms, heaviest, lightest }
 import ./survey { Survey }
 
 pub data Range { lowest: Int, highest: Int }
@@ -103,4 +103,42 @@ fn is_hopeless(tip: Tip, survey: Survey) -> Bool {
   steps = survey.commission.span - tip.position
   shortfall = survey.hooks().1 - (tip.height + tip.slope * steps)
   not lightest * tip.weights_left <= shortfall <= heaviest * tip.weights_left * steps
+}
+
+// The weights of the first possible chain that doesn't have these, comparing weights from the left,
+// each by position and then kilograms.
+pub fn first_rival(weights: [Kilograms], survey: Survey) -> List<Kilograms>? {
+  var tally = Tally(survey)
+  for rank in 0..tally.count_from(left_hook(survey), survey) {
+    candidate = tally.weights_ranked(rank, survey)
+    if candidate != weights { return candidate }
+  }
+
+  none
+}
+
+// A chain that has nothing at a position has its next weight further right, and so comes last.
+const in_rank_order: List<Kilograms> = [2, 3, 4, 5, 6, 7, 8, 9, 0]
+
+// The weights of the possible chain that has `rank` others before it.
+fn Tally.weights_ranked(edit self, rank: Int, survey: Survey) -> List<Kilograms> {
+  // The first slope depends on all of the weights, so every one is followed side by side.
+  var tips = List.filled_by(sharpest_bend(0, survey) + 1, bend => left_hook(survey).after(bend))
+  var weights = List<Kilograms>.filled(survey.heights.size, 0), to_skip = rank
+  for position in 1..survey.commission.span {
+    tips.retain(tip => not is_hopeless(tip, survey))
+    for weight in in_rank_order {
+      onward = tips.map(tip => tip.after(weight))
+      count = onward.sum(tip => @count_from(tip, survey))
+      if to_skip < count {
+        weights[position] = weight
+        tips = onward
+        break
+      }
+
+      to_skip -= count
+    }
+  }
+
+  weights
 }

@@ -1,5 +1,6 @@
 import random
 import ./commission { Commission }
+import ./examples { weights_at }
 import ./game { Game }
 import ./puzzle { Puzzle }
 
@@ -28,10 +29,10 @@ test "twelve readings bring a Cathedral down from 1.7 billion chains to one" {
 }
 
 // The slow model tries every way to hang the weights, and balances each by its moments.
-data Hanging { loads: List<(Int, Int)>, heights: List<Int> }
+data Hanging { loads: List<(Int, Kilograms)>, heights: List<Int> }
 
 // Each load is a position and a weight. This adds the rest of them to the right of those.
-fn try_every_way(survey: Survey, edit loads: List<(Int, Int)>, edit possible: List<Hanging>) {
+fn try_every_way(survey: Survey, edit loads: List<(Int, Kilograms)>, edit possible: List<Hanging>) {
   if loads.size == survey.commission.weight_count {
     if heights_under(loads, survey) is some(heights) { possible.push(Hanging { loads, heights }) }
     return
@@ -47,7 +48,7 @@ fn try_every_way(survey: Survey, edit loads: List<(Int, Int)>, edit possible: Li
 }
 
 // It's none if a height isn't whole, is under the floor, or misses a reading.
-fn heights_under(loads: [(Int, Int)], survey: Survey) -> List<Int>? {
+fn heights_under(loads: [(Int, Kilograms)], survey: Survey) -> List<Int>? {
   span = survey.commission.span
   (left, right) = survey.hooks()
   var heights = List<Int>()
@@ -64,7 +65,7 @@ fn heights_under(loads: [(Int, Int)], survey: Survey) -> List<Int>? {
 }
 
 fn expect_the_model(survey: Survey) {
-  var loads = List<(Int, Int)>(), possible = List<Hanging>()
+  var loads = List<(Int, Kilograms)>(), possible = List<Hanging>()
   try_every_way(survey, edit loads, edit possible)
   census = Census(survey)
   expect census.count == possible.size
@@ -72,6 +73,13 @@ fn expect_the_model(survey: Survey) {
   for at, range in census.ranges {
     heights = possible.map(hanging => hanging.heights[at])
     expect range.lowest == heights.min() and range.highest == heights.max()
+  }
+
+  // The model finds the chains in their order, so the first is every other's rival.
+  for rank, hanging in possible[..min(possible.size, 4)] {
+    rival = possible.get(if rank == 0 { 1 } else { 0 })
+    expect first_rival(weights_at(survey.commission, hanging.loads), survey)
+      == rival.map(other => weights_at(survey.commission, other.loads))
   }
 }
 

@@ -14,6 +14,8 @@ pub type Verdict = proved | lucky(others: Int)
 pub type Game {
   chain: Chain,
   pub readonly survey: Survey,
+  // The readings' positions, in the order that they were taken.
+  pub readonly read_order: List<Int> = [],
   // For each wrong answer, the position at which the architect showed it up.
   pub readonly corrections: List<Int> = [],
   pub readonly hints: Int = 0,
@@ -28,7 +30,7 @@ pub type Game {
 pub fn Game.new(take chain: Chain) -> Game {
   claim result.chain == chain and not result.is_solved
   claim result.hints == 0 and result.corrections.is_empty()
-  claim result.lanterns == 0 and not result.is_lantern_lit
+  claim result.lanterns == 0 and not result.is_lantern_lit and result.read_order.is_empty()
   claim every at in 1..chain.commission.span { result.survey.heights[at] is none }
 
   (commission, span) = (chain.commission, chain.commission.span)
@@ -171,6 +173,12 @@ pub fn Game.play(edit self, move: Move) {
     }
   }
 
+  // Each new reading goes at the end of their order, which nothing else changes.
+  claim if @survey == old @survey { @read_order == old @read_order }
+  claim every at, known in @survey.heights {
+    known == old @survey.heights[at] or @read_order == old @read_order + [at]
+  }
+
   // The game is won by naming every weight and position, and in no other way.
   claim @is_solved == (old @is_solved or move == :name(@chain.weights))
 
@@ -187,7 +195,12 @@ pub fn Game.play(edit self, move: Move) {
 }
 
 fn Game.lift(edit self, position: Int) {
-  claim identical(self, Game { ..old self, survey: @survey, is_lantern_lit: @is_lantern_lit })
+  claim identical(self, Game {
+    ..old self,
+    survey: @survey,
+    read_order: @read_order,
+    is_lantern_lit: @is_lantern_lit,
+  })
 
   // Lifting the curtain gives the height there, and no other.
   claim every at, known in @survey.heights {
@@ -197,6 +210,7 @@ fn Game.lift(edit self, position: Int) {
   if not @survey.commission.is_between_hooks(position) { return }
   if @survey.heights[position] is not none { return }
   @survey.heights[position] = @chain.heights[position]
+  @read_order.push(position)
   @is_lantern_lit = false
 }
 
@@ -239,6 +253,7 @@ fn widest_gap(cord: Cord, chain: Chain) -> Int {
 // Two games are the same in every field that other modules can read.
 spec fn Game.looks_like(self, other: Game) -> Bool {
   @survey == other.survey
+    and @read_order == other.read_order
     and @corrections == other.corrections
     and @hints == other.hints
     and @lanterns == other.lanterns
