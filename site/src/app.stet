@@ -3,6 +3,7 @@ import site
 import widgets/toasts
 import widgets/tooltips
 import ./state/keyboard
+import ./state/looking_back
 import ./state/play
 import ./state/progress
 import ./views/bench { Bench }
@@ -10,6 +11,7 @@ import ./views/caption { Caption }
 import ./views/curtain_call { CurtainCall }
 import ./views/gallery { Gallery }
 import ./views/help { Help }
+import ./views/look_back { StepControls }
 import ./views/notebook { Notebook }
 import ./views/stage { Stage }
 import ./views/weights { CarriedWeight }
@@ -38,7 +40,13 @@ view Page() {
       <section id="workshop" aria-label="Workshop">
         <Caption/>
         <Stage key={progress.puzzle}/>
-        if play.game.is_solved { <CurtainCall/> } else { <Bench/> }
+        if looking_back.is_on {
+          <StepControls/>
+        } else if play.game.is_solved {
+          <CurtainCall/>
+        } else {
+          <Bench/>
+        }
       </section>
       <Notebook/>
     </main>

@@ -2,6 +2,7 @@
 import widgets/shortcuts { Command }
 import ../rules/chain { Kilograms, heaviest, lightest }
 import ./carrying
+import ./looking_back
 import ./play
 import ./pointer
 
@@ -29,6 +30,9 @@ var listener = shortcuts.Listener()
 pub fn press(event: KeyEvent) {
   chosen = @listener.press(event, commands + digits) else return
   match chosen {
+    :step(-1) if looking_back.is_on => looking_back.step_back()
+    :step(1) if looking_back.is_on => looking_back.step_forward()
+    :let_go if looking_back.is_on => looking_back.stop()
     :step(steps) => play.move_cursor(play.cursor + steps)
     :lift => play.lift_curtain(play.cursor)
     :light_lantern => play.light_lantern()

@@ -145,8 +145,7 @@ task bring_each_seal_to_the_gallery {
 live is_lesson = @commission == :gate and progress.journal.monument_for(:gate) is none
 
 // A hint lasts until the next reading or answer, so it follows the player's sketch until then.
-pub live advice: Advice? = if not @game.is_solved
-    and (@is_lesson or @last_move == :ask_for_hint) {
+pub live advice: Advice? = if not @game.is_solved and (@is_lesson or @last_move == :ask_for_hint) {
   advise(@survey, @sketch)
 } else {
   none

@@ -4,13 +4,21 @@ import ../rules/apprentice { Advice }
 import ../rules/game { Verdict }
 import ../rules/line { Corner }
 import ../rules/survey { Point }
+import ../state/looking_back
 import ../state/play
+import ./look_back { StepCaption }
 import ./wording { signed }
 
 pub view Caption() {
   <div class="caption" tabindex="-1">
     <p role="status">
-      if play.verdict is some(verdict) { <Win verdict={verdict}/> } else { {message()} }
+      if looking_back.steps.last() is some(step) {
+        <StepCaption step={step}/>
+      } else if play.verdict is some(verdict) {
+        <Win verdict={verdict}/>
+      } else {
+        {message()}
+      }
     </p>
     if not play.game.is_solved { <PaidHelp/> }
   </div>

@@ -2,6 +2,7 @@
 import browser
 import icons { Icon }
 import widgets/toasts
+import ../state/looking_back
 import ../state/play
 import ../state/progress
 import ./seal { Seal }
@@ -17,6 +18,9 @@ pub view CurtainCall() {
       " {against_par(play.game.cost() - play.commission.par())}"
       if play.has_seal { ", with the architect’s seal" }
     </p>
+    <button id="look-back" on.click={looking_back.step_forward()}>
+      <Icon name={icons.footprints}/>"Look back"
+    </button>
     <button on.click={await copy_link()}><Icon name={icons.link}/>"Challenge a friend"</button>
     if play.commission.next() is some(next) {
       <button class="primary" on.click={progress.open_commission(next)}>

@@ -2,8 +2,8 @@
    the first 1.5 seconds, the chain turns over at 2.6, and the stones are laid from 4.1. */
 .outdoors { animation: fade-in 1.4s 2.6s backwards; }
 .turning { scale: 1 -1; animation: turn-over 1.5s 2.6s ease-in-out backwards; }
-.load { opacity: 0; animation: fade-out 0.6s 5.7s backwards; }
-.links { opacity: 0.55; animation: fade-out 1s 5.7s backwards; }
+.turning .load { opacity: 0; animation: fade-out 0.6s 5.7s backwards; }
+.turning .links { opacity: 0.55; animation: fade-out 1s 5.7s backwards; }
 .stone { animation: lay 0.35s calc(4.1s + var(--progress) * 1.4s) ease-in backwards; }
 .pinnacle { animation: raise 0.7s 5.8s ease-out backwards; }
 .medallion { animation: fade-in 0.6s 5.8s backwards; }

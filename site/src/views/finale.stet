@@ -12,7 +12,9 @@ const course_height = 7.0
 pub view Finale(chain: Chain) {
   <g class="outdoors"><Landscape commission={chain.commission}/></g>
   <Arch nodes={standing_nodes(chain)}/>
-  <TurningChain nodes={hanging_nodes(chain)}/>
+  <g class="turning" style.transform-origin="0 {mirror_y}px">
+    <HangingChain nodes={hanging_nodes(chain)}/>
+  </g>
   for node in standing_nodes(chain) if node.weight > 0 {
     <g class="medallion" transform={node.place.translation()}>
       <circle r="14" fill="url(#brass)"/>
@@ -22,19 +24,17 @@ pub view Finale(chain: Chain) {
   <g class="outdoors"><Banks commission={chain.commission}/></g>
 }
 
-view TurningChain(nodes: List<Node>) {
+pub view HangingChain(nodes: List<Node>) {
   live points = polyline(nodes.map(node => node.place))
 
-  <g class="turning" style.transform-origin="0 {mirror_y}px">
-    <g class="links">
-      <polyline class="open-links" points={@points}/>
-      <polyline class="link-holes" points={@points}/>
-      <polyline class="edge-links" points={@points}/>
-    </g>
-    for node in nodes if node.weight > 0 {
-      <g class="load" transform={node.place.translation()}><Weight kilograms={node.weight}/></g>
-    }
+  <g class="links">
+    <polyline class="open-links" points={@points}/>
+    <polyline class="link-holes" points={@points}/>
+    <polyline class="edge-links" points={@points}/>
   </g>
+  for node in nodes if node.weight > 0 {
+    <g class="load" transform={node.place.translation()}><Weight kilograms={node.weight}/></g>
+  }
 }
 
 view Arch(nodes: List<Node>) {

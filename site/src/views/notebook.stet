@@ -2,8 +2,10 @@
 import icons { Icon }
 import ../rules/snap { ruler_mark }
 import ../rules/survey { Point }
+import ../state/looking_back
 import ../state/play
 import ../state/progress
+import ./look_back { StepList }
 import ./score { Score }
 import ./wording { slope_text }
 
@@ -19,7 +21,11 @@ pub view Notebook() {
     <button class="primary" disabled={not play.can_name} on.click={name_weights()}>
       if play.game.is_solved { "The arch stands" } else { "Name the weights" }
     </button>
-    <Heights/>
+    if looking_back.is_on {
+      <section><h3>"Readings" <small>"Chains still possible"</small></h3><StepList/></section>
+    } else {
+      <Heights/>
+    }
     <Lines/>
     <Weights/>
   </aside>

@@ -15,6 +15,7 @@ svg {
   user-select: none;
 }
 
+.offstage { visibility: hidden; }
 .solved { touch-action: auto; }
 .solved .drapes { translate: 0 -600px; visibility: hidden; animation: rise 1.5s ease-in; }
 .solved .valance { translate: 0 -70px; animation: rise 1s 2.6s ease-in backwards; }

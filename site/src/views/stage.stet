@@ -1,5 +1,6 @@
 // The stage, which is one drawing in several layers.
 import ../drawing/projection { Projection, stage_height, stage_width }
+import ../state/looking_back
 import ../state/play
 import ../state/pointer
 import ./beacons { Beacons }
@@ -7,12 +8,15 @@ import ./chalk { Construction, Preview, SlopeTags }
 import ./curtain { Curtain, Pins, Tassels }
 import ./finale { Finale }
 import ./lantern { LanternSign, Shading }
+import ./look_back { StepDrawing }
 import ./weights { Guesses }
 import ./workshop { Backdrop, Posts, Valance }
 
 live projection = Projection { commission: play.commission }
 
-live description = if play.game.is_solved {
+live description = if looking_back.is_on {
+  "The chain hangs uncurtained, with your lines. The notebook lists the readings so far."
+} else if play.game.is_solved {
   "The chain has turned over, and become a stone arch with a pinnacle for each weight."
 } else {
   "A curtain hides the chain. The notebook lists what’s marked on it."
@@ -41,15 +45,25 @@ view Drawing() {
   >
     <Backdrop/>
     <Posts projection={@projection}/>
-    if play.game.revealed() is some(chain) { <Finale chain={chain}/> }
-    <g class="drapes"><MarkedCurtain/></g>
+    if play.game.revealed() is some(chain) {
+      // The finale is only hidden, so that it isn't played again after each look back.
+      <g class.offstage={looking_back.is_on}><Finale chain={chain}/></g>
+      if looking_back.steps.last() is some(step) {
+        <StepDrawing projection={@projection} chain={chain} step={step}/>
+      }
+    }
+    <g class="drapes">
+      if not looking_back.is_on { <MarkedCurtain/> }
+    </g>
     <g class="valance"><Valance/></g>
   </svg>
 }
 
 view MarkedCurtain() {
   <Curtain projection={@projection} readings={play.survey.readings()}/>
-  if play.lantern is some(census) { <Shading projection={@projection} ranges={census.ranges}/> }
+  if play.lantern is some(census) {
+    <Shading projection={@projection} ranges={census.ranges}/>
+  }
   <Tassels projection={@projection} survey={play.survey} cursor={play.cursor}/>
   <Construction projection={@projection} survey={play.survey} sketch={play.sketch}/>
   <Guesses projection={@projection} survey={play.survey} sketch={play.sketch} cord={play.cord}/>

@@ -66,11 +66,15 @@ fn hanging_height(position: Int, survey: Survey, sketch: Sketch, cord: Cord?) ->
   F64(survey.point_at(position)?.height else 0)
 }
 
-view TrialCord(projection: Projection, survey: Survey, cord: Cord) {
-  live places = List.filled_by(survey.heights.size, at => Place {
+pub fn places_along(cord: Cord, projection: Projection) -> List<Place> {
+  List.filled_by(cord.scaled_heights.size, at => Place {
     x: projection.x(at),
     y: projection.exact_y(cord.height_at(at)),
   })
+}
+
+view TrialCord(projection: Projection, survey: Survey, cord: Cord) {
+  live places = places_along(cord, projection)
 
   <polyline
     class="cord"
