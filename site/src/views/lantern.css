@@ -2,12 +2,11 @@
 
 /* It hangs over the valance, above any chain, so lighting the lantern moves nothing. */
 .lantern-sign {
-  position: absolute;
-  inset: 0.3rem 0 auto;
   display: flex;
+  grid-area: 1 / 1;
+  place-self: start center;
   column-gap: 1rem;
-  width: fit-content;
-  margin: 0 auto;
+  margin: 0.3rem 0 0;
   color: var(--chalk);
   pointer-events: none;
 }
@@ -16,5 +15,5 @@ b { color: var(--brass); }
 
 @media (max-width: 640px) {
   .shading { stroke-width: 3; }
-  .lantern-sign { top: -0.5rem; flex-direction: column; align-items: center; font-size: 0.9rem; line-height: 1.1; }
+  .lantern-sign { margin-top: -0.5rem; flex-direction: column; align-items: center; font-size: 0.9rem; line-height: 1.1; }
 }

@@ -1,7 +1,8 @@
-.proscenium { position: relative; }
+.proscenium { display: grid; grid-template-columns: minmax(0, 1fr); }
 
 svg {
   display: block;
+  grid-area: 1 / 1;
   width: 100%;
   /* A finger on the stage doesn't scroll the page, so the stage must never fill the window. */
   max-width: calc((100svh - 3rem) * 1000 / 580);
