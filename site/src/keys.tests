@@ -76,6 +76,15 @@ test "keys don't reach the game through the help" {
   expect not tab.is_visible(role(:dialog)) and tab.is_visible("Cost 0")
 }
 
+test "the help explains proofs and lucky guesses, and lists the lantern's key" {
+  tab = open_footbridge()
+  tab.click("How to play")
+  expect tab.texts(css(".help ul b"))
+    == ["The lantern", "The verdict", "The architect’s seal", "Look back"]
+  tab.click(css("summary", text: "Keys"))
+  expect tab.is_visible("Light the lantern, to count the chains")
+}
+
 // The lines make a corner at 4, 20 cm up, where the curtain hasn't been lifted.
 fn rule_two_stretches(tab: BrowserTab) {
   for position in [2, 7, 9] { press_at(tab, position, "l") }

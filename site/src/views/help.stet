@@ -21,9 +21,10 @@ pub view Help(on.close) {
     <Diagram/>
     <Steps/>
     <p>
-      "A reading or a hint costs 1. A wrong answer costs 2, which includes a reading that shows "
-      "it up. Par earns three stars. Lines and weights are free, so try things."
+      "A reading, a hint or a lantern costs 1. A wrong answer costs 2, which includes a reading "
+      "that shows it up. Par earns three stars. Lines and weights are free, so try things."
     </p>
+    <ProofOrLuck/>
     <details>
       <summary>"Why the slope gives the weight"</summary>
       <p>
@@ -39,6 +40,7 @@ pub view Help(on.close) {
         "To rule a line, pick two heights in the notebook. It also lists the corners at the plumb "
         "line, and lets you type any other point."
       </p>
+      <p>"While you look back, the left and right arrows step, and Escape returns to the arch."</p>
       <shortcuts.Sheet commands={keyboard.commands}/>
     </details>
   </dialog.Dialog>
@@ -62,6 +64,36 @@ view Steps() {
     </li>
     <li><b>"Name. "</b> "Once your cord passes through every pin, name the weights."</li>
   </ol>
+}
+
+view ProofOrLuck() {
+  <h3>"A proof, or a lucky guess?"</h3>
+  <p>
+    "A chain is possible if it has the right number of weights, hangs in balance with whole slopes, "
+    "never goes below 0 cm, and passes through every pin. Its weights may be neighbors."
+  </p>
+  <ul>
+    <li>
+      <b>"The lantern "</b>
+      "(key C) counts the possible chains, shades from their lowest heights to their highest, and "
+      "gives that range at the plumb line. If only one is possible, it says just that. It stays lit "
+      "until your next reading or answer."
+    </li>
+    <li>
+      <b>"The verdict "</b>
+      "on a win is Proved if no other chain was possible, and otherwise Lucky. Stars go by cost alone."
+    </li>
+    <li>
+      <b>"The architect’s seal "</b>
+      "goes to a proved win under par, with no paid hint, lantern or wrong answer. The gallery keeps "
+      "the arch with most stars, then one with a seal, then the later win."
+    </li>
+    <li>
+      <b>"Look back "</b>
+      "after a win, for free, to step through your readings and see what each one ruled out. A "
+      "lucky win’s last step shows a rival chain that fitted them all."
+    </li>
+  </ul>
 }
 
 view Diagram() {
