@@ -3,6 +3,43 @@
 import ./chain { Kilograms, heaviest, lightest }
 import ./survey { Survey }
 
+part proofs/census
+
+// The weight that a chain with these heights holds in balance at a position.
+pub spec fn load_at(heights: [Int], at: Int) -> Int {
+  if 0 < at < heights.size - 1 { heights[at - 1] - 2 * heights[at] + heights[at + 1] } else { 0 }
+}
+
+// The height isn't under the floor, and doesn't miss a hook or a reading.
+spec fn may_pass(at: Int, height: Int, survey: Survey) -> Bool {
+  require 0 <= at <= survey.commission.span
+
+  height >= 0 and if survey.heights[at] is some(known) { height == known } else { true }
+}
+
+// A chain is given by its whole height at each position, so its slopes are whole too.
+pub spec fn is_possible_chain(heights: [Int], survey: Survey) -> Bool {
+  span = survey.commission.span
+  heights.size == span + 1
+    and (every at in 0..span + 1 { may_pass(at, heights[at], survey) })
+    and (every at in 1..span { load_at(heights, at) == 0 or 2 <= load_at(heights, at) <= 9 })
+    and range_list(1, span).count(at => load_at(heights, at) > 0) == survey.commission.weight_count
+}
+
+pub spec fn possible_chains(survey: Survey) -> [[Int]] { endings(first_place(survey), survey) }
+
+// That list has every possible chain just once, and nothing else.
+pub proof fn lists_each_once(heights: [Int], survey: Survey) {
+  claim possible_chains(survey).count_of(heights) == Int(is_possible_chain(heights, survey))
+
+  each_ending_once(heights, first_place(survey), survey)
+  whole_endings_are_possible(heights, survey)
+}
+
+spec fn any_passes(chains: [[Int]], at: Int, height: Int) -> Bool {
+  any i in 0..chains.size { 0 <= at < chains[i].size and chains[i][at] == height }
+}
+
 pub data Range { lowest: Int, highest: Int }
 
 // `ranges` has the possible chains' heights at each position. It's empty if only one chain is
@@ -10,8 +47,21 @@ pub data Range { lowest: Int, highest: Int }
 pub data Census { count: Int, ranges: List<Range> }
 
 pub fn Census.new(survey: Survey) -> Census {
+  spec chains = possible_chains(survey)
+  claim result.count == chains.size
+  claim result.ranges.size == if chains.size > 1 { survey.commission.span + 1 } else { 0 }
+
+  // A possible chain reaches each end of each range, and none goes outside it.
+  claim every at, range in result.ranges {
+    any_passes(chains, at, range.lowest)
+      and any_passes(chains, at, range.highest)
+      and every heights in chains {
+        if at < heights.size { range.lowest <= heights[at] <= range.highest }
+      }
+  }
+
   var tally = Tally(survey)
-  count = tally.count_from(left_hook(survey), survey)
+  count = tally.count_from(left_hook(survey))
   if count <= 1 { return Census { count, ranges: [] } }
   Census { count, ranges: tally.ranges.map(range => range else panic("a chain has no gaps")) }
 }
@@ -48,44 +98,85 @@ fn Tip.after(self, bend: Int) -> Tip {
 // a Map of whole tips.
 fn Tip.row(self) -> Int {
   require 0 <= @position < 100 and 0 <= @weights_left < 10
+  claim place_in(result, @height) == @place()
 
   (@slope * 100 + @position) * 10 + @weights_left
 }
 
 // How many chains go on from each tip that's been tried, and the heights that they've reached.
-type Tally { rows: Map<Int, List<Int?>>, ranges: List<Range?> }
+type Tally { survey: Survey, rows: Map<Int, List<Int?>>, ranges: List<Range?> }
+  claim every row, counts in @rows {
+    every height, known in counts {
+      if known is some(count) { is_tallied(place_in(row, height), count, @ranges, @survey) }
+    }
+  }
 
 fn Tally.new(survey: Survey) -> Tally {
-  Tally { rows: Map(), ranges: List<Range?>.filled(survey.heights.size, none) }
+  Tally { survey, rows: Map(), ranges: List<Range?>.filled(survey.heights.size, none) }
 }
 
 // The number of ways to get from this tip to the right hook.
-fn Tally.count_from(edit self, tip: Tip, survey: Survey) -> Int {
-  if is_hopeless(tip, survey) { return 0 }
-  row = tip.row()
-  if @rows.get(row) is some(counts) and counts[tip.height] is some(known) { return known }
+fn Tally.count_from(edit self, tip: Tip) -> Int {
+  claim @survey == old @survey and result == endings(tip.place(), @survey).size
+  claim is_widened(@ranges, old @ranges, endings(tip.place(), @survey), tip.position)
 
-  count = if tip.position == survey.commission.span { 1 } else { @count_after(tip, survey) }
+  if is_hopeless(tip, @survey) { return 0 }
+  if @rows.get(tip.row()) is some(counts) and counts[tip.height] is some(known) { return known }
+  count = if tip.position == @survey.commission.span { 1 } else { @count_after(tip) }
+  spec middle = @ranges
   if count > 0 { @widen(tip.position, tip.height) }
+  proof if count > 0 and tip.position < @survey.commission.span {
+    rests = onward(tip.place(), sharpest_bend(tip.position, @survey) + 1, @survey)
+    widened_at_tip(@ranges, middle, old @ranges, rests, tip.place())
+  }
+
+  @record(tip, count)
+  count
+}
+
+fn Tally.count_after(edit self, tip: Tip) -> Int {
+  proved require 0 <= tip.position < @survey.commission.span
+
+  spec rests = onward(tip.place(), sharpest_bend(tip.position, old @survey) + 1, old @survey)
+  claim @survey == old @survey and result == rests.size
+  claim is_widened(@ranges, old @ranges, rests, tip.position + 1)
+
+  var count = 0
+  for bend in 0..sharpest_bend(tip.position, @survey) + 1 {
+    invariant @survey == old @survey and count == onward(tip.place(), bend, @survey).size
+    invariant is_widened(@ranges, old @ranges, onward(tip.place(), bend, @survey), tip.position + 1)
+
+    if tip.position > 0 and 0 < bend < lightest { continue }
+    spec (middle, done) = (@ranges, onward(tip.place(), bend, @survey))
+    count += @count_from(tip.after(bend))
+    proof widened_twice(
+      @ranges,
+      middle,
+      old @ranges,
+      done,
+      endings(tip.place().after(bend), @survey),
+      tip.position + 1,
+    )
+  }
+
+  count
+}
+
+fn Tally.record(edit self, tip: Tip, count: Int) {
+  proved require is_tallied(tip.place(), count, @ranges, @survey)
+  claim @survey == old @survey and @ranges == old @ranges
+
+  row = tip.row()
   if not @rows.has(row) {
-    @rows[row] = List<Int?>.filled(higher_hook(survey) + 1, none)
+    @rows[row] = List<Int?>.filled(higher_hook(@survey) + 1, none)
   }
 
   @rows[row][tip.height] = count
-  count
-}
-
-fn Tally.count_after(edit self, tip: Tip, survey: Survey) -> Int {
-  var count = 0
-  for bend in 0..sharpest_bend(tip.position, survey) + 1 {
-    if tip.position > 0 and 0 < bend < lightest { continue }
-    count += @count_from(tip.after(bend), survey)
-  }
-
-  count
 }
 
 fn Tally.widen(edit self, position: Int, height: Int) {
+  claim @survey == old @survey and is_widened(@ranges, old @ranges, [[height]], position)
+
   range = @ranges[position] else Range { lowest: height, highest: height }
   @ranges[position] = Range {
     lowest: min(range.lowest, height),
@@ -94,9 +185,14 @@ fn Tally.widen(edit self, position: Int, height: Int) {
 }
 
 fn is_hopeless(tip: Tip, survey: Survey) -> Bool {
-  if tip.height < 0 or tip.weights_left < 0 { return true }
+  claim if result { endings(tip.place(), survey).size == 0 } else { tip.place().is_allowed(survey) }
+  claim if not result and tip.position == survey.commission.span { tip.weights_left == 0 }
+
+  proof nothing_out_of_reach(tip.place(), survey)
+  if tip.height < 0 { return true }
   if survey.heights[tip.position] is some(known) and known != tip.height { return true }
   if tip.position == 0 { return false }
+  if tip.weights_left < 0 { return true }
 
   // Going straight on, the chain would pass this far under the right hook. Each weight that's left
   // makes up its kilograms at every later step.
@@ -109,8 +205,8 @@ fn is_hopeless(tip: Tip, survey: Survey) -> Bool {
 // each by position and then kilograms.
 pub fn first_rival(weights: [Kilograms], survey: Survey) -> List<Kilograms>? {
   var tally = Tally(survey)
-  for rank in 0..tally.count_from(left_hook(survey), survey) {
-    candidate = tally.weights_ranked(rank, survey)
+  for rank in 0..tally.count_from(left_hook(survey)) {
+    candidate = tally.weights_ranked(rank)
     if candidate != weights { return candidate }
   }
 
@@ -121,15 +217,15 @@ pub fn first_rival(weights: [Kilograms], survey: Survey) -> List<Kilograms>? {
 const in_rank_order: List<Kilograms> = [2, 3, 4, 5, 6, 7, 8, 9, 0]
 
 // The weights of the possible chain that has `rank` others before it.
-fn Tally.weights_ranked(edit self, rank: Int, survey: Survey) -> List<Kilograms> {
+fn Tally.weights_ranked(edit self, rank: Int) -> List<Kilograms> {
   // The first slope depends on all of the weights, so every one is followed side by side.
-  var tips = List.filled_by(sharpest_bend(0, survey) + 1, bend => left_hook(survey).after(bend))
-  var weights = List<Kilograms>.filled(survey.heights.size, 0), to_skip = rank
-  for position in 1..survey.commission.span {
-    tips.retain(tip => not is_hopeless(tip, survey))
+  var tips = List.filled_by(sharpest_bend(0, @survey) + 1, bend => left_hook(@survey).after(bend))
+  var weights = List<Kilograms>.filled(@survey.heights.size, 0), to_skip = rank
+  for position in 1..@survey.commission.span {
+    tips.retain(tip => not is_hopeless(tip, @survey))
     for weight in in_rank_order {
       onward = tips.map(tip => tip.after(weight))
-      count = onward.sum(tip => @count_from(tip, survey))
+      count = onward.sum(tip => @count_from(tip))
       if to_skip < count {
         weights[position] = weight
         tips = onward
