@@ -1,6 +1,7 @@
 // Counts the chains that are still possible. It works from a Survey alone, so all that it finds
 // follows from the hooks and the readings.
-import ./chain { Kilograms, heaviest, lightest }
+import ./apprentice { could_be }
+import ./chain { Chain, Kilograms, heaviest, lightest }
 import ./survey { Survey }
 
 part proofs/census
@@ -34,6 +35,14 @@ pub proof fn lists_each_once(heights: [Int], survey: Survey) {
 
   each_ending_once(heights, first_place(survey), survey)
   whole_endings_are_possible(heights, survey)
+}
+
+pub proof fn counts_the_hidden_chain(chain: Chain, survey: Survey) {
+  require could_be(chain, survey) and chain.clears_the_floor()
+  claim is_possible_chain(chain.heights, survey) and possible_chains(survey).has(chain.heights)
+
+  loads_are_weights(chain, chain.commission.span)
+  lists_each_once(chain.heights, survey)
 }
 
 spec fn any_passes(chains: [[Int]], at: Int, height: Int) -> Bool {

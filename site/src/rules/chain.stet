@@ -34,6 +34,10 @@ pub spec fn Chain.slope_after(self, position: Int) -> Int {
   @heights[position + 1] - @heights[position]
 }
 
+pub spec fn Chain.clears_the_floor(self) -> Bool {
+  every height in @heights { height >= 0 }
+}
+
 // Whether a chain through three neighboring heights turns by at least 1 in 7, or about 8 degrees.
 fn is_readable(before: Int, middle: Int, after: Int, commission: Commission) -> Bool {
   // One step past a readable kink, the chain is at least two marks of the ruler off its old line.

@@ -1,6 +1,8 @@
 // One attempt at one chain. The page gets its chain inside a Game, which gives it out only once
 // it's been named. package.stet limits the other ways to get one.
-import ./census { Census }
+import ./census {
+  Census, counts_the_hidden_chain, is_possible_chain, lists_each_once, possible_chains,
+}
 import ./chain { Chain, Kilograms, is_full_set }
 import ./cord { Cord, only_the_answer_fits }
 import ./survey { Survey }
@@ -93,9 +95,27 @@ pub fn Game.stars(self) -> Int {
 // No move does anything after the win, so the survey is still the one that the answer was given on.
 pub fn Game.verdict(self) -> Verdict? {
   claim (result is not none) == @is_solved
+  claim (result == :proved) == (@is_solved and possible_chains(@survey).size == 1)
+  claim if result is some(:lucky(others)) { others == possible_chains(@survey).size - 1 }
+
+  // "Proved" is never said while another chain fits. Every puzzle's chain clears the floor.
+  claim if result == :proved and @chain.clears_the_floor() {
+    every heights: List<Int> {
+      if is_possible_chain(heights, @survey) { heights == @chain.heights }
+    }
+  }
 
   if not @is_solved { return none }
   count = Census(@survey).count
+  prove every heights: List<Int> {
+    if count == 1 and @chain.clears_the_floor() and is_possible_chain(heights, @survey) {
+      heights == @chain.heights
+    }
+  } by {
+    counts_the_hidden_chain(@chain, @survey)
+    lists_each_once(heights, @survey)
+  }
+
   if count == 1 { :proved } else { :lucky(count - 1) }
 }
 

@@ -16,7 +16,7 @@ pub data Puzzle { commission: Commission, number: ChainNumber }
 // Draws chains from the puzzle's own random numbers, until one is fit to play. package.stet keeps
 // this from the state and the views.
 pub fn Puzzle.chain(self) -> Chain {
-  claim result.commission == @commission
+  claim result.commission == @commission and result.clears_the_floor()
 
   var rng = random.stream(@number, Int(@commission))
   loop {
