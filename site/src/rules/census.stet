@@ -153,6 +153,8 @@ fn Tally.count_after(edit self, tip: Tip) -> Int {
   var count = 0
   for bend in 0..sharpest_bend(tip.position, @survey) + 1 {
     invariant @survey == old @survey and count == onward(tip.place(), bend, @survey).size
+
+    // The ranges have taken in the chains that go on by the gentler bends, and no others.
     invariant is_widened(@ranges, old @ranges, onward(tip.place(), bend, @survey), tip.position + 1)
 
     if tip.position > 0 and 0 < bend < lightest { continue }

@@ -111,13 +111,7 @@ proof fn count_of_led(heights: [Int], first: Int, rests: [[Int]]) {
   claim led_by(first, rests).count_of(heights)
     == if heights.size > 0 and heights[0] == first { rests.count_of(heights[1..]) } else { 0 }
 
-  if rests.size > 0 {
-    (others, last) = (rests[..rests.size - 1], rests[rests.size - 1])
-    count_of_led(heights, first, others)
-    prove rests == others + [last]
-    prove ([first] + last == heights)
-      == (heights.size > 0 and heights[0] == first and last == heights[1..])
-  }
+  if rests.size > 0 { count_of_led(heights, first, rests[..rests.size - 1]) }
 }
 
 // What the ticket asks of a possible chain, from one position on.
@@ -148,15 +142,6 @@ proof fn endings_are_possible(heights: [Int], from: Int, weights: Int, survey: S
     load = load_at(heights, from)
     left = weights - Int(load > 0)
     endings_are_possible(heights, from + 1, left, survey)
-    prove heights[from..][1..] == heights[from + 1..]
-    prove place_on(heights, from, weights).after(load) == place_on(heights, from + 1, left)
-    prove range_list(from, span) == [from] + range_list(from + 1, span)
-    prove range_list(from, span).count(at => load_at(heights, at) > 0)
-      == Int(load > 0) + range_list(from + 1, span).count(at => load_at(heights, at) > 0)
-    prove is_possible_from(heights, from, weights, survey)
-      == (may_pass(from, heights[from], survey)
-        and (load == 0 or 2 <= load <= 9)
-        and is_possible_from(heights, from + 1, left, survey))
   }
 }
 
@@ -167,9 +152,6 @@ proof fn whole_endings_are_possible(heights: [Int], survey: Survey) {
     weights = survey.commission.weight_count
     second = place_on(heights, 1, weights)
     endings_are_possible(heights, 1, weights, survey)
-    prove first_place(survey).after(heights[1]) == second
-    prove is_possible_chain(heights, survey)
-      == (heights[0] >= 0 and is_possible_from(heights, 1, weights, survey))
 
     // A chain that set off above both hooks could never come down again.
     if is_ending(heights[1..], second, survey) {
@@ -188,11 +170,7 @@ proof fn loads_are_weights(chain: Chain, end: Int) {
   claim range_list(1, end).count(at => load_at(chain.heights, at) > 0)
     == chain.weights[..end].count(weight => weight > 0)
 
-  if end > 1 {
-    loads_are_weights(chain, end - 1)
-    prove load_at(chain.heights, end - 1) == chain.weights[end - 1]
-    prove range_list(1, end) == range_list(1, end - 1) + [end - 1]
-  }
+  if end > 1 { loads_are_weights(chain, end - 1) }
 }
 
 spec fn Place.shortfall(self, survey: Survey) -> Int {
@@ -215,6 +193,8 @@ proof fn ending_is_in_reach(heights: [Int], place: Place, survey: Survey) {
   if steps > 0 {
     bend = heights[1] - place.height - place.slope
     ending_is_in_reach(heights[1..], place.after(bend), survey)
+
+    // The weight here lifts the chain by its kilograms at each step that's left.
     prove place.shortfall(survey) == place.after(bend).shortfall(survey) + bend * steps
     prove bend <= bend * steps <= 9 * steps
   }
@@ -276,8 +256,6 @@ proof fn widened_twice(
 ) {
   require is_widened(middle, first, some_chains, from) and is_widened(last, middle, more, from)
   claim is_widened(last, first, some_chains + more, from)
-
-  prove covers(last, some_chains, from)
 }
 
 proof fn widened_at_tip(
@@ -290,18 +268,6 @@ proof fn widened_at_tip(
   require rests.size > 0 and is_widened(middle, first, rests, place.position + 1)
   require is_widened(last, middle, [[place.height]], place.position)
   claim is_widened(last, first, led_by(place.height, rests), place.position)
-
-  chains = led_by(place.height, rests)
-  prove covers(last, rests, place.position + 1)
-  prove chains[0][0] == place.height
-  prove any_passes(chains, 0, place.height)
-  prove every at in 0..last.size {
-    every height: Int {
-      if any_passes(rests, at - (place.position + 1), height) {
-        any_passes(chains, at - place.position, height)
-      }
-    }
-  }
 }
 
 // This undoes Tip.row.
