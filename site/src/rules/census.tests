@@ -103,3 +103,27 @@ test "so do hooks that no puzzle has, on the floor or far out of level" {
   if each(false, true) { heights[5] = 0 }
   expect_the_model(Survey { commission, heights })
 }
+
+test "an untouched Cathedral's rival has its weights as far left, and as light, as they can be" {
+  hidden = Puzzle { commission: :cathedral, number: 17 }.chain()
+  expect first_rival(hidden.weights, survey_of(:cathedral, 17, []))
+    == weights_at(:cathedral, [(1, 2), (2, 2), (3, 2), (4, 2), (5, 2), (11, 6)])
+}
+
+// The larger commissions have too many chains for the model to list, but it can judge one of them.
+test "in every commission, there's a possible rival just when more than one chain is counted" {
+  set_time_limit(120s)
+  commission = each(Commission.all)
+  var rng = random.new(2)
+  for number in 1..=40 {
+    hidden = Puzzle { commission, number }.chain()
+    positions = List.filled_by(number / 2, _ => rng.between(1, commission.span - 1))
+    survey = survey_of(commission, number, positions)
+    rival = first_rival(hidden.weights, survey)
+    expect (rival is none) == (Census(survey).count == 1)
+    weights = rival else continue
+    loads = List.filled_by(weights.size, at => (Int(at), weights[at])).filter(load => load.1 > 0)
+    expect loads.size == commission.weight_count and loads.all(load => load.1 >= 2)
+    expect heights_under(loads, survey) is some(heights) and heights != hidden.heights
+  }
+}
