@@ -16,9 +16,11 @@ pub live sketch = progress.attempt.sketch
 live unplayed = progress.puzzle.start()
 pub live game = @unplayed.replay(@moves)
 pub live survey = @game.survey
-pub live verdict = @game.verdict()
-pub live has_seal = @game.has_seal()
 pub live commission = progress.puzzle.commission
+pub live verdict = @game.verdict()
+
+// Asking the verdict first saves counting a lucky win's many chains again.
+pub live has_seal = @verdict == :proved and @game.has_seal()
 
 pub var history = History<Sketch>.new()
 
