@@ -82,9 +82,13 @@ claims are in site/src/rules.
 | Whole weights at whole positions, in balance | At every position between the hooks, the pulls of the two sides hold up exactly the weight there. So the chain is straight where nothing hangs. | chain.stet |
 | No kink is too slight to read | One step past any kink, the chain is at least two marks of the ruler off its old line. | chain.stet |
 | Every height comes from one unchanging chain | No move changes the chain or an earlier reading, and every reading is the chain's height. Replaying an unfinished game's moves gives back each lift and counts each hint. | game.stet |
-| A move shows only what's paid for | A lift shows the height there and no other, and a hint shows none. A wrong answer that fits the readings shows one new height, where it's furthest out. Any other wrong answer shows nothing and is free. The cost is the number of readings, hints and wrong answers that fitted. | game.stet |
+| A move shows only what's paid for | A lift shows the height there and no other, and a hint or a lantern adds no reading. A wrong answer that fits the readings shows one new height, where it's furthest out. Any other wrong answer shows nothing and is free. The cost is the number of readings, hints, lanterns and wrong answers that fitted. | game.stet |
 | A game keeps its secret | Two games that look alike still do after the same move, whatever their chains, unless it reads where they differ or gives an answer that fits the readings. | game.stet |
 | The arch is earned | A game is won by naming exactly the chain's weights and positions, and in no other way. Only then does it give out its chain, or earn a star. | game.stet |
+| Every count and range is exact | The count is the size of a list that has each possible chain once, the hidden one included, and nothing else. A possible chain reaches each end of each range, and none goes outside it. There are ranges just when more than one chain is possible. The code that counts is given only the commission, the hooks and the readings. | census.stet |
+| The lantern is paid for once | It's charged just when it goes from out to lit, and stays lit until there's a new reading or a win. | game.stet |
+| "Proved" is never said while another chain fits | A win is proved just when one chain is possible, and that's then the hidden one. A lucky win's number is that of the other possible chains. | game.stet |
+| The seal is earned, and kept | A game has it just when it's proved, under par, and has no paid hint, lantern or wrong answer. A new arch takes the gallery's place unless the one there has more stars, or as many and the only seal. Changing or forgetting a game changes no arch. | game.stet, journal.stet |
 | A refusal is fair | Only the right answer fits every height, and after any other full answer the player has a reading that rules it out. | cord.stet, game.stet |
 | A corner gives its weight | Two lines have a corner just when they have whole slopes and cross at a whole position. It has their slopes, and its weight is the difference. A sketch has each such corner that's on the curtain, and none that its lines don't make. | line.stet, sketch.stet |
 | The hints are true | Each is true of every chain that fits the readings. The chain is straight where a hint says so, and has the kink, slopes and weight that one gives. A hinted tassel is unread, two stretches' lines do cross there if it says so, and a corner that's said to be cut is cut by a third stretch. The hint to name the weights comes only when they're right. | apprentice.stet |
@@ -106,8 +110,12 @@ These are only tested.
 - All 5,994 chains are pinned by digests, in native code. Twelve are checked in the page too, as is
   a game in the first version's saved form. `stet test --js` checks all of them as JavaScript.
 - Until the win, the page says, draws, snaps and saves the same for two chains with the same hooks
-  and readings, apart from the puzzle's number. That's tried on one pair of Footbridges. New chain
-  goes by the hooks alone.
+  and readings, apart from the puzzle's number. That's tried on one pair of Footbridges, with the
+  lantern lit and out. New chain goes by the hooks alone.
+- The rival is the first other possible chain. That's compared with a slow model on sampled puzzles
+  of up to three weights, as are the counts and ranges. On larger ones it's checked to be possible.
+- Which pins and marks each step of a look back has, that looking back saves nothing, that a hint
+  outlasts the lighting of the lantern, and how a seal reaches the gallery, from a new win or an old.
 - The hints' words are true of the hidden chain, from the start of every puzzle, after any readings
   of any Gate, and in sampled muddled games. That includes "a stretch that you haven't found", which
   isn't in the proof.
@@ -120,6 +128,9 @@ These are only tested.
   do, including interrupted drags and two tabs. The finale's last frame is tested, and the frames
   before it were only looked at.
 
+Speed was measured by hand, in Chromium on a server. An untouched Cathedral's lantern took about
+0.15 s, and its look back with a rival about 0.35 s.
+
 A link's number, and the numbers, weights and lines of a saved game, are checked against their types
 at run time, as they're read. Those don't keep a line on the curtain, so one that's been edited by
 hand to an enormous height can overflow, and stop that one game from being drawn.
@@ -130,14 +141,15 @@ The chain is worked out in the browser, so someone with a debugger can find it.
 
 | In site/src | What it has |
 |-|-|
-| rules/ | The chain, the generator, the game, the lines and the hints, with no vars or views |
-| rules/proofs/, rules/convexity.stet | The lemmas behind the claims about corners and hints |
+| rules/ | The chain, the generator, the game, the lines, the hints and the census of possible chains, with no vars or views |
+| rules/proofs/, rules/convexity.stet | The lemmas behind the claims about corners, hints and the census |
 | drawing/ | The geometry of the stage, the slope tags and the stones |
-| state/ | The open puzzle, the saved journal, and what the pointer and the keys are doing |
+| state/ | The open puzzle, the saved journal, the look back, and what the pointer and the keys are doing |
 | views/ | The markup, with a style sheet beside each file |
 
 Saved games and links hold a puzzle's number and not its chain, so a change to the generator, or to
 the hints that it consults, can change what they open. A test fails if any chain changes.
+A page from before the lantern can't read a journal in which one has been lit, so don't roll back.
 
 The page uses Stet's look, icons, dialog, toasts, tooltips, shortcuts and undo. It leaves out
 extra/data_table, since the notebook's entries are a few buttons that have to fit beside the stage,
