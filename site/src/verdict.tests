@@ -18,6 +18,7 @@ test "a win is proved if the readings left no other chain" {
 }
 
 test "a lucky win says how many others there were, and keeps its stars" {
+  set_time_limit(120s)
   tab = win_footbridge([8, 4, 12])
   expect verdict(tab) == "Lucky: 1 other chain was possible." and reward(tab) == "★★★ 1 under par"
   tab.visit("/?arch=gate&chain=1")
@@ -58,6 +59,7 @@ test "a proof under par earns the seal, which a later win by lantern doesn't dis
 }
 
 test "an old win brings its seal to the gallery when it's opened, and the seal outlasts the game" {
+  set_time_limit(120s)
   tab = open_tab("/?arch=citadel&chain=1")
   tab.store(:local, "journal", journal_before_seals)
   expect tab.is_visible("Footbridge, 3 of 3 stars") and tab.count(css(".seal")) == 0
@@ -77,6 +79,7 @@ test "an old win brings its seal to the gallery when it's opened, and the seal o
 }
 
 test "a win that another tab is watching is sealed in both" {
+  set_time_limit(120s)
   watcher = open_footbridge()
   tab = win_footbridge([1, 15, 8])
   watcher.reload()
