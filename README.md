@@ -12,12 +12,6 @@ tried only in Chromium.
     stet prove          # proves the claims
     stet release        # writes the site to site/dist
 
-## A question for the owner
-
-**Which of two sealed wins from before there were seals is the later?** Saves have no dates. The one
-that the gallery was showing is known to be the latest, so it takes the place when it's opened.
-Between two others, the first to be opened keeps it.
-
 ## How to play
 
 1. **Read.** Click a tassel to lift the curtain there. A finger pulls only the tassel at the plumb
@@ -66,7 +60,9 @@ open, and Back or its address leads to any other.
 For each commission, the gallery keeps the arch with most stars, then one with a seal, then the
 later win. It may show any arch once earned, even if that chain is behind the curtain again, and a
 seal outlasts its forgotten game. A game that was won before there were seals brings its seal to the
-gallery when it's opened. Opening a game doesn't make it a later win.
+gallery when it's opened. Opening a game doesn't make it a later win. Saves have no dates, so of two
+such wins, the one that the gallery was showing counts as the later. Between two others, the first
+to be opened keeps the place.
 
 The address names the chain, so it can be sent to a friend. Each commission has 999 numbers, though
 the small ones repeat: the Gate has only about two dozen different chains. New chain always gives
