@@ -12,14 +12,25 @@ tried only in Chromium.
     stet prove          # proves the claims
     stet release        # writes the site to site/dist
 
+## A question for the owner
+
+**Is it right that a cross goes by what the readings prove?** The ticket crosses out a corner that
+the chain "turns out to miss". If that went by the hidden chain, free lines could measure it, and a
+line would snap to what's hidden. So it goes by the possible chains, and a false corner stays a
+diamond until they all miss it on one side. That has two effects that you may not want. A patient
+player can make corners to find the lantern's ranges for free, or the one chain that's left, and
+keep the seal. And a hint, which doesn't count chains, may say that the chain "may cut" a corner
+that's already crossed out.
+
 ## How to play
 
 1. **Read.** Click a tassel to lift the curtain there. A finger pulls only the tassel at the plumb
    line, so on any other, one tap chooses it and a second pulls it.
 2. **Rule.** Drag from one pin to another, or pick two heights in the notebook. That also lists the
-   corners at the plumb line, and lets you type any other point.
+   diamonds at the plumb line, and lets you type any other point.
 3. **Hang.** Where two stretches meet, the weight is the difference of their slopes. Drag it there
-   from the tray. Two lines may also meet at a corner that the chain cuts off.
+   from the tray. Two lines may also meet at a corner that the chain cuts off, which is crossed out
+   once your readings show that.
 4. **Name.** With the right number of weights hung, a cord shows how they'd really hang. Once it
    passes through every pin, you can name them.
 
@@ -50,6 +61,22 @@ habits, nor the place that was chosen to show up a wrong answer.
   up a wrong answer, and the first that left one chain. A lucky win's last step draws the first other
   possible chain, comparing weights from the left, by position and then kilograms. Looking back is
   free and saves nothing, so a reload ends it, as does opening another puzzle.
+
+### Diamonds and crosses
+
+A corner is **crossed out** when every possible chain passes above it, or every one passes below it.
+Its own position needn't have been read. It's then a small, dim cross, and any other corner is a
+diamond. So the chain never passes through a cross, though it may still miss a diamond.
+
+- A cross doesn't catch a dragged line or a click, and the notebook doesn't list it. Under the hem, a
+  click goes through it to the tassel.
+- Until the cord is strung, a weight hangs from the highest diamond at its position, else from the
+  pin, else stands on the floor.
+- The caption gives the slopes of the highest diamond at the plumb line. If there are only crosses,
+  it says that the chain passes above, or below, the highest one.
+- Crosses come and go with their lines. They're free, and add nothing to what's saved.
+- Each step of Look back has the crosses of that moment's readings. The rival's weights keep clear
+  of the heights and the slope tags.
 
 ### What's kept
 
