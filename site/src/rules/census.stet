@@ -2,7 +2,7 @@
 // follows from the hooks and the readings.
 import ./apprentice { could_be }
 import ./chain { Chain, Kilograms, heaviest, lightest }
-import ./survey { Survey }
+import ./survey { Point, Survey }
 
 part proofs/census
 
@@ -51,17 +51,19 @@ spec fn any_passes(chains: [[Int]], at: Int, height: Int) -> Bool {
 
 pub data Range { lowest: Int, highest: Int }
 
-// `ranges` has the possible chains' heights at each position. It's empty if only one chain is
-// possible, since it would then spell that chain out.
-pub data Census { count: Int, ranges: List<Range> }
+pub type Side = above | below
+
+// `bounds` has the possible chains' heights at each position. It's private, since it spells the
+// chain out if only one is possible.
+pub type Census { pub readonly count: Int, bounds: List<Range> }
 
 pub fn Census.new(survey: Survey) -> Census {
   spec chains = possible_chains(survey)
   claim result.count == chains.size
-  claim result.ranges.size == if chains.size > 1 { survey.commission.span + 1 } else { 0 }
+  claim result.bounds.size == if chains.size > 0 { survey.commission.span + 1 } else { 0 }
 
   // A possible chain reaches each end of each range, and none goes outside it.
-  claim every at, range in result.ranges {
+  claim every at, range in result.bounds {
     any_passes(chains, at, range.lowest)
       and any_passes(chains, at, range.highest)
       and every heights in chains {
@@ -71,8 +73,22 @@ pub fn Census.new(survey: Survey) -> Census {
 
   var tally = Tally(survey)
   count = tally.count_from(left_hook(survey))
-  if count <= 1 { return Census { count, ranges: [] } }
-  Census { count, ranges: tally.ranges.map(range => range else panic("a chain has no gaps")) }
+  if count == 0 { return Census { count, bounds: [] } }
+  Census { count, bounds: tally.ranges.map(range => range else panic("a chain has no gaps")) }
+}
+
+// The ranges that may be shown.
+pub fn Census.ranges(self) -> List<Range> {
+  claim if @count > 1 { result == @bounds } else { result.is_empty() }
+
+  if @count > 1 { @bounds } else { [] }
+}
+
+// The side on which every possible chain passes the point, if they all miss it on the same one.
+pub fn Census.side_of(self, point: Point) -> Side? {
+  range = try @bounds.get(point.position)
+  if range.lowest > point.height { return :above }
+  if range.highest < point.height { :below } else { none }
 }
 
 // The end of a chain that's been followed from the left hook, and the slope at which it arrived.

@@ -12,13 +12,14 @@ fn survey_of(commission: Commission, number: Int, positions: [Int]) -> Survey {
 
 test "the first Footbridge has 414 possible chains, and 41 once its middle has been read" {
   untouched = Census(survey_of(:footbridge, 1, []))
-  expect untouched.count == 414 and untouched.ranges[8] == Range { lowest: 0, highest: 36 }
+  expect untouched.count == 414 and untouched.ranges()[8] == Range { lowest: 0, highest: 36 }
   read = Census(survey_of(:footbridge, 1, [8]))
-  expect read.count == 41 and read.ranges[4] == Range { lowest: 12, highest: 28 }
+  expect read.count == 41 and read.ranges()[4] == Range { lowest: 12, highest: 28 }
 }
 
 test "a chain that's the only one possible isn't spelled out" {
-  expect Census(survey_of(:footbridge, 1, [1, 15, 8])) == Census { count: 1, ranges: [] }
+  census = Census(survey_of(:footbridge, 1, [1, 15, 8]))
+  expect census.count == 1 and census.ranges().is_empty()
 }
 
 test "twelve readings bring a Cathedral down from 1.7 billion chains to one" {
@@ -69,10 +70,20 @@ fn expect_the_model(survey: Survey) {
   try_every_way(survey, edit loads, edit possible)
   census = Census(survey)
   expect census.count == possible.size
-  expect census.ranges.size == if possible.size > 1 { survey.heights.size } else { 0 }
-  for at, range in census.ranges {
+  expect census.ranges().size == if possible.size > 1 { survey.heights.size } else { 0 }
+  for at, range in census.ranges() {
     heights = possible.map(hanging => hanging.heights[at])
     expect range.lowest == heights.min() and range.highest == heights.max()
+  }
+
+  for position in 0..survey.heights.size {
+    heights = possible.map(hanging => hanging.heights[position])
+    (some(lowest), some(highest)) = (heights.min(), heights.max()) else continue
+    for height in lowest - 2..=highest + 2 {
+      side = census.side_of(Point { position, height })
+      expect (side == :above) == heights.all(passing => passing > height)
+      expect (side == :below) == heights.all(passing => passing < height)
+    }
   }
 
   // The model finds the chains in their order, so the first is every other's rival.

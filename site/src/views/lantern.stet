@@ -31,7 +31,7 @@ pub view LanternSign(census: Census?, cursor: Int) {
           "{lit.count.with_commas()} possible chains"
         }
       </b>
-      if lit.ranges.get(cursor) is some(range) {
+      if lit.ranges().get(cursor) is some(range) {
         <span>" {range_text(range)} at position {cursor}"</span>
       }
     }

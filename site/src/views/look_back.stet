@@ -43,7 +43,7 @@ pub view StepDrawing(projection: Projection, chain: Chain, step: Step) {
   live newest = step.reading?.position else 0
 
   <g class="hindsight">
-    <Shading projection={projection} ranges={step.census.ranges}/>
+    <Shading projection={projection} ranges={step.census.ranges()}/>
     <Tassels projection={projection} survey={step.survey} cursor={@newest}/>
     <Construction projection={projection} survey={step.survey} sketch={play.sketch}/>
     <HangingChain nodes={hanging_nodes(chain)}/>

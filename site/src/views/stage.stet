@@ -62,7 +62,7 @@ view Drawing() {
 view MarkedCurtain() {
   <Curtain projection={@projection} readings={play.survey.readings()}/>
   if play.lantern is some(census) {
-    <Shading projection={@projection} ranges={census.ranges}/>
+    <Shading projection={@projection} ranges={census.ranges()}/>
   }
   <Tassels projection={@projection} survey={play.survey} cursor={play.cursor}/>
   <Construction projection={@projection} survey={play.survey} sketch={play.sketch}/>
