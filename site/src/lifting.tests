@@ -2,7 +2,8 @@ import json
 import test_tabs { css, open_tab }
 import ./app
 import ./player {
-  click_at, drag_line, open_footbridge, point_to, press_at, pull_tassels, stage, x_of, y_of,
+  click_at, drag_line, open_footbridge, pick_typed, point_to, press_at, pull_tassels, stage, x_of,
+  y_of,
 }
 import ./rules/examples { line_through }
 import ./rules/journal { Attempt, Journal }
@@ -96,9 +97,10 @@ test "no double click pulls a tassel that its first half brought under the point
 
 test "a click on a corner at the hem spends no reading" {
   tab = open_footbridge()
-  pull_tassels(tab, [10])
+  pull_tassels(tab, [4])
   drag_line(tab, (0.0, 40.0), (4.0, 20.0))
-  drag_line(tab, (10.0, 14.0), (9.0, 7.0))
+  pick_typed(tab, 10, 14)
+  pick_typed(tab, 9, 7)
   expect tab.attribute(css(".corner"), "transform") == "translate(500.0,505.0)"
   click_at(tab, 8.0, -0.2)
   expect tab.texts(css(".total b")) == ["Cost 1"]
@@ -106,8 +108,11 @@ test "a click on a corner at the hem spends no reading" {
 
 test "every part of a corner's diamond is the corner, at the largest scale and the smallest" {
   set_time_limit(240s)
-  puzzle = Puzzle { commission: each(:gate, :cathedral), number: 1 }
-  tab = open_tab("/?arch={puzzle.commission.name}&chain=1")
+
+  // Between these puzzles' hooks, a chain could touch the floor at 6.
+  puzzle =
+    each(Puzzle { commission: :gate, number: 7 }, Puzzle { commission: :cathedral, number: 1 })
+  tab = open_tab("/?arch={puzzle.commission.name}&chain={puzzle.number}")
   for height in reverse 0..=3 {
     lines = [-1, 1].map(slope => line_through((6, height), (6 + slope, height + 1)))
     attempt = Attempt { puzzle, sketch: Sketch { lines } }

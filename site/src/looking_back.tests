@@ -1,8 +1,8 @@
 import test_tabs { BrowserTab, css, open_blank_tab, open_tab }
 import ./app
 import ./player {
-  caption, journal_before_seals, name_by_keys, open_footbridge, press_at, pull_tassels,
-  read_by_keys, shaded_at, verdict, win_footbridge,
+  caption, journal_before_seals, look_to_the_end, name_by_keys, open_footbridge, press_at,
+  pull_tassels, read_by_keys, shaded_at, verdict, win_footbridge,
 }
 
 with test_tabs
@@ -10,11 +10,6 @@ with test_tabs
 fn steps(tab: BrowserTab) -> List<Text> { tab.texts(css(".steps li")) }
 
 fn rival(tab: BrowserTab) -> Text { tab.texts(css(".step-controls p")).join("") }
-
-fn look_to_the_end(tab: BrowserTab) {
-  tab.click("Look back")
-  while tab.is_enabled("Later step") { tab.click("Later step") }
-}
 
 test "each step has its moment's pins, count and shading, in a new win or an old one" {
   set_time_limit(120s)

@@ -65,6 +65,25 @@ pub fn read_by_keys(tab: BrowserTab, positions: [Int]) {
   for position in positions { press_at(tab, position, "l") }
 }
 
+// Picks the hook or the reading at a position, in the notebook.
+pub fn pick_pin(tab: BrowserTab, position: Int) {
+  tab.press_in(css(".heights [aria-label^='Position {position},']"), "enter")
+}
+
+pub fn pick_typed(tab: BrowserTab, position: Int, height: Int) {
+  tab.type("Position of another point", "{position}")
+  tab.type("Its height in cm", "{height}")
+  tab.press_in("Pick", "enter")
+}
+
+// Each line is given by the positions of two pins.
+pub fn rule_by_keys(tab: BrowserTab, lines: [(Int, Int)]) {
+  for (from, to) in lines {
+    pick_pin(tab, from)
+    pick_pin(tab, to)
+  }
+}
+
 // The lowest and the highest height that are shaded at one of a Footbridge's positions.
 pub fn shaded_at(tab: BrowserTab, position: Int) -> (F64, F64) {
   outline = tab.attribute(css(".shading"), "points") else panic("nothing is shaded")
@@ -89,6 +108,11 @@ pub fn win_footbridge(readings: [Int]) -> BrowserTab {
   read_by_keys(tab, readings)
   name_by_keys(tab, [(4, 4), (6, 11)])
   tab
+}
+
+pub fn look_to_the_end(tab: BrowserTab) {
+  tab.click("Look back")
+  while tab.is_enabled("Later step") { tab.click("Later step") }
 }
 
 pub fn verdict(tab: BrowserTab) -> Text { tab.texts(css(".caption b")).join("") }

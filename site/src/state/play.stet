@@ -5,6 +5,7 @@ import ../rules/apprentice { Advice, advise }
 import ../rules/census { Census }
 import ../rules/chain { Kilograms, is_full_set }
 import ../rules/cord { Cord }
+import ../rules/corners { Corners }
 import ../rules/line { Line }
 import ../rules/sketch { Sketch }
 import ../rules/survey { Point }
@@ -159,8 +160,14 @@ pub fn ask_for_hint() {
   progress.save_move(:ask_for_hint)
 }
 
+live census = Census(@survey)
+live drawn = @sketch.corners(@commission)
+
+// A census is slow, so it isn't asked for until there's a corner.
+pub live corners = if @drawn.is_empty() { Corners {} } else { Corners(@drawn, @census) }
+
 live is_lantern_lit = @game.is_lantern_lit
-pub live lantern: Census? = if @is_lantern_lit { Census(@survey) } else { none }
+pub live lantern: Census? = if @is_lantern_lit { @census } else { none }
 
 pub fn light_lantern() {
   if @is_lantern_lit or @game.is_solved { return }

@@ -8,10 +8,12 @@
 .slope-tag text { fill: #10262b; dominant-baseline: central; }
 
 .corner { fill: #33090f; stroke: var(--sky-chalk); stroke-width: 2.5; cursor: pointer; }
+.cross { stroke: #b9aca6; stroke-width: 2.5; stroke-linecap: round; pointer-events: none; }
 .ring { fill: none; stroke: var(--chalk); stroke-width: 2; pointer-events: none; }
 .preview { opacity: 0.8; }
 
 @media (max-width: 640px) {
   .chalk-line, .ring { stroke-width: 3; }
+  .cross { stroke-width: 4.5; }
   .ring { r: 20px; }
 }

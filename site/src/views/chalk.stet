@@ -1,18 +1,23 @@
 // The player's construction lines, and the corners that they make.
 import ../drawing/projection { Place, Projection, floor_y, left_x, right_x }
 import ../drawing/slope_tags { place_tags }
+import ../rules/corners { Corners }
 import ../rules/line { Line }
 import ../rules/sketch { Sketch }
 import ../rules/snap { pins_in_sight }
 import ../rules/survey { Point, Survey }
 import ./wording { slope_text }
 
-pub view Construction(projection: Projection, survey: Survey, sketch: Sketch) {
+pub view Construction(projection: Projection, sketch: Sketch, corners: Corners) {
   <clipPath id="cloth"><rect x={left_x} width={right_x - left_x} height={floor_y}/></clipPath>
   for line in sketch.lines key line {
     <ChalkLine projection={projection} line={line}/>
   }
-  for i, corner in sketch.corners(survey.commission) key i {
+  for i, cross in corners.crosses key i {
+    place = projection.place(cross.point)
+    <path class="cross" d="M -6 -6 L 6 6 M -6 6 L 6 -6" transform={place.translation()}/>
+  }
+  for i, corner in corners.diamonds key i {
     place = projection.place(corner.point)
     <path class="corner" d="M 0 -9 L 9 0 L 0 9 L -9 0 Z" transform={place.translation()}/>
   }

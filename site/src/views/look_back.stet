@@ -4,6 +4,7 @@ import ../drawing/masonry { hanging_nodes }
 import ../drawing/projection { Projection, polyline }
 import ../rules/chain { Chain, Kilograms }
 import ../rules/cord { Cord }
+import ../rules/corners { Corners }
 import ../rules/hindsight { Mark, Step }
 import ../rules/survey { Survey }
 import ../state/looking_back
@@ -41,11 +42,12 @@ pub view StepCaption(step: Step) {
 
 pub view StepDrawing(projection: Projection, chain: Chain, step: Step) {
   live newest = step.reading?.position else 0
+  live corners = Corners(play.sketch.corners(play.commission), step.census)
 
   <g class="hindsight">
     <Shading projection={projection} ranges={step.census.ranges()}/>
     <Tassels projection={projection} survey={step.survey} cursor={@newest}/>
-    <Construction projection={projection} survey={step.survey} sketch={play.sketch}/>
+    <Construction projection={projection} sketch={play.sketch} corners={@corners}/>
     <HangingChain nodes={hanging_nodes(chain)}/>
     // The tags keep clear of the later pins too, so they stay put from step to step.
     <SlopeTags projection={projection} survey={play.survey} sketch={play.sketch}/>

@@ -65,7 +65,7 @@ view MarkedCurtain() {
     <Shading projection={@projection} ranges={census.ranges()}/>
   }
   <Tassels projection={@projection} survey={play.survey} cursor={play.cursor}/>
-  <Construction projection={@projection} survey={play.survey} sketch={play.sketch}/>
+  <Construction projection={@projection} sketch={play.sketch} corners={play.corners}/>
   <Guesses projection={@projection} survey={play.survey} sketch={play.sketch} cord={play.cord}/>
   <SlopeTags projection={@projection} survey={play.survey} sketch={play.sketch}/>
   if play.line_start is some(start) {

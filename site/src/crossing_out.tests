@@ -1,0 +1,87 @@
+// Footbridge 4 has 8 kg at 4 and 2 kg at 9, so its slopes are -7, 1 and 3, and its heights are:
+//
+//     position   0  1  2  3  4  5  6  7  8  9 10 11 12 13 14 15 16
+//     height    40 33 26 19 12 13 14 15 16 17 20 23 26 29 32 35 38
+import test_tabs { BrowserTab, css, open_tab }
+import ./app
+import ./player { look_to_the_end, name_by_keys, read_by_keys, rule_by_keys, verdict }
+import ./rules/commission { Commission }
+
+with test_tabs
+
+// The position and the height of each such shape on the stage, from left to right.
+fn marks(tab: BrowserTab, shape: Str, commission: Commission) -> List<(Int, Int)> {
+  step = 840.0 / F64(commission.span)
+  var found = List<(Int, Int)>()
+  for i in 1..=tab.count(css(shape)) {
+    moved = tab.attribute(css(":nth-child({i} of {shape})"), "transform") else panic("no place")
+    numbers = moved.trim_chars(ascii_set("translate()")).split(',').list()
+    [x, y] = numbers.filter_map(number => number.to_float()) else panic("that isn't a place")
+    (position, height) = ((x - 80.0) / step, (505.0 - y) / step * F64(commission.pull))
+    found.push((nearest_whole(position), nearest_whole(height)))
+  }
+
+  found.sorted()
+}
+
+fn nearest_whole(number: F64) -> Int { number.round().to_int() else panic("that isn't a number") }
+
+fn diamonds(tab: BrowserTab) -> List<(Int, Int)> { marks(tab, ".corner", :footbridge) }
+
+fn crosses(tab: BrowserTab) -> List<(Int, Int)> { marks(tab, ".cross", :footbridge) }
+
+// The lines of Footbridge 4's two end stretches meet at 5, 5 cm up.
+fn rule_both_ends(more_readings: [Int]) -> BrowserTab {
+  tab = open_tab("/?arch=footbridge&chain=4")
+  read_by_keys(tab, [1, 15] + more_readings)
+  rule_by_keys(tab, [(0, 1), (15, 16)])
+  tab
+}
+
+test "crosses outlast a reload, and come and go with their lines" {
+  set_time_limit(120s)
+  tab = rule_both_ends([5, 4, 6, 9])
+  rule_by_keys(tab, [(5, 6)])
+  expect diamonds(tab) == [(4, 12), (9, 17)] and crosses(tab) == [(5, 5)]
+  tab.reload()
+  expect diamonds(tab) == [(4, 12), (9, 17)] and crosses(tab) == [(5, 5)]
+  tab.click("Erase the −7 line through 0 and 1")
+  expect diamonds(tab) == [(9, 17)] and crosses(tab).is_empty()
+  tab.press("ctrl+z")
+  expect diamonds(tab) == [(4, 12), (9, 17)] and crosses(tab) == [(5, 5)]
+}
+
+test "a corner is crossed out without a reading at its position, for free" {
+  set_time_limit(120s)
+  tab = open_tab("/?arch=footbridge&chain=4")
+  read_by_keys(tab, [1, 15, 7, 8])
+  rule_by_keys(tab, [(7, 8), (0, 1), (15, 16)])
+  expect diamonds(tab) == [(4, 12), (9, 17)] and crosses(tab) == [(5, 5)]
+  expect tab.is_visible("Cost 4")
+}
+
+test "a Cathedral has the same crosses in play and at the end of its look back" {
+  set_time_limit(240s)
+  tab = open_tab("/?arch=cathedral&chain=17")
+  read_by_keys(tab, [1, 27, 14, 15, 7, 8, 21, 22, 11, 12, 18, 19])
+  rule_by_keys(tab, [0, 7, 11, 14, 18, 21, 27].map(from => (from, from + 1)))
+  (kept, crossed) = (marks(tab, ".corner", :cathedral), marks(tab, ".cross", :cathedral))
+  expect kept.map(mark => mark.0) == [2, 10, 14, 17, 20, 24] and crossed == [(7, 28), (12, 28)]
+  name_by_keys(tab, [(8, 24), (3, 20), (4, 17), (4, 14), (4, 10), (8, 2)])
+  expect verdict(tab).starts_with("Proved")
+  expect tab.texts(css(".curtain-call p")) == ["★★★ Level with par"]
+  look_to_the_end(tab)
+  expect marks(tab, ".corner", :cathedral) == kept and marks(tab, ".cross", :cathedral) == crossed
+}
+
+test "a look back crosses a corner out at the reading that did so in play" {
+  set_time_limit(120s)
+  tab = rule_both_ends([])
+  name_by_keys(tab, [(2, 9), (8, 4)])
+  tab.click("Look back")
+  expect diamonds(tab) == [(5, 5)] and crosses(tab).is_empty()
+
+  // A chain along both of these lines would have only one weight.
+  for _ in 0..2 { tab.click("Later step") }
+  expect diamonds(tab).is_empty() and crosses(tab) == [(5, 5)]
+}

@@ -1,0 +1,22 @@
+// Which of the player's corners are crossed out. That goes by the chains that are still possible.
+// If it went by the hidden one, free lines could measure it.
+import ./census { Census, Side }
+import ./line { Corner }
+import ./survey { Point }
+
+pub data Cross { point: Point, chain_passes: Side }
+
+// The chain is known to miss each cross. It may or may not go through a diamond.
+pub data Corners { diamonds: List<Corner> = [], crosses: List<Cross> = [] }
+
+pub fn Corners.new(drawn: [Corner], census: Census) -> Corners {
+  var corners = Corners {}
+  for corner in drawn {
+    match census.side_of(corner.point) {
+      some(side) => corners.crosses.push(Cross { point: corner.point, chain_passes: side })
+      none => corners.diamonds.push(corner)
+    }
+  }
+
+  corners
+}
