@@ -4,7 +4,9 @@
 //     height    40 33 26 19 12 13 14 15 16 17 20 23 26 29 32 35 38
 import test_tabs { BrowserTab, css, open_tab }
 import ./app
-import ./player { look_to_the_end, name_by_keys, read_by_keys, rule_by_keys, verdict }
+import ./player {
+  click_at, drag_line, look_to_the_end, name_by_keys, read_by_keys, rule_by_keys, slopes, verdict,
+}
 import ./rules/commission { Commission }
 
 with test_tabs
@@ -29,6 +31,8 @@ fn nearest_whole(number: F64) -> Int { number.round().to_int() else panic("that 
 fn diamonds(tab: BrowserTab) -> List<(Int, Int)> { marks(tab, ".corner", :footbridge) }
 
 fn crosses(tab: BrowserTab) -> List<(Int, Int)> { marks(tab, ".cross", :footbridge) }
+
+fn listed(tab: BrowserTab) -> List<Text> { tab.texts(css(".notebook [aria-label^='Corner at']")) }
 
 // The lines of Footbridge 4's two end stretches meet at 5, 5 cm up.
 fn rule_both_ends(more_readings: [Int]) -> BrowserTab {
@@ -84,4 +88,34 @@ test "a look back crosses a corner out at the reading that did so in play" {
   // A chain along both of these lines would have only one weight.
   for _ in 0..2 { tab.click("Later step") }
   expect diamonds(tab).is_empty() and crosses(tab) == [(5, 5)]
+}
+
+test "a line that's let go just over a cross ends there" {
+  set_time_limit(120s)
+  tab = rule_both_ends([5])
+  drag_line(tab, (0.0, 40.0), (5.0, 6.0))
+  expect slopes(tab) == ["−7", "+3", "−6.80"]
+}
+
+test "a click can end a line at a diamond, and a drag can start one there, but not at a cross" {
+  set_time_limit(120s)
+  tab = rule_both_ends([7, 8])
+  rule_by_keys(tab, [(7, 8)])
+  click_at(tab, 7.0, 15.0)
+  click_at(tab, 5.0, 5.0)
+  drag_line(tab, (5.0, 5.0), (10.0, 30.0))
+  expect slopes(tab) == ["−7", "+3", "+1"]
+  click_at(tab, 1.0, 33.0)
+  click_at(tab, 9.0, 17.0)
+  drag_line(tab, (4.0, 12.0), (10.0, 36.0))
+  expect slopes(tab) == ["−7", "+3", "+1", "−2", "+4"]
+}
+
+test "the notebook lists a diamond at the plumb line, but not a cross" {
+  set_time_limit(120s)
+  tab = rule_both_ends([6, 5])
+  rule_by_keys(tab, [(5, 6)])
+  expect crosses(tab) == [(5, 5)] and listed(tab).is_empty()
+  tab.press("left")
+  expect listed(tab) == ["12"]
 }

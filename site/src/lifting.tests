@@ -106,6 +106,16 @@ test "a click on a corner at the hem spends no reading" {
   expect tab.texts(css(".total b")) == ["Cost 1"]
 }
 
+test "a cross at the hem doesn't keep a click from the tassel" {
+  tab = open_footbridge()
+  pull_tassels(tab, [10])
+  drag_line(tab, (0.0, 40.0), (4.0, 20.0))
+  drag_line(tab, (10.0, 14.0), (9.0, 7.0))
+  expect tab.attribute(css(".cross"), "transform") == "translate(500.0,505.0)"
+  click_at(tab, 8.0, -0.2)
+  expect tab.is_visible("Position 8, 16 cm")
+}
+
 test "every part of a corner's diamond is the corner, at the largest scale and the smallest" {
   set_time_limit(240s)
 

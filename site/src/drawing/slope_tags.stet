@@ -1,6 +1,6 @@
 // Finds room beside each construction line for the tag that gives its slope.
-import ../rules/line { Line }
-import ../rules/survey { Point }
+import ../rules/sketch { Sketch }
+import ../rules/survey { Survey }
 import ./projection { Place, Projection, floor_y, left_x, right_x }
 
 const enough_room = 48.0
@@ -11,10 +11,11 @@ const leader_lengths = [66.0, 100.0, 134.0, -36.0, -70.0, -104.0]
 // A leader runs to the tag from its `foot`, which is halfway between the line's two points.
 pub data Tag { foot: Place, place: Place }
 
-pub fn place_tags(lines: [Line], pins: [Point], projection: Projection) -> List<Tag> {
+pub fn place_tags(sketch: Sketch, survey: Survey, projection: Projection) -> List<Tag> {
+  pins = survey.points() + sketch.corners(survey.commission).map(corner => corner.point)
   var taken = pins.map(pin => projection.place(pin))
   var tags = List<Tag>()
-  for line in lines {
+  for line in sketch.lines {
     foot = projection.place(line.left).toward(projection.place(line.right), 0.5)
     tilt = (line.slope() / F64(projection.commission.step())).atan()
     choices = leader_lengths.map(length => foot.offset(-length * tilt.sin(), -length * tilt.cos()))

@@ -10,6 +10,10 @@ pub data Cross { point: Point, chain_passes: Side }
 pub data Corners { diamonds: List<Corner> = [], crosses: List<Cross> = [] }
 
 pub fn Corners.new(drawn: [Corner], census: Census) -> Corners {
+  claim every corner: Corner {
+    result.diamonds.has(corner) == (drawn.has(corner) and census.side_of(corner.point) is none)
+  }
+
   var corners = Corners {}
   for corner in drawn {
     match census.side_of(corner.point) {

@@ -1,7 +1,7 @@
 // Where the end of a construction line lands. These functions are given only what the player has
 // read and drawn, so a line can't snap to anything that's still hidden.
 import ./commission { Commission }
-import ./sketch { Sketch }
+import ./corners { Corners }
 import ./survey { Point, Survey }
 
 // Any place on the curtain, in steps from the left hook and centimeters from the floor.
@@ -27,27 +27,27 @@ fn Spot.centimeters_to(self, point: Point, commission: Commission) -> F64 {
   across.hypot(@height - F64(point.height))
 }
 
-// The point is a hook, a reading, or a corner of the player's own lines.
-spec fn is_in_sight(point: Point, survey: Survey, sketch: Sketch) -> Bool {
+// The point is a hook, a reading or a diamond.
+spec fn is_in_sight(point: Point, survey: Survey, corners: Corners) -> Bool {
   survey.heights.get(point.position) == some(some(point.height))
-    or sketch.corners(survey.commission).any(corner => corner.point == point)
+    or corners.diamonds.any(corner => corner.point == point)
 }
 
-pub fn pins_in_sight(survey: Survey, sketch: Sketch) -> List<Point> {
-  survey.points() + sketch.corners(survey.commission).map(corner => corner.point)
+fn pins_in_sight(survey: Survey, corners: Corners) -> List<Point> {
+  survey.points() + corners.diamonds.map(corner => corner.point)
 }
 
-// The nearest hook, reading or corner, if there's one within `reach` centimeters.
-pub fn pin_near(spot: Spot, reach: F64, survey: Survey, sketch: Sketch) -> Point? {
-  claim if result is some(point) { is_in_sight(point, survey, sketch) }
+// The nearest hook, reading or diamond, if there's one within `reach` centimeters.
+pub fn pin_near(spot: Spot, reach: F64, survey: Survey, corners: Corners) -> Point? {
+  claim if result is some(point) { is_in_sight(point, survey, corners) }
 
   commission = survey.commission
-  nearest = try pins_in_sight(survey, sketch).min_by(pin => spot.centimeters_to(pin, commission))
+  nearest = try pins_in_sight(survey, corners).min_by(pin => spot.centimeters_to(pin, commission))
   if spot.centimeters_to(nearest, commission) <= reach { nearest } else { none }
 }
 
-pub fn snap(spot: Spot, reach: F64, survey: Survey, sketch: Sketch) -> Point {
-  claim is_in_sight(result, survey, sketch) or result == spot.nearest_ruler_mark(survey.commission)
+pub fn snap(spot: Spot, reach: F64, survey: Survey, corners: Corners) -> Point {
+  claim is_in_sight(result, survey, corners) or result == spot.nearest_ruler_mark(survey.commission)
 
-  pin_near(spot, reach, survey, sketch) else spot.nearest_ruler_mark(survey.commission)
+  pin_near(spot, reach, survey, corners) else spot.nearest_ruler_mark(survey.commission)
 }

@@ -44,22 +44,22 @@ fn reach_of(event: PointerEvent) -> F64 {
 }
 
 fn pin_under(event: PointerEvent) -> Point? {
-  pin_near(spot_of(event), reach_of(event), play.survey, play.sketch)
+  pin_near(spot_of(event), reach_of(event), play.survey, play.corners)
 }
 
 fn line_end_under(event: PointerEvent) -> Point {
-  snap(spot_of(event), reach_of(event), play.survey, play.sketch)
+  snap(spot_of(event), reach_of(event), play.survey, play.corners)
 }
 
 fn is_on_stage(event: PointerEvent) -> Bool {
   0.0 <= event.x <= event.width and 0.0 <= event.y <= event.height
 }
 
-// The tassels hang under the hem, one for each position between the hooks. A low corner is drawn in
-// front of them.
+// The tassels hang under the hem, one for each position between the hooks. A low diamond is drawn
+// in front of them.
 fn tassel_at(spot: Spot) -> Int? {
   reach = corner_radius / @projection.centimeter()
-  if pin_near(spot, reach, play.survey, play.sketch) is not none { return none }
+  if pin_near(spot, reach, play.survey, play.corners) is not none { return none }
   position = spot.nearest_position(play.commission)
   if spot.height < 0.0 and play.commission.is_between_hooks(position) { position } else { none }
 }
@@ -137,7 +137,7 @@ pub fn release(event: PointerEvent) {
   }
 }
 
-// People click a corner to hang a weight on it, so that can end a line but doesn't start one.
+// People click a diamond to hang a weight on it, so that can end a line but doesn't start one.
 fn click_pin(pin: Point) {
   if play.survey.point_at(pin.position) == pin { play.pick(pin) } else { play.finish_line(pin) }
 }

@@ -4,7 +4,6 @@ import ../drawing/slope_tags { place_tags }
 import ../rules/corners { Corners }
 import ../rules/line { Line }
 import ../rules/sketch { Sketch }
-import ../rules/snap { pins_in_sight }
 import ../rules/survey { Point, Survey }
 import ./wording { slope_text }
 
@@ -24,7 +23,7 @@ pub view Construction(projection: Projection, sketch: Sketch, corners: Corners) 
 }
 
 pub view SlopeTags(projection: Projection, survey: Survey, sketch: Sketch) {
-  live tags = place_tags(sketch.lines, pins_in_sight(survey, sketch), projection)
+  live tags = place_tags(sketch, survey, projection)
 
   for i, tag in @tags key i {
     <path class="leader" d="M {tag.foot.text()} L {tag.place.text()}"/>

@@ -38,9 +38,9 @@ fn name_weights() {
 }
 
 view Heights() {
-  // A few lines make many corners, so only those at the plumb line are listed.
-  live corners = play.sketch.corners(play.commission).map(corner => corner.point)
-  live corners_here = Set.of(@corners.filter(point => point.position == play.cursor))
+  // A few lines make many corners, so only the diamonds at the plumb line are listed.
+  live diamonds = play.corners.diamonds.map(corner => corner.point)
+  live diamonds_here = Set.of(@diamonds.filter(point => point.position == play.cursor))
 
   <section tabindex="-1">
     <h3>"Heights" <small>"Pick two to rule a line"</small></h3>
@@ -55,7 +55,7 @@ view Heights() {
     </ul>
     <div class="other-points">
       <TypedPoint key={progress.puzzle}/>
-      for point in @corners_here key point {
+      for point in @diamonds_here key point {
         <PointButton point={point} kind="Corner at"><Icon name={icons.diamond}/></PointButton>
       }
     </div>
