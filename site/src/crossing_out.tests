@@ -5,7 +5,8 @@
 import test_tabs { BrowserTab, css, open_tab }
 import ./app
 import ./player {
-  click_at, drag_line, look_to_the_end, name_by_keys, read_by_keys, rule_by_keys, slopes, verdict,
+  caption, click_at, drag_line, look_to_the_end, name_by_keys, open_footbridge, pick_pin,
+  pick_typed, press_at, read_by_keys, rule_by_keys, slopes, verdict,
 }
 import ./rules/commission { Commission }
 
@@ -40,6 +41,43 @@ fn rule_both_ends(more_readings: [Int]) -> BrowserTab {
   read_by_keys(tab, [1, 15] + more_readings)
   rule_by_keys(tab, [(0, 1), (15, 16)])
   tab
+}
+
+test "the chain passes above a cross that's under a pin, and a weight hangs from the pin" {
+  set_time_limit(120s)
+  tab = rule_both_ends([5])
+  expect tab.texts(css(".pin")) == ["40", "33", "13", "35", "38"]
+  expect crosses(tab) == [(5, 5)] and diamonds(tab).is_empty() and listed(tab).is_empty()
+  expect caption(tab) == "Two lines meet at 5, but the chain passes above the cross at 5 cm."
+  tab.press("4")
+  expect tab.attribute(css(".hoist"), "style") == "translate: 0px 368.5px;"
+  expect tab.is_visible("Cost 3")
+}
+
+test "with no pin or diamond, a weight stands on the floor under a cross" {
+  set_time_limit(120s)
+  tab = rule_both_ends([])
+  press_at(tab, 5, "3")
+  expect crosses(tab) == [(5, 5)]
+  expect tab.attribute(css(".hoist"), "style") == "translate: 0px 461px;"
+}
+
+test "a diamond counts before a higher cross, until its line is erased" {
+  set_time_limit(120s)
+  tab = open_footbridge()
+  read_by_keys(tab, [1, 4, 7, 8])
+  rule_by_keys(tab, [(0, 1), (7, 8)])
+  for position in [0, 8] {
+    pick_typed(tab, 4, 32)
+    pick_pin(tab, position)
+  }
+
+  expect crosses(tab) == [(4, 32)] and diamonds(tab) == [(4, 20), (8, 16)]
+  press_at(tab, 4, "4")
+  expect caption(tab).starts_with("Two lines meet at 4, with slopes of −5 and −1.")
+  expect tab.attribute(css(".hoist"), "style") == "translate: 0px 295px;"
+  tab.click("Erase the −1 line through 7 and 8")
+  expect caption(tab) == "Two lines meet at 4, but the chain passes below the cross at 32 cm."
 }
 
 test "crosses outlast a reload, and come and go with their lines" {

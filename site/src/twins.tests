@@ -7,7 +7,9 @@
 import random { Rng }
 import test_tabs { BrowserTab, css, open_tab }
 import ./app
-import ./player { click_at, drag_line, hang, point_to, press_at, pull_tassels }
+import ./player {
+  click_at, drag_line, hang, pick_pin, pick_typed, point_to, press_at, pull_tassels,
+}
 
 with test_tabs
 
@@ -116,6 +118,25 @@ test "twins have the same markup, even when the weights that hang are right for 
   expect drawn.any(line => line.contains("class=cord fits"))
   expect drawn.any(line => line.contains("class=shading"))
   expect drawn == markup(second, ".page", attributes)
+}
+
+test "a corner at one twin's kink isn't crossed out on the other, until a reading parts them" {
+  set_time_limit(120s)
+  (first, second) = open_twins()
+  for tab in [first, second] {
+    for position in agreed { take_step(tab, :read(position)) }
+    for position in [0, 7] {
+      pick_typed(tab, 5, 15)
+      pick_pin(tab, position)
+    }
+
+    take_step(tab, :hang(5, 6))
+    expect tab.count(css(".corner")) == 1
+  }
+
+  expect words(first) == words(second)
+  for tab in [first, second] { take_step(tab, :read(9)) }
+  expect first.count(css(".cross")) == 1 and second.count(css(".cross")) == 0
 }
 
 test "the pointer does the same on twins, at the hidden kinks of each" {

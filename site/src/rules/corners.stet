@@ -24,3 +24,13 @@ pub fn Corners.new(drawn: [Corner], census: Census) -> Corners {
 
   corners
 }
+
+// A chain never goes below the line of any of its stretches, so the highest diamond matters most.
+pub fn Corners.highest_diamond_at(self, position: Int) -> Corner? {
+  here = @diamonds.filter(corner => corner.point.position == position)
+  here.max_by(corner => (corner.point.height, corner.weight()))
+}
+
+pub fn Corners.highest_cross_at(self, position: Int) -> Cross? {
+  @crosses.filter(cross => cross.point.position == position).max_by(cross => cross.point.height)
+}

@@ -97,9 +97,3 @@ spec fn cross_on_curtain(a: Line, b: Line, commission: Commission) -> Bool {
     a.level_at(at) == b.level_at(at) and 0 <= a.level_at(at) <= commission.ceiling()
   }
 }
-
-// A chain never goes below the line of any of its stretches, so the highest corner matters most.
-pub fn Sketch.highest_corner_at(self, commission: Commission, position: Int) -> Corner? {
-  here = @corners(commission).filter(corner => corner.point.position == position)
-  here.max_by(corner => (corner.point.height, corner.weight()))
-}

@@ -26,11 +26,3 @@ test "a corner that's off the curtain is left out" {
   ]
   expect Sketch { lines }.corners(:footbridge).map(corner => corner.point.position) == [5]
 }
-
-test "of two corners at one position, the higher is the one that counts" {
-  lines: List<Line> = [
-    line_through((0, 10), (5, 5)), line_through((0, 0), (5, 5)),
-    line_through((0, 30), (5, 20)), line_through((0, 20), (5, 20)),
-  ]
-  expect Sketch { lines }.highest_corner_at(:footbridge, 5)?.point.height == 20
-}

@@ -1,6 +1,7 @@
 // The line over the stage, which says how things stand.
 import icons { Icon }
 import ../rules/apprentice { Advice }
+import ../rules/corners { Cross }
 import ../rules/game { Verdict }
 import ../rules/line { Corner }
 import ../rules/survey { Point }
@@ -62,8 +63,9 @@ fn message() -> Text {
     return "This chain carries only {weights}, and you’ve hung {play.sketch.guesses.size}."
   }
 
-  match play.sketch.highest_corner_at(play.commission, play.cursor) {
-    some(corner) => about_corner(corner)
+  if play.corners.highest_diamond_at(play.cursor) is some(corner) { return about_corner(corner) }
+  match play.corners.highest_cross_at(play.cursor) {
+    some(cross) => about_cross(cross)
     none => "The chain behind this curtain carries {weights}. Lift the curtain to read its height, "
       + "and rule lines to find where it kinks."
   }
@@ -80,6 +82,11 @@ fn about_cord(misses: [Point]) -> Text {
 fn about_corner(corner: Corner) -> Text {
   "Two lines meet at {corner.point.position}, with slopes of {signed(corner.slope_in)} and "
     + "{signed(corner.slope_out)}. If the chain kinks here, the difference is its weight."
+}
+
+fn about_cross(cross: Cross) -> Text {
+  "Two lines meet at {cross.point.position}, but the chain passes {cross.chain_passes.name} "
+    + "the cross at {cross.point.height} cm."
 }
 
 fn put_in_words(advice: Advice) -> Text {

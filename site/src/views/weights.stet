@@ -1,6 +1,7 @@
 // Brass weights, and the cord that the player's own hang from.
 import ../drawing/projection { Place, Projection, floor_y, polyline }
 import ../rules/cord { Cord }
+import ../rules/corners { Corners }
 import ../rules/sketch { Sketch }
 import ../rules/survey { Survey }
 import ../state/carrying
@@ -34,12 +35,12 @@ pub view CarriedWeight() {
   }
 }
 
-pub view Guesses(projection: Projection, survey: Survey, sketch: Sketch, cord: Cord?) {
+pub view Guesses(projection: Projection, survey: Survey, sketch: Sketch, corners: Corners, cord: Cord?) {
   if cord is some(strung) {
     <TrialCord projection={projection} survey={survey} cord={strung}/>
   }
   for guess in sketch.guesses {
-    height = hanging_height(guess.position, survey, sketch, cord)
+    height = hanging_height(guess.position, survey, corners, cord)
     y = min(projection.exact_y(height), floor_y - 44.0 * scale_of(guess.weight))
 
     <g
@@ -56,13 +57,10 @@ pub view Guesses(projection: Projection, survey: Survey, sketch: Sketch, cord: C
   }
 }
 
-// Until the cord is strung, a weight hangs from a corner or a pin, or else stands on the floor.
-fn hanging_height(position: Int, survey: Survey, sketch: Sketch, cord: Cord?) -> F64 {
+// Until the cord is strung, a weight hangs from a diamond or a pin, or else stands on the floor.
+fn hanging_height(position: Int, survey: Survey, corners: Corners, cord: Cord?) -> F64 {
   if cord is some(strung) { return strung.height_at(position) }
-  if sketch.highest_corner_at(survey.commission, position) is some(corner) {
-    return F64(corner.point.height)
-  }
-
+  if corners.highest_diamond_at(position) is some(corner) { return F64(corner.point.height) }
   F64(survey.point_at(position)?.height else 0)
 }
 

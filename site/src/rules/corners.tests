@@ -1,0 +1,33 @@
+import ./examples { footbridge_read_at, line_through }
+import ./line { Line }
+import ./sketch { Sketch }
+
+test "of two corners at one position, the higher is the one that counts" {
+  lines: List<Line> = [
+    line_through((0, 10), (5, 5)), line_through((0, 0), (5, 5)),
+    line_through((0, 30), (5, 20)), line_through((0, 20), (5, 20)),
+  ]
+  corners = Corners(Sketch { lines }.corners(:footbridge), Census(footbridge_read_at([]).survey))
+  expect corners.highest_diamond_at(5)?.point.height == 20 and corners.highest_cross_at(5) is none
+}
+
+// The chain's height at 5 has been read, and is 9 cm.
+fn around_a_pin(heights: [Int]) -> Corners {
+  drawn = heights.map(height => Corner {
+    point: Point { position: 5, height },
+    slope_in: 0,
+    slope_out: 1,
+  })
+
+  Corners(drawn, Census(footbridge_read_at([5]).survey))
+}
+
+test "with crosses on both sides of the chain, the highest is one that it passes below" {
+  expect around_a_pin([8, 12, 10]).highest_cross_at(5)
+    == Cross { point: Point { position: 5, height: 12 }, chain_passes: :below }
+  expect around_a_pin([8, 2]).highest_cross_at(5)?.chain_passes == :above
+}
+
+test "a corner on a pin is a diamond, even with slopes that no weight could join" {
+  expect around_a_pin([8, 9, 10]).diamonds.map(corner => corner.point.height) == [9]
+}
