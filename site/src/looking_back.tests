@@ -2,7 +2,7 @@ import test_tabs { BrowserTab, css, open_blank_tab, open_tab }
 import ./app
 import ./player {
   caption, journal_before_seals, look_to_the_end, name_by_keys, open_footbridge, press_at,
-  pull_tassels, read_by_keys, shaded_at, verdict, win_footbridge,
+  pull_tassels, read_by_keys, rule_by_keys, shaded_at, verdict, win_footbridge,
 }
 
 with test_tabs
@@ -51,6 +51,34 @@ test "a lucky win's last step draws its rival, and lists the weights" {
   expect tab.attribute(css(".rival g", text: "8"), "transform") == "translate(185.0,274.0)"
   tab.click("Earlier step")
   expect tab.count(css(".rival")) == 0 and rival(tab) == ""
+}
+
+test "the rival's weights cover no height or slope tag, on a phone or a desk" {
+  set_time_limit(240s)
+  tab = open_tab("/?arch=cathedral&chain=17")
+  tab.set_reduced_motion(true)
+  read_by_keys(tab, [1, 27, 14, 15, 7, 21])
+  rule_by_keys(tab, [(0, 1), (27, 28), (14, 15)])
+  name_by_keys(tab, [(8, 24), (3, 20), (4, 17), (4, 14), (4, 10), (8, 2)])
+  look_to_the_end(tab)
+  expect rival(tab)
+    == "The rival has 4 kg at 1, 4 kg at 3, 8 kg at 12, 2 kg at 15, 7 kg at 20 and 6 kg at 25."
+
+  // A phone shows only the newest reading's height.
+  for (width, heights) in [(390, 1), (1280, 8)] {
+    tab.resize(width, 800)
+    discs = tab.bounding_boxes(css(".rival circle"))
+    numbers = tab.bounding_boxes(css(".pin text, .slope-tag"))
+    expect discs.size == 6 and numbers.size == heights + 3
+    for disc in discs {
+      expect numbers.all(
+        number => disc.x + disc.width < number.x
+          or number.x + number.width < disc.x
+          or disc.y + disc.height < number.y
+          or number.y + number.height < disc.y
+      )
+    }
+  }
 }
 
 test "one reading can both show up a wrong answer and leave one chain" {

@@ -1,4 +1,5 @@
 // Finds room beside each construction line for the tag that gives its slope.
+import ../rules/line { Line }
 import ../rules/sketch { Sketch }
 import ../rules/survey { Survey }
 import ./projection { Place, Projection, floor_y, left_x, right_x }
@@ -10,6 +11,9 @@ const leader_lengths = [66.0, 100.0, 134.0, -36.0, -70.0, -104.0]
 
 // A leader runs to the tag from its `foot`, which is halfway between the line's two points.
 pub data Tag { foot: Place, place: Place }
+
+// The width of a line's tag.
+pub fn tag_ems(line: Line) -> F64 { if line.whole_slope() is none { 3.4 } else { 2.1 } }
 
 pub fn place_tags(sketch: Sketch, survey: Survey, projection: Projection) -> List<Tag> {
   pins = survey.points() + sketch.corners(survey.commission).map(corner => corner.point)

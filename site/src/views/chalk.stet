@@ -1,6 +1,6 @@
 // The player's construction lines, and the corners that they make.
 import ../drawing/projection { Place, Projection, floor_y, left_x, right_x }
-import ../drawing/slope_tags { place_tags }
+import ../drawing/slope_tags { place_tags, tag_ems }
 import ../rules/corners { Corners }
 import ../rules/line { Line }
 import ../rules/sketch { Sketch }
@@ -57,7 +57,7 @@ view ChalkLine(projection: Projection, line: Line) {
 
 view SlopeTag(place: Place, line: Line) {
   live is_whole = line.whole_slope() is not none
-  live ems = if @is_whole { 2.1 } else { 3.4 }
+  live ems = tag_ems(line)
 
   <g class="slope-tag" class.fractional={not @is_whole} transform={place.translation()}>
     <rect x="{-@ems / 2.0}em" y="-0.62em" width="{@ems}em" height="1.24em" rx="0.62em"/>

@@ -1,4 +1,5 @@
 // The curtain, and what lifting it has shown.
+import ../drawing/lettering { height_offset }
 import ../drawing/projection { Projection, floor_y, left_x, right_x }
 import ../rules/survey { Point, Survey }
 
@@ -67,16 +68,15 @@ pub view Tassels(projection: Projection, survey: Survey, cursor: Int) {
 // A brass pin at each hook and each reading, labeled with its height.
 pub view Pins(projection: Projection, points: List<Point>, cursor: Int) {
   for point in points key point.position {
+    offset = height_offset(point, projection)
+
     <g
       class="pin"
       class.chosen={point.position == cursor}
       transform={projection.place(point).translation()}
     >
       <circle r="7" fill="url(#brass)"/>
-      // Each label leans toward the middle, where it's clear of the lines through its neighbors.
-      <text x={19.0 - 38.0 * F64(point.position) / F64(projection.commission.span)} y="-13">
-        {point.height}
-      </text>
+      <text x={offset.x} y={offset.y}>{point.height}</text>
     </g>
   }
 }

@@ -1,5 +1,6 @@
 // What the caption, the stage, the bench and the notebook show while the player looks back.
 import icons { Icon }
+import ../drawing/lettering { Patch, lettered_patches, stem_lengths }
 import ../drawing/masonry { hanging_nodes }
 import ../drawing/projection { Projection, polyline }
 import ../rules/chain { Chain, Kilograms }
@@ -49,26 +50,29 @@ pub view StepDrawing(projection: Projection, chain: Chain, step: Step) {
     <Tassels projection={projection} survey={step.survey} cursor={@newest}/>
     <Construction projection={projection} sketch={play.sketch} corners={@corners}/>
     <HangingChain nodes={hanging_nodes(chain)}/>
+    if step.rival is some(weights) {
+      taken = lettered_patches(step.survey, play.sketch, hanging_nodes(chain), projection)
+      <Rival projection={projection} survey={step.survey} weights={weights} taken={taken}/>
+    }
     // The tags keep clear of the later pins too, so they stay put from step to step.
     <SlopeTags projection={projection} survey={play.survey} sketch={play.sketch}/>
-    if step.rival is some(weights) {
-      <Rival projection={projection} survey={step.survey} weights={weights}/>
-    }
     <Pins projection={projection} points={step.survey.points()} cursor={@newest}/>
   </g>
 }
 
-// Its weights stand above it, where they're clear of the true chain's.
-view Rival(projection: Projection, survey: Survey, weights: List<Kilograms>) {
+// Its weights stand on stems, which are as long as it takes to clear the other numbers.
+view Rival(projection: Projection, survey: Survey, weights: List<Kilograms>, taken: List<Patch>) {
   live places = places_along(Cord(survey, weights), projection)
+  live loaded = List.filled_by(weights.size, at => at).filter(at => weights[at] > 0)
+  live stems = stem_lengths(@loaded.map(at => @places[at]), taken)
 
   <g class="rival">
     <polyline points={polyline(@places)}/>
-    for position, weight in weights if weight > 0 key position {
+    for i, position in @loaded key position {
       <g transform={@places[position].translation()}>
-        <path d="M 0 0 V -50"/>
-        <circle cy="-50" r="14"/>
-        <text y="-50">{weight}</text>
+        <path d="M 0 0 V {-@stems[i]}"/>
+        <circle cy={-@stems[i]} r="14"/>
+        <text y={-@stems[i]}>{weights[position]}</text>
       </g>
     }
   </g>

@@ -1,0 +1,91 @@
+// How much of the stage its numbers cover, and where that leaves room for the rival's weights.
+import ../rules/sketch { Sketch }
+import ../rules/survey { Point, Survey }
+import ./masonry { Node }
+import ./projection { Place, Projection, floor_y }
+import ./slope_tags { place_tags, tag_ems }
+
+// These are the style sheets' sizes for a phone. They're the largest, so what's apart there is
+// apart in any window.
+const height_em = 30.0
+const tag_em = 27.0
+const weight_size = 34.0
+
+// Two numbers that are any closer read as one.
+const enough_room = 8.0
+
+const usual_stem = 50.0
+
+pub data Patch { center: Place, width: F64, height: F64 }
+
+// It's negative if they overlap.
+fn Patch.gap_to(self, other: Patch) -> F64 {
+  across = (@center.x - other.center.x).abs() - (@width + other.width) / 2.0
+  down = (@center.y - other.center.y).abs() - (@height + other.height) / 2.0
+  max(across, down)
+}
+
+// From a pin to the middle of its height's baseline. Each leans toward the middle of the stage,
+// where it's clear of the lines through its neighbors.
+pub fn height_offset(pin: Point, projection: Projection) -> Place {
+  Place { x: 19.0 - 38.0 * F64(pin.position) / F64(projection.commission.span), y: -13.0 }
+}
+
+// The heights, the slope tags, and the weights that hang under the chain's nodes.
+pub fn lettered_patches(
+  survey: Survey,
+  sketch: Sketch,
+  nodes: [Node],
+  projection: Projection,
+) -> List<Patch> {
+  var patches = List<Patch>()
+  for pin in survey.points() {
+    offset = height_offset(pin, projection)
+    center = projection.place(pin).offset(offset.x, offset.y - height_em / 3.0)
+    digits = F64("{pin.height}".size)
+    patches.push(Patch { center, width: 0.6 * height_em * digits, height: height_em })
+  }
+
+  for i, tag in place_tags(sketch, survey, projection) {
+    width = tag_ems(sketch.lines[i]) * tag_em
+    patches.push(Patch { center: tag.place, width, height: 1.24 * tag_em })
+  }
+
+  for node in nodes {
+    if node.weight > 0 { patches.push(weight_patch(node.place.offset(0.0, 34.0))) }
+  }
+
+  patches
+}
+
+fn weight_patch(center: Place) -> Patch {
+  Patch { center, width: weight_size, height: weight_size }
+}
+
+// How far above each kink its weight stands, or below if it's negative. Where no stem leaves enough
+// room, it's the one that leaves most.
+pub fn stem_lengths(kinks: [Place], take taken: List<Patch>) -> List<F64> {
+  var lengths = List<F64>()
+  for kink in kinks {
+    choices = stems_from(kink)
+    length = choices.first_where(choice => room_at(kink.offset(0.0, -choice), taken) >= enough_room)
+      else choices.max_by(choice => room_at(kink.offset(0.0, -choice), taken))
+      else panic("the stage is taller than a stem")
+    taken.push(weight_patch(kink.offset(0.0, -length)))
+    lengths.push(length)
+  }
+
+  lengths
+}
+
+// The stems that keep a weight between the top of the stage and the floor, with the best first.
+fn stems_from(kink: Place) -> List<F64> {
+  upward = List.filled_by(90, i => usual_stem + 5.0 * F64(i))
+  (upward + upward.map(length => -length)).filter(
+    length => weight_size / 2.0 < kink.y - length < floor_y - weight_size / 2.0
+  )
+}
+
+fn room_at(center: Place, taken: [Patch]) -> F64 {
+  taken.map(patch => patch.gap_to(weight_patch(center))).min() else enough_room
+}
