@@ -8,12 +8,14 @@
 .slope-tag text { fill: #10262b; dominant-baseline: central; }
 
 .corner { fill: #33090f; stroke: var(--sky-chalk); stroke-width: 2.5; cursor: pointer; }
-.cross { stroke: #b9aca6; stroke-width: 2.5; stroke-linecap: round; pointer-events: none; }
+.cross { stroke: #b5827f; stroke-width: 2.5; stroke-linecap: round; pointer-events: none; }
 .ring { fill: none; stroke: var(--chalk); stroke-width: 2; pointer-events: none; }
 .preview { opacity: 0.8; }
 
 @media (max-width: 640px) {
   .chalk-line, .ring { stroke-width: 3; }
-  .cross { stroke-width: 4.5; }
+  /* At this size, a hollow diamond looks like any place where two lines cross. */
+  .corner { fill: var(--sky-chalk); }
+  .cross { stroke-width: 3.5; }
   .ring { r: 20px; }
 }

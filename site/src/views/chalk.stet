@@ -14,7 +14,7 @@ pub view Construction(projection: Projection, sketch: Sketch, corners: Corners) 
   }
   for i, cross in corners.crosses key i {
     place = projection.place(cross.point)
-    <path class="cross" d="M -6 -6 L 6 6 M -6 6 L 6 -6" transform={place.translation()}/>
+    <path class="cross" d="M -7 -7 L 7 7 M -7 7 L 7 -7" transform={place.translation()}/>
   }
   for i, corner in corners.diamonds key i {
     place = projection.place(corner.point)
