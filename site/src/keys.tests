@@ -85,6 +85,12 @@ test "the help explains proofs and lucky guesses, and lists the lantern's key" {
   expect tab.is_visible("Light the lantern, to count the chains")
 }
 
+test "the help says when a corner is crossed out" {
+  tab = open_footbridge()
+  tab.click("How to play")
+  expect tab.has_text(css(".help"), "crossed out when every possible chain passes above it, or")
+}
+
 // The lines make a corner at 4, 20 cm up, where the curtain hasn't been lifted.
 fn rule_two_stretches(tab: BrowserTab) {
   for position in [2, 7, 9] { press_at(tab, position, "l") }

@@ -25,6 +25,12 @@ pub view Help(on.close) {
       "that shows it up. Par earns three stars. Lines and weights are free, so try things."
     </p>
     <ProofOrLuck/>
+    <h3>"Diamonds and crosses"</h3>
+    <p>
+      "A corner is crossed out when every possible chain passes above it, or every one passes "
+      "below it, even if you haven’t read its position. That’s free. A cross catches no line, and "
+      "holds no weight. Any other corner is a diamond, which the chain may still miss."
+    </p>
     <details>
       <summary>"Why the slope gives the weight"</summary>
       <p>
@@ -37,7 +43,7 @@ pub view Help(on.close) {
       <summary>"Keys"</summary>
       <p>"Type a digit to hang that weight at the plumb line."</p>
       <p>
-        "To rule a line, pick two heights in the notebook. It also lists the corners at the plumb "
+        "To rule a line, pick two heights in the notebook. It also lists the diamonds at the plumb "
         "line, and lets you type any other point."
       </p>
       <p>"While you look back, the left and right arrows step, and Escape returns to the arch."</p>
