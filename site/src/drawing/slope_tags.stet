@@ -13,7 +13,9 @@ const leader_lengths = [66.0, 100.0, 134.0, -36.0, -70.0, -104.0]
 pub data Tag { foot: Place, place: Place }
 
 // The width of a line's tag.
-pub fn tag_ems(line: Line) -> F64 { if line.whole_slope() is none { 3.4 } else { 2.1 } }
+pub fn tag_ems(line: Line) -> F64 {
+  if line.whole_slope() is none { 3.4 } else { 2.1 }
+}
 
 pub fn place_tags(sketch: Sketch, survey: Survey, projection: Projection) -> List<Tag> {
   pins = survey.points() + sketch.corners(survey.commission).map(corner => corner.point)

@@ -66,7 +66,13 @@ view MarkedCurtain() {
   }
   <Tassels projection={@projection} survey={play.survey} cursor={play.cursor}/>
   <Construction projection={@projection} sketch={play.sketch} corners={play.corners}/>
-  <Guesses projection={@projection} survey={play.survey} sketch={play.sketch} corners={play.corners} cord={play.cord}/>
+  <Guesses
+    projection={@projection}
+    survey={play.survey}
+    sketch={play.sketch}
+    corners={play.corners}
+    cord={play.cord}
+  />
   <SlopeTags projection={@projection} survey={play.survey} sketch={play.sketch}/>
   if play.line_start is some(start) {
     <Preview projection={@projection} start={start} aim={pointer.aim}/>

@@ -35,7 +35,13 @@ pub view CarriedWeight() {
   }
 }
 
-pub view Guesses(projection: Projection, survey: Survey, sketch: Sketch, corners: Corners, cord: Cord?) {
+pub view Guesses(
+  projection: Projection,
+  survey: Survey,
+  sketch: Sketch,
+  corners: Corners,
+  cord: Cord?,
+) {
   if cord is some(strung) {
     <TrialCord projection={projection} survey={survey} cord={strung}/>
   }
