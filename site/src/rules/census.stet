@@ -91,6 +91,25 @@ pub fn Census.side_of(self, point: Point) -> Side? {
   if range.highest < point.height { :below } else { none }
 }
 
+pub spec fn passes(heights: [Int], side: Side, point: Point) -> Bool {
+  0 <= point.position < heights.size and match side {
+    :above => heights[point.position] > point.height
+    :below => heights[point.position] < point.height
+  }
+}
+
+pub proof fn sides_are_exact(side: Side, point: Point, survey: Survey) {
+  spec chains = possible_chains(survey)
+  claim if Census.new(survey) returns census {
+    (census.side_of(point) == side)
+      == (chains.size > 0 and every heights in chains { passes(heights, side, point) })
+  }
+
+  prove every heights in chains { heights.size == survey.commission.span + 1 } by {
+    lists_each_once(heights, survey)
+  }
+}
+
 // The end of a chain that's been followed from the left hook, and the slope at which it arrived.
 // How the chain can go on depends on nothing else, so the Cathedral's billions of chains come down
 // to about 100,000 tips.

@@ -1,5 +1,9 @@
+import random
+import ./commission { Commission }
 import ./examples { footbridge_read_at, line_through }
+import ./game { Game }
 import ./line { Line }
+import ./puzzle { Puzzle }
 import ./sketch { Sketch }
 
 test "of two corners at one position, the higher is the one that counts" {
@@ -30,4 +34,33 @@ test "with crosses on both sides of the chain, the highest is one that it passes
 
 test "a corner on a pin is a diamond, even with slopes that no weight could join" {
   expect around_a_pin([8, 9, 10]).diamonds.map(corner => corner.point.height) == [9]
+}
+
+test "with every stretch ruled, each cross is true, and once one chain is left so is each diamond" {
+  set_time_limit(120s)
+  commission = each(Commission.all)
+  var rng = random.new(4), proved = 0
+  for number in 1..=40 {
+    chain = Puzzle { commission, number }.chain()
+    var game = Game(chain), sketch = Sketch {}
+    for _ in 0..number { game.play(:lift(rng.between(1, commission.span - 1))) }
+    for at in 0..commission.span {
+      sketch.rule(line_through((at, chain.heights[at]), (at + 1, chain.heights[at + 1])))
+    }
+
+    // A level line makes corners on the chain where it doesn't kink.
+    sketch.rule(line_through((0, chain.heights[1]), (1, chain.heights[1])))
+    census = Census(game.survey)
+    corners = Corners(sketch.corners(commission), census)
+    for cross in corners.crosses {
+      gap = chain.heights[cross.point.position] - cross.point.height
+      expect gap != 0 and (cross.chain_passes == :above) == (gap > 0)
+    }
+
+    if census.count > 1 { continue }
+    proved += 1
+    expect corners.diamonds.all(kept => chain.heights[kept.point.position] == kept.point.height)
+  }
+
+  expect 0 < proved < 40
 }
