@@ -108,14 +108,15 @@ claims are in site/src/rules.
 | A move shows only what's paid for | A lift shows the height there and no other, and a hint or a lantern adds no reading. A wrong answer that fits the readings shows one new height, where it's furthest out. Any other wrong answer shows nothing and is free. The cost is the number of readings, hints, lanterns and wrong answers that fitted. | game.stet |
 | A game keeps its secret | Two games that look alike still do after the same move, whatever their chains, unless it reads where they differ or gives an answer that fits the readings. | game.stet |
 | The arch is earned | A game is won by naming exactly the chain's weights and positions, and in no other way. Only then does it give out its chain, or earn a star. | game.stet |
-| Every count and range is exact | The count is the size of a list that has each possible chain once, the hidden one included, and nothing else. A possible chain reaches each end of each range, and none goes outside it. There are ranges just when more than one chain is possible. The code that counts is given only the commission, the hooks and the readings. | census.stet |
+| Every count and range is exact | The count is the size of a list that has each possible chain once, the hidden one included, and nothing else. A possible chain reaches each end of each range, and none goes outside it. Ranges are given out just when more than one chain is possible. The code that counts is given only the commission, the hooks and the readings. | census.stet |
 | The lantern is paid for once | It's charged just when it goes from out to lit, and stays lit until there's a new reading or a win. | game.stet |
 | "Proved" is never said while another chain fits | A win is proved just when one chain is possible, and that's then the hidden one. A lucky win's number is that of the other possible chains. | game.stet |
 | The seal is earned, and kept | A game has it just when it's proved, under par, and has no paid hint, lantern or wrong answer. A new arch takes the gallery's place unless the one there has more stars, or as many and the only seal. Changing or forgetting a game changes no arch. | game.stet, journal.stet |
 | A refusal is fair | Only the right answer fits every height, and after any other full answer the player has a reading that rules it out. | cord.stet, game.stet |
 | A corner gives its weight | Two lines have a corner just when they have whole slopes and cross at a whole position. It has their slopes, and its weight is the difference. A sketch has each such corner that's on the curtain, and none that its lines don't make. | line.stet, sketch.stet |
+| The crosses are true | A corner is crossed out just when every possible chain passes above it, or every one below, and is otherwise a diamond. One that the hidden chain passes through is never crossed out, and each cross has the side on which that chain passes. The highest diamond or cross at a position is found whenever there is one. The code that crosses out is never given the chain. | corners.stet, census.stet |
 | The hints are true | Each is true of every chain that fits the readings. The chain is straight where a hint says so, and has the kink, slopes and weight that one gives. A hinted tassel is unread, two stretches' lines do cross there if it says so, and a corner that's said to be cut is cut by a third stretch. The hint to name the weights comes only when they're right. | apprentice.stet |
-| Lines never snap to anything hidden | A dragged line's end is a hook, a reading, a corner of the player's own lines, or a mark that depends only on the pointer and the commission. The code that snaps is never given the chain. | snap.stet |
+| Lines never snap to anything hidden | A dragged line's end is a hook, a reading, a diamond of the player's own lines, or a mark that depends only on the pointer and the commission. The code that snaps is never given the chain. | snap.stet |
 | Games are kept | Opening or changing one game leaves every other that's been begun in the journal as it was, unless 100 begun games remain. That the oldest is then the one to go is only tested. | journal.stet |
 
 It's also proved that the page saves an arch for the gallery only with a star (app.stet), which
@@ -134,7 +135,12 @@ These are only tested.
   a game in the first version's saved form. `stet test --js` checks all of them as JavaScript.
 - Until the win, the page says, draws, snaps and saves the same for two chains with the same hooks
   and readings, apart from the puzzle's number. That's tried on one pair of Footbridges, with the
-  lantern lit and out. New chain goes by the hooks alone.
+  lantern lit and out, and with a corner at a kink of just one. New chain goes by the hooks alone.
+- That the stage, the caption, the notebook, the weights and Look back use the right diamonds and
+  crosses.
+- The rival's weights are clear of the heights and slope tags. That's measured in Chromium on one
+  Cathedral, and worked out for sampled games of up to twelve lines. If a stage is so crowded that a
+  weight has no clear place above or below its kink, it takes the one with most room.
 - The rival is the first other possible chain. That's compared with a slow model on sampled puzzles
   of up to three weights, as are the counts and ranges. On larger ones it's checked to be possible.
 - Which pins and marks each step of a look back has, that looking back saves nothing, that a hint
@@ -152,7 +158,9 @@ These are only tested.
   before it were only looked at.
 
 Speed was measured by hand, in Chromium on a server. An untouched Cathedral's lantern took about
-0.15 s, and its look back with a rival about 0.35 s.
+0.15 s, and its look back with a rival about 0.35 s. The crosses share the lantern's count, which
+is taken for the first corner and again after each reading. With a corner drawn, a Cathedral's first
+three readings took 0.04 to 0.1 s each, even with 100 lines.
 
 A link's number, and the numbers, weights and lines of a saved game, are checked against their types
 at run time, as they're read. Those don't keep a line on the curtain, so one that's been edited by
@@ -164,9 +172,9 @@ The chain is worked out in the browser, so someone with a debugger can find it.
 
 | In site/src | What it has |
 |-|-|
-| rules/ | The chain, the generator, the game, the lines, the hints and the census of possible chains, with no vars or views |
+| rules/ | The chain, the generator, the game, the lines, the crosses, the hints and the census of possible chains, with no vars or views |
 | rules/proofs/, rules/convexity.stet | The lemmas behind the claims about corners, hints and the census |
-| drawing/ | The geometry of the stage, the slope tags and the stones |
+| drawing/ | The geometry of the stage, the slope tags, the rival's weights and the stones |
 | state/ | The open puzzle, the saved journal, the look back, and what the pointer and the keys are doing |
 | views/ | The markup, with a style sheet beside each file |
 
