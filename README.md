@@ -97,42 +97,51 @@ one whose hooks are at other heights than the last.
 
 ## The rules that it keeps
 
-These are proved for every call that returns, so a panic or an endless loop isn't ruled out. The
-claims are in site/src/rules.
+The proofs cover the game's rules, in site/src/rules. What the page draws and says with their answers
+is only tested, and they don't rule out a crash or an endless loop.
 
 | Rule | What's proved | Where |
 |-|-|-|
 | Whole weights at whole positions, in balance | At every position between the hooks, the pulls of the two sides hold up exactly the weight there. So the chain is straight where nothing hangs. | chain.stet |
 | No kink is too slight to read | One step past any kink, the chain is at least two marks of the ruler off its old line. | chain.stet |
-| Every height comes from one unchanging chain | No move changes the chain or an earlier reading, and every reading is the chain's height. Replaying an unfinished game's moves gives back each lift and counts each hint. | game.stet |
+| Every height comes from one unchanging chain | No move changes the chain or an earlier reading, and every reading is the chain's height. | game.stet |
 | A move shows only what's paid for | A lift shows the height there and no other, and a hint or a lantern adds no reading. A wrong answer that fits the readings shows one new height, where it's furthest out. Any other wrong answer shows nothing and is free. The cost is the number of readings, hints, lanterns and wrong answers that fitted. | game.stet |
-| A game keeps its secret | Two games that look alike still do after the same move, whatever their chains, unless it reads where they differ or gives an answer that fits the readings. | game.stet |
+| A game keeps its secret | Only two moves can tell apart chains that fit the same hooks and readings: a reading where they differ, and an answer that fits the readings. | game.stet |
 | The arch is earned | A game is won by naming exactly the chain's weights and positions, and in no other way. Only then does it give out its chain, or earn a star. | game.stet |
-| Every count and range is exact | The count is the size of a list that has each possible chain once, the hidden one included, and nothing else. A possible chain reaches each end of each range, and none goes outside it. Ranges are given out just when more than one chain is possible. The code that counts is given only the commission, the hooks and the readings. | census.stet |
+| Every count and range is exact | Each possible chain is counted once, the hidden one included, and nothing else is counted. A possible chain reaches each end of each range, and none goes outside it. Ranges are given out just when more than one chain is possible. The code that counts is given only the commission, the hooks and the readings. | census.stet |
 | The lantern is paid for once | It's charged just when it goes from out to lit, and stays lit until there's a new reading or a win. | game.stet |
 | "Proved" is never said while another chain fits | A win is proved just when one chain is possible, and that's then the hidden one. A lucky win's number is that of the other possible chains. | game.stet |
 | The seal is earned, and kept | A game has it just when it's proved, under par, and has no paid hint, lantern or wrong answer. A new arch takes the gallery's place unless the one there has more stars, or as many and the only seal. Changing or forgetting a game changes no arch. | game.stet, journal.stet |
 | A refusal is fair | Only the right answer fits every height, and after any other full answer the player has a reading that rules it out. | cord.stet, game.stet |
-| A corner gives its weight | Two lines have a corner just when they have whole slopes and cross at a whole position. It has their slopes, and its weight is the difference. A sketch has each such corner that's on the curtain, and none that its lines don't make. | line.stet, sketch.stet |
+| Corners are where the lines meet | Two lines have a corner just when they have whole slopes and cross at a whole position. Every such corner on the curtain is found, and no others. It has its two lines' slopes. Their difference needn't be the chain's weight there, even at a kink, unless the lines run along the two stretches. | line.stet, sketch.stet |
 | The crosses are true | A corner is crossed out just when every possible chain passes above it, or every one below, and is otherwise a diamond. One that the hidden chain passes through is never crossed out, and each cross has the side on which that chain passes. The highest diamond or cross at a position is found whenever there is one. The code that crosses out is never given the chain. | corners.stet, census.stet |
-| The hints are true | Each is true of every chain that fits the readings. The chain is straight where a hint says so, and has the kink, slopes and weight that one gives. A hinted tassel is unread, two stretches' lines do cross there if it says so, and a corner that's said to be cut is cut by a third stretch. The hint to name the weights comes only when they're right. | apprentice.stet |
+| The hints are true | Each is true of every chain that fits the readings. The chain is straight where a hint says so, and has the kink, slopes and weight that one gives. A hinted tassel is unread, two stretches' lines do cross there if it says so, and a corner that's said to be cut is cut by a third stretch. The hint to name the weights comes only when they're right. The caption's words about a diamond aren't a hint, and can be wrong (see REVIEWS.md). | apprentice.stet |
 | Lines never snap to anything hidden | A dragged line's end is a hook, a reading, a diamond of the player's own lines, or a mark that depends only on the pointer and the commission. The code that snaps is never given the chain. | snap.stet |
-| Games are kept | Opening or changing one game leaves every other that's been begun in the journal as it was, unless 100 begun games remain. That the oldest is then the one to go is only tested. | journal.stet |
+| One game doesn't erase another | Opening or changing one game leaves every other that you've begun as it was, except to keep within the limit of 100. That the oldest is then the one to go is only tested. | journal.stet |
+
+**Saving and replaying are only partly proved.** The page saves each move, and then rebuilds the game
+by replaying them all, so the cost, the lantern, the verdict and the seal all depend on both. It's
+proved that a replay keeps the chain, is won just when a move names it, and keeps an unfinished game's
+lifts and hints. These parts aren't proved:
+
+- That a replay keeps the right lanterns and wrong answers, or a won game's readings and hints.
+- That the game you're playing is saved, and that putting an arch in the gallery loses no game.
 
 It's also proved that the page saves an arch for the gallery only with a star (app.stet), which
 rests on Stet's experimental model of a page.
 
-The compiler checks the `only` lines of package.stet, which keep `Puzzle.chain` and the game's moves
-from the state and the views. Three of their modules could still show a hidden chain, and it's only
-tested that they don't: state/play.stet, which replays the saved moves, state/progress.stet, which
-saves the arches that have been won, and views/gallery.stet, which draws those.
+The compiler keeps the hidden chain from most of the page's code, by the `only` lines of
+package.stet. Three files outside the rules could still show it, and it's only tested that they
+don't: state/play.stet, which replays the saved moves, state/progress.stet, which saves the arches
+that have been won, and views/gallery.stet, which draws those.
 
 These are only tested.
 
 - All 5,994 puzzles have a chain, which matches a textbook calculation in newtons and meters,
   clears the floor, and turns by over 8° at each kink.
-- All 5,994 chains are pinned by digests, in native code. Twelve are checked in the page too, as is
-  a game in the first version's saved form. `stet test --js` checks all of them as JavaScript.
+- Each of the 5,994 puzzles still has the chain that it first had. That's checked outside a browser,
+  and for twelve in the page too, as is a game in the first version's saved form. `stet test --js`
+  checks all of them as JavaScript.
 - Until the win, the page says, draws, snaps and saves the same for two chains with the same hooks
   and readings, apart from the puzzle's number. That's tried on one pair of Footbridges, with the
   lantern lit and out, and with a corner at a kink of just one. New chain goes by the hooks alone.
