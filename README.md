@@ -97,8 +97,8 @@ one whose hooks are at other heights than the last.
 
 ## The rules that it keeps
 
-The proofs cover the game's rules, in site/src/rules. What the page draws and says with their answers
-is only tested, and they don't rule out a crash or an endless loop.
+The proofs cover the game's rules, in site/src/rules, and don't rule out a crash or an endless loop.
+What the page draws and says is only tested.
 
 | Rule | What's proved | Where |
 |-|-|-|
