@@ -49,3 +49,41 @@ Each of these was seen, and README.md names all but the last.
    drawn. Play can't make such a line.
 7. **A save that's cut short opens as if nothing had been saved,** with no notice on the page. The next
    move starts a new save. The old text is kept under `journal.unread`, but the page offers no way back.
+
+## 2027-01-08, a second review, at 6cec080
+
+No new bug was found. The caption's wrong weight, above, is still there. The built page was tried in
+Chromium, in places that the first review didn't go:
+
+- About 2,600 random steps over 249 puzzles, against a separately written model. They had 212 wrong
+  answers, 115 lanterns, 103 hints, 339 reloads and 195 wins, though just two seals. Every height,
+  cost, star, arch in the gallery and mark in Look back agreed. So did each rival, including 78 with
+  four to six weights.
+- 18 puzzles, won by doing just what the hints say, with a mouse and with an emulated finger on a
+  phone and a tablet.
+- Storage that's full or refused, and an older version's tab that's left open. In each, the page said
+  that it couldn't save. Nothing was lost by Back to a cached page, or by waking a frozen tab.
+- Keys after their button has gone or been disabled, with Caps Lock, Shift or Ctrl, and after typing
+  a point. Redo after a change that does nothing, odd addresses, and the site in a subfolder.
+- Slope tags in 200 games that were played by the hints' method, in three window sizes. None covered
+  a tag, a weight or a corner, and in three on a phone a height's box overlapped a fifth or less of
+  a tag's number. On 30 Cathedrals with up to 60 lines, no rival covered a tag or a height.
+- 99 saved Cathedrals, with the processor slowed six times. The slowest move, a first lantern, took 2 s.
+
+### For the owner to decide
+
+Each of these was seen.
+
+1. **An answer can fit every pin and be wrong, while the lantern says that only one chain is
+   possible.** Win any Gate to end the lesson, and open Gate 4, which has 8 kg at 5. Read 6, light the
+   lantern, and hang 8 kg at 7. The sign says "Only one chain is possible", and the caption says "your
+   cord passes through every pin". Naming it costs 2. That cord's slopes aren't whole, so by README.md
+   and "How to play" it isn't a possible chain, but nothing on the stage shows that.
+2. **Rolling the site back can lose every game and arch,** and README.md warns against it. Light a
+   lantern and win Footbridge 4. Serve the page of 2c8ed0f at the same address, and take one reading.
+   With today's page back, the win and the gallery are gone, and there's no notice. The old text is kept
+   under `journal.unread`, but the page offers no way back.
+3. **A commission's button doesn't return to a linked chain that hasn't been played.** Read 3 on
+   Citadel 5, open the link to Citadel 6, and press Gate and then Citadel. That opens Citadel 5.
+   A comment in the code says that's meant, but README.md says that the button returns to the game
+   "that you last had open".
