@@ -157,3 +157,35 @@ test "the notebook lists a diamond at the plumb line, but not a cross" {
   tab.press("left")
   expect listed(tab) == ["12"]
 }
+
+// Rules two lines through typed points, and rubs them out once it's seen what the corner is.
+fn try_corner(tab: BrowserTab, position: Int, height: Int) -> Text {
+  for climb in [0, 1] {
+    pick_typed(tab, position, height)
+    pick_typed(tab, position + 1, height + climb)
+  }
+
+  press_at(tab, position, "escape")
+  (kept, crossed, said) = (diamonds(tab), crosses(tab), caption(tab))
+  for _ in 0..2 { tab.click("Undo") }
+  expect kept + crossed == [(position, height)]
+  if crossed.is_empty() { return "diamond" }
+  side = ["above", "below"].first_where(it => said.contains("{it} the cross at {height} cm."))
+  side else panic("the caption gives no side")
+}
+
+test "with one chain left, a corner is still a diamond unless a ruler through two pins rules it out" {
+  set_time_limit(120s)
+  tab = open_footbridge()
+  read_by_keys(tab, [1, 15, 8])
+  (position, heights) = each((4, [19, 20, 21, 26, 27]), (11, [12, 13, 14, 23, 24]))
+  expect heights.map(height => try_corner(tab, position, height))
+    == ["above", "diamond", "diamond", "diamond", "below"]
+}
+
+test "a corner that's on the ruler between two pins is a diamond" {
+  set_time_limit(120s)
+  tab = open_footbridge()
+  read_by_keys(tab, [1, 15])
+  expect [29, 34, 35].map(height => try_corner(tab, 8, height)) == ["diamond", "diamond", "below"]
+}
