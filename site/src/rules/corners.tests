@@ -64,3 +64,36 @@ test "with every stretch ruled, each cross is true, and once one chain is left s
 
   expect 0 < proved < 40
 }
+
+// The slow model knows nothing of rulers or weights, only that a chain never bends downward.
+fn could_sag_through(point: Point, survey: Survey) -> Bool {
+  if survey.point_at(point.position) is some(pin) { return pin == point }
+  points = (survey.points() + [point]).sorted_by(it => it.position)
+  every i in 2..points.size {
+    (before, middle, after) = (points[i - 2], points[i - 1], points[i])
+    (middle.height - before.height) * (after.position - middle.position)
+      <= (after.height - middle.height) * (middle.position - before.position)
+  }
+}
+
+test "a cross tells no more, and no less, than that a chain sags" (puzzle: Puzzle, read: List<u8>) {
+  set_time_limit(120s)
+  (chain, commission) = (puzzle.chain(), puzzle.commission)
+  var game = Game(chain)
+  for at in read { game.play(:lift(Int(at) % commission.span)) }
+  for position in 1..commission.span {
+    drawn = List.filled_by(commission.ceiling() + 1, height => Corner {
+      point: Point { position, height },
+      slope_in: 0,
+      slope_out: 1,
+    })
+
+    corners = Corners(drawn, Census(game.survey))
+    expect corners.diamonds == drawn.filter(corner => could_sag_through(corner.point, game.survey))
+    expect corners.diamonds.size + corners.crosses.size == drawn.size
+    for cross in corners.crosses {
+      gap = chain.heights[position] - cross.point.height
+      expect gap != 0 and (cross.chain_passes == :above) == (gap > 0)
+    }
+  }
+}
