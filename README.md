@@ -12,16 +12,6 @@ tried only in Chromium.
     stet prove          # proves the claims
     stet release        # writes the site to site/dist
 
-## A question for the owner
-
-**Is it right that a cross goes by what the readings prove?** The ticket crosses out a corner that
-the chain "turns out to miss". If that went by the hidden chain, free lines could measure it, and a
-line would snap to what's hidden. So it goes by the possible chains, and a false corner stays a
-diamond until they all miss it on one side. That has two effects that you may not want. A patient
-player can make corners to find the lantern's ranges for free, or the one chain that's left, and
-keep the seal. And a hint, which doesn't count chains, may say that the chain "may cut" a corner
-that's already crossed out.
-
 ## How to play
 
 1. **Read.** Click a tassel to lift the curtain there. A finger pulls only the tassel at the plumb
@@ -30,7 +20,7 @@ that's already crossed out.
    diamonds at the plumb line, and lets you type any other point.
 3. **Hang.** Where two stretches meet, the weight is the difference of their slopes. Drag it there
    from the tray. Two lines may also meet at a corner that the chain cuts off, which is crossed out
-   once your readings show that.
+   once a ruler through two pins shows that.
 4. **Name.** With the right number of weights hung, a cord shows how they'd really hang. Once it
    passes through every pin, you can name them.
 
@@ -64,9 +54,14 @@ habits, nor the place that was chosen to show up a wrong answer.
 
 ### Diamonds and crosses
 
-A corner is **crossed out** when every possible chain passes above it, or every one passes below it.
-Its own position needn't have been read. It's then a small, dim cross, and any other corner is a
-diamond. So the chain never passes through a cross, though it may still miss a diamond.
+A corner is **crossed out** only when a ruler through two pins rules it out. Hooks count as pins, and
+the ruler's slope needn't be whole.
+
+- The chain passes **below** a corner that's over the ruler, at or between those pins.
+- It passes **above** one that's under the ruler, at or beyond either pin.
+
+Such a corner is a small, dim cross, and any other is a diamond. So the chain never passes through a
+cross, though it may miss a diamond, even when just one chain is possible.
 
 - A cross doesn't catch a dragged line or a click, and the notebook doesn't list it. Under the hem, a
   click goes through it to the tassel.
@@ -75,8 +70,8 @@ diamond. So the chain never passes through a cross, though it may still miss a d
 - The caption gives the slopes of the highest diamond at the plumb line. If there are only crosses,
   it says that the chain passes above, or below, the highest one.
 - Crosses come and go with their lines. They're free, and add nothing to what's saved.
-- Each step of Look back has the crosses of that moment's readings. The rival's weights keep clear
-  of the heights and the slope tags.
+- Each step of Look back has the crosses of that step's pins. The rival's weights keep clear of the
+  heights and the slope tags.
 
 ### What's kept
 
@@ -114,7 +109,7 @@ What the page draws and says is only tested.
 | The seal is earned, and kept | A game has it just when it's proved, under par, and has no paid hint, lantern or wrong answer. A new arch takes the gallery's place unless the one there has more stars, or as many and the only seal. Changing or forgetting a game changes no arch. | game.stet, journal.stet |
 | A refusal is fair | Only the right answer fits every height, and after any other full answer the player has a reading that rules it out. | cord.stet, game.stet |
 | Corners are where the lines meet | Two lines have a corner just when they have whole slopes and cross at a whole position. Every such corner on the curtain is found, and no others. It has its two lines' slopes. Their difference needn't be the chain's weight there, even at a kink, unless the lines run along the two stretches. | line.stet, sketch.stet |
-| The crosses are true | A corner is crossed out just when every possible chain passes above it, or every one below, and is otherwise a diamond. One that the hidden chain passes through is never crossed out, and each cross has the side on which that chain passes. The highest diamond or cross at a position is found whenever there is one. The code that crosses out is never given the chain. | corners.stet, census.stet |
+| A cross says only what a ruler would, and is true | A corner is crossed out just when a ruler through two pins rules it out, and is otherwise a diamond. One that the hidden chain passes through is never crossed out, and each cross has the side on which that chain passes. The highest diamond or cross at a position is found whenever there is one. The code that crosses out is given only the corners and the pins. That the test of one ruler misses nothing is only tested. | corners.stet, ruler.stet |
 | The hints are true | Each is true of every chain that fits the readings. The chain is straight where a hint says so, and has the kink, slopes and weight that one gives. A hinted tassel is unread, two stretches' lines do cross there if it says so, and a corner that's said to be cut is cut by a third stretch. The hint to name the weights comes only when they're right. The caption's words about a diamond aren't a hint, and can be wrong (see REVIEWS.md). | apprentice.stet |
 | Lines never snap to anything hidden | A dragged line's end is a hook, a reading, a diamond of the player's own lines, or a mark that depends only on the pointer and the commission. The code that snaps is never given the chain. | snap.stet |
 | One game doesn't erase another | Opening or changing one game leaves every other that you've begun as it was, except to keep within the limit of 100. That the oldest is then the one to go is only tested. | journal.stet |
@@ -145,6 +140,8 @@ These are only tested.
 - Until the win, the page says, draws, snaps and saves the same for two chains with the same hooks
   and readings, apart from the puzzle's number. That's tried on one pair of Footbridges, with the
   lantern lit and out, and with a corner at a kink of just one. New chain goes by the hooks alone.
+- On sampled puzzles and readings, a point of the curtain is a diamond just when some curve that only
+  bends upward could pass through it and every pin.
 - That the stage, the caption, the notebook, the weights and Look back use the right diamonds and
   crosses.
 - The rival's weights are clear of the heights and slope tags. That's measured in Chromium on one
@@ -167,9 +164,7 @@ These are only tested.
   before it were only looked at.
 
 Speed was measured by hand, in Chromium on a server. An untouched Cathedral's lantern took about
-0.15 s, and its look back with a rival about 0.35 s. The crosses share the lantern's count, which
-is taken for the first corner and again after each reading. With a corner drawn, a Cathedral's first
-three readings took 0.04 to 0.1 s each, even with 100 lines.
+0.15 s, and its look back with a rival about 0.35 s.
 
 A link's number, and the numbers, weights and lines of a saved game, are checked against their types
 at run time, as they're read. Those don't keep a line on the curtain, so one that's been edited by
@@ -181,8 +176,8 @@ The chain is worked out in the browser, so someone with a debugger can find it.
 
 | In site/src | What it has |
 |-|-|
-| rules/ | The chain, the generator, the game, the lines, the crosses, the hints and the census of possible chains, with no vars or views |
-| rules/proofs/, rules/convexity.stet | The lemmas behind the claims about corners, hints and the census |
+| rules/ | The chain, the generator, the game, the lines, the ruler and its crosses, the hints and the census of possible chains, with no vars or views |
+| rules/proofs/, rules/convexity.stet | The lemmas behind the claims about corners, crosses, hints and the census |
 | drawing/ | The geometry of the stage, the slope tags, the rival's weights and the stones |
 | state/ | The open puzzle, the saved journal, the look back, and what the pointer and the keys are doing |
 | views/ | The markup, with a style sheet beside each file |

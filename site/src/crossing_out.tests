@@ -56,7 +56,7 @@ test "the chain passes above a cross that's under a pin, and a weight hangs from
 
 test "with no pin or diamond, a weight stands on the floor under a cross" {
   set_time_limit(120s)
-  tab = rule_both_ends([])
+  tab = rule_both_ends([8])
   press_at(tab, 5, "3")
   expect crosses(tab) == [(5, 5)]
   expect tab.attribute(css(".hoist"), "style") == "translate: 0px 461px;"
@@ -118,13 +118,15 @@ test "a Cathedral has the same crosses in play and at the end of its look back" 
 
 test "a look back crosses a corner out at the reading that did so in play" {
   set_time_limit(120s)
-  tab = rule_both_ends([])
+  tab = rule_both_ends([8])
   name_by_keys(tab, [(2, 9), (8, 4)])
   tab.click("Look back")
-  expect diamonds(tab) == [(5, 5)] and crosses(tab).is_empty()
+  for _ in 0..3 {
+    expect diamonds(tab) == [(5, 5)] and crosses(tab).is_empty()
+    tab.click("Later step")
+  }
 
-  // A chain along both of these lines would have only one weight.
-  for _ in 0..2 { tab.click("Later step") }
+  // The ruler through the pins at 8 and 15 is nearly 8 cm up at 5.
   expect diamonds(tab).is_empty() and crosses(tab) == [(5, 5)]
 }
 

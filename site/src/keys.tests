@@ -88,7 +88,7 @@ test "the help explains proofs and lucky guesses, and lists the lantern's key" {
 test "the help says when a corner is crossed out" {
   tab = open_footbridge()
   tab.click("How to play")
-  expect tab.has_text(css(".help"), "crossed out when every possible chain passes above it, or")
+  expect tab.has_text(css(".help"), "crossed out when a ruler through two pins rules it out.")
 }
 
 // The lines make a corner at 4, 20 cm up, where the curtain hasn't been lifted.

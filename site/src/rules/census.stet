@@ -2,7 +2,7 @@
 // follows from the hooks and the readings.
 import ./apprentice { could_be }
 import ./chain { Chain, Kilograms, heaviest, lightest }
-import ./survey { Point, Survey }
+import ./survey { Survey }
 
 part proofs/census
 
@@ -51,8 +51,6 @@ spec fn any_passes(chains: [[Int]], at: Int, height: Int) -> Bool {
 
 pub data Range { lowest: Int, highest: Int }
 
-pub type Side = above | below
-
 // `bounds` has the possible chains' heights at each position. It's private, since it spells the
 // chain out if only one is possible.
 pub type Census { pub readonly count: Int, bounds: List<Range> }
@@ -82,32 +80,6 @@ pub fn Census.ranges(self) -> List<Range> {
   claim if @count > 1 { result == @bounds } else { result.is_empty() }
 
   if @count > 1 { @bounds } else { [] }
-}
-
-// The side on which every possible chain passes the point, if they all miss it on the same one.
-pub fn Census.side_of(self, point: Point) -> Side? {
-  range = try @bounds.get(point.position)
-  if range.lowest > point.height { return :above }
-  if range.highest < point.height { :below } else { none }
-}
-
-pub spec fn passes(heights: [Int], side: Side, point: Point) -> Bool {
-  0 <= point.position < heights.size and match side {
-    :above => heights[point.position] > point.height
-    :below => heights[point.position] < point.height
-  }
-}
-
-pub proof fn sides_are_exact(side: Side, point: Point, survey: Survey) {
-  spec chains = possible_chains(survey)
-  claim if Census.new(survey) returns census {
-    (census.side_of(point) == side)
-      == (chains.size > 0 and every heights in chains { passes(heights, side, point) })
-  }
-
-  prove every heights in chains { heights.size == survey.commission.span + 1 } by {
-    lists_each_once(heights, survey)
-  }
 }
 
 // The end of a chain that's been followed from the left hook, and the slope at which it arrived.

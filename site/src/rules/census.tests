@@ -76,16 +76,6 @@ fn expect_the_model(survey: Survey) {
     expect range.lowest == heights.min() and range.highest == heights.max()
   }
 
-  for position in 0..survey.heights.size {
-    heights = possible.map(hanging => hanging.heights[position])
-    (some(lowest), some(highest)) = (heights.min(), heights.max()) else continue
-    for height in lowest - 2..=highest + 2 {
-      side = census.side_of(Point { position, height })
-      expect (side == :above) == heights.all(passing => passing > height)
-      expect (side == :below) == heights.all(passing => passing < height)
-    }
-  }
-
   // The model finds the chains in their order, so the first is every other's rival.
   for rank, hanging in possible[..min(possible.size, 4)] {
     rival = possible.get(if rank == 0 { 1 } else { 0 })

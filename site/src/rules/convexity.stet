@@ -73,6 +73,18 @@ pub proof fn stays_above(chain: Chain, start: Int, at: Int) {
   }
 }
 
+// Of any three of the chain's points, the middle one is on or under the line through the others.
+pub proof fn sags(chain: Chain, first: Int, middle: Int, last: Int) {
+  require 0 <= first <= middle <= last <= chain.commission.span
+  claim (chain.heights[middle] - chain.heights[first]) * (last - first)
+    <= (chain.heights[last] - chain.heights[first]) * (middle - first)
+
+  if middle < last {
+    stays_above(chain, middle, first)
+    stays_above(chain, middle, last)
+  }
+}
+
 pub spec fn are_in_line(line: Line, third: Point) -> Bool {
   (third.height - line.left.height) * (line.right.position - line.left.position)
     == (third.position - line.left.position) * (line.right.height - line.left.height)

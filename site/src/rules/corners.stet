@@ -1,10 +1,10 @@
-// Which of the player's corners are crossed out. That goes by the chains that are still possible.
-// If it went by the hidden one, free lines could measure it.
+// Which of the player's corners are crossed out. That goes by a ruler through the pins. If it went
+// by the hidden chain, or by the possible ones, free lines could measure them.
 import ./apprentice { could_be }
-import ./census { Census, Side, counts_the_hidden_chain, passes }
 import ./chain { Chain }
 import ./convexity { is_on_chain }
 import ./line { Corner }
+import ./ruler { Side, passes, side_of, sides_are_true }
 import ./survey { Point, Survey }
 
 pub data Cross { point: Point, chain_passes: Side }
@@ -12,20 +12,20 @@ pub data Cross { point: Point, chain_passes: Side }
 // The chain is known to miss each cross. It may or may not go through a diamond.
 pub data Corners { diamonds: List<Corner> = [], crosses: List<Cross> = [] }
 
-pub fn Corners.new(drawn: [Corner], census: Census) -> Corners {
+pub fn Corners.new(drawn: [Corner], survey: Survey) -> Corners {
   claim every corner: Corner {
-    result.diamonds.has(corner) == (drawn.has(corner) and census.side_of(corner.point) is none)
+    result.diamonds.has(corner) == (drawn.has(corner) and side_of(corner.point, survey) is none)
   }
 
   claim every cross: Cross {
     result.crosses.has(cross)
-      == (census.side_of(cross.point) == cross.chain_passes
-        and any corner in drawn { corner.point == cross.point })
+      == ((any corner in drawn { corner.point == cross.point })
+        and side_of(cross.point, survey) == cross.chain_passes)
   }
 
   var corners = Corners {}
   for corner in drawn {
-    match census.side_of(corner.point) {
+    match side_of(corner.point, survey) {
       some(side) => corners.crosses.push(Cross { point: corner.point, chain_passes: side })
       none => corners.diamonds.push(corner)
     }
@@ -34,25 +34,26 @@ pub fn Corners.new(drawn: [Corner], census: Census) -> Corners {
   corners
 }
 
-// This holds of any chain that fits the readings, and every puzzle's chain clears the floor.
+// This holds of any chain that fits the readings.
 pub proof fn crosses_are_true(drawn: [Corner], chain: Chain, survey: Survey) {
-  require could_be(chain, survey) and chain.clears_the_floor()
+  require could_be(chain, survey)
+  require every corner in drawn { chain.commission.is_between_hooks(corner.point.position) }
 
   // A corner that the chain passes through is never crossed out, whether or not it kinks there.
-  claim if Census.new(survey) returns census {
-    every corner in drawn {
-      if is_on_chain(corner.point, chain) { Corners(drawn, census).diamonds.has(corner) }
-    }
+  claim every corner in drawn {
+    if is_on_chain(corner.point, chain) { Corners(drawn, survey).diamonds.has(corner) }
   }
 
   // "Above" and "below" are always true of the chain.
-  claim if Census.new(survey) returns census {
-    every cross in Corners(drawn, census).crosses {
-      passes(chain.heights, cross.chain_passes, cross.point)
-    }
+  claim every cross in Corners(drawn, survey).crosses {
+    passes(chain, cross.chain_passes, cross.point)
   }
 
-  counts_the_hidden_chain(chain, survey)
+  prove every corner in drawn {
+    if side_of(corner.point, survey) is some(side) { passes(chain, side, corner.point) }
+  } by {
+    sides_are_true(corner.point, chain, survey)
+  }
 }
 
 // A chain never goes below the line of any of its stretches, so the highest diamond matters most.

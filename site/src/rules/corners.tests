@@ -11,7 +11,7 @@ test "of two corners at one position, the higher is the one that counts" {
     line_through((0, 10), (5, 5)), line_through((0, 0), (5, 5)),
     line_through((0, 30), (5, 20)), line_through((0, 20), (5, 20)),
   ]
-  corners = Corners(Sketch { lines }.corners(:footbridge), Census(footbridge_read_at([]).survey))
+  corners = Corners(Sketch { lines }.corners(:footbridge), footbridge_read_at([]).survey)
   expect corners.highest_diamond_at(5)?.point.height == 20 and corners.highest_cross_at(5) is none
 }
 
@@ -23,7 +23,7 @@ fn around_a_pin(heights: [Int]) -> Corners {
     slope_out: 1,
   })
 
-  Corners(drawn, Census(footbridge_read_at([5]).survey))
+  Corners(drawn, footbridge_read_at([5]).survey)
 }
 
 test "with crosses on both sides of the chain, the highest is one that it passes below" {
@@ -36,10 +36,10 @@ test "a corner on a pin is a diamond, even with slopes that no weight could join
   expect around_a_pin([8, 9, 10]).diamonds.map(corner => corner.point.height) == [9]
 }
 
-test "with every stretch ruled, each cross is true, and once one chain is left so is each diamond" {
+test "with every stretch ruled, each cross is true, and once all is read so is each diamond" {
   set_time_limit(120s)
   commission = each(Commission.all)
-  var rng = random.new(4), proved = 0
+  var rng = random.new(4)
   for number in 1..=40 {
     chain = Puzzle { commission, number }.chain()
     var game = Game(chain), sketch = Sketch {}
@@ -50,19 +50,16 @@ test "with every stretch ruled, each cross is true, and once one chain is left s
 
     // A level line makes corners on the chain where it doesn't kink.
     sketch.rule(line_through((0, chain.heights[1]), (1, chain.heights[1])))
-    census = Census(game.survey)
-    corners = Corners(sketch.corners(commission), census)
+    corners = Corners(sketch.corners(commission), game.survey)
     for cross in corners.crosses {
       gap = chain.heights[cross.point.position] - cross.point.height
       expect gap != 0 and (cross.chain_passes == :above) == (gap > 0)
     }
 
-    if census.count > 1 { continue }
-    proved += 1
-    expect corners.diamonds.all(kept => chain.heights[kept.point.position] == kept.point.height)
+    for at in 1..commission.span { game.play(:lift(at)) }
+    diamonds = Corners(sketch.corners(commission), game.survey).diamonds
+    expect diamonds.all(kept => chain.heights[kept.point.position] == kept.point.height)
   }
-
-  expect 0 < proved < 40
 }
 
 // The slow model knows nothing of rulers or weights, only that a chain never bends downward.
@@ -88,7 +85,7 @@ test "a cross tells no more, and no less, than that a chain sags" (puzzle: Puzzl
       slope_out: 1,
     })
 
-    corners = Corners(drawn, Census(game.survey))
+    corners = Corners(drawn, game.survey)
     expect corners.diamonds == drawn.filter(corner => could_sag_through(corner.point, game.survey))
     expect corners.diamonds.size + corners.crosses.size == drawn.size
     for cross in corners.crosses {

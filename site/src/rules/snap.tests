@@ -1,4 +1,3 @@
-import ./census { Census }
 import ./examples { footbridge_read_at, line_through }
 import ./sketch { Sketch }
 
@@ -10,7 +9,7 @@ test "a line snaps to a kink only once it's been read, or drawn as a corner" {
   expect snap(nearby, 2.0, footbridge_read_at([5]).survey, Corners {}) == kink
 
   sketch = Sketch { lines: [line_through((0, 34), (1, 29)), line_through((7, 11), (8, 12))] }
-  corners = Corners(sketch.corners(:footbridge), Census(unread))
+  corners = Corners(sketch.corners(:footbridge), unread)
   expect snap(nearby, 2.0, unread, corners) == kink
   expect snap(nearby, 1.0, unread, corners) != kink
 }

@@ -160,14 +160,11 @@ pub fn ask_for_hint() {
   progress.save_move(:ask_for_hint)
 }
 
-live census = Census(@survey)
 live drawn = @sketch.corners(@commission)
-
-// A census is slow, so it isn't asked for until there's a corner.
-pub live corners = if @drawn.is_empty() { Corners {} } else { Corners(@drawn, @census) }
+pub live corners = Corners(@drawn, @survey)
 
 live is_lantern_lit = @game.is_lantern_lit
-pub live lantern: Census? = if @is_lantern_lit { @census } else { none }
+pub live lantern: Census? = if @is_lantern_lit { Census(@survey) } else { none }
 
 pub fn light_lantern() {
   if @is_lantern_lit or @game.is_solved { return }

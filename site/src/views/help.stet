@@ -27,9 +27,11 @@ pub view Help(on.close) {
     <ProofOrLuck/>
     <h3>"Diamonds and crosses"</h3>
     <p>
-      "A corner is crossed out when every possible chain passes above it, or every one passes "
-      "below it, even if you haven’t read its position. That’s free. A cross catches no line, and "
-      "holds no weight. Any other corner is a diamond, which the chain may still miss."
+      "A corner is crossed out when a ruler through two pins rules it out. Hooks count as pins, and "
+      "the ruler’s slope needn’t be whole. The chain passes below a corner that’s over the ruler, "
+      "at or between those pins, and above one that’s under the ruler, at or beyond either pin. "
+      "That’s free. A cross catches no line, and holds no weight. Any other corner is a diamond, "
+      "which the chain may still miss."
     </p>
     <details>
       <summary>"Why the slope gives the weight"</summary>

@@ -43,7 +43,7 @@ pub view StepCaption(step: Step) {
 
 pub view StepDrawing(projection: Projection, chain: Chain, step: Step) {
   live newest = step.reading?.position else 0
-  live corners = Corners(play.sketch.corners(play.commission), step.census)
+  live corners = Corners(play.sketch.corners(play.commission), step.survey)
 
   <g class="hindsight">
     <Shading projection={projection} ranges={step.census.ranges()}/>
