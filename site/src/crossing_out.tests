@@ -191,3 +191,14 @@ test "a corner that's on the ruler between two pins is a diamond" {
   read_by_keys(tab, [1, 15])
   expect [29, 34, 35].map(height => try_corner(tab, 8, height)) == ["diamond", "diamond", "below"]
 }
+
+test "the caption lists each whole slope through a diamond, and doesn't guess which two are meant" {
+  set_time_limit(120s)
+  tab = rule_both_ends([8, 9])
+  rule_by_keys(tab, [(8, 9), (1, 9)])
+  condition =
+    "If the chain runs in along one and out along another, their difference is its weight."
+  expect caption(tab) == "Lines meet at 9, with slopes of −2, +1 and +3. {condition}"
+  tab.click("Erase the +1 line through 8 and 9")
+  expect caption(tab) == "Two lines meet at 9, with slopes of −2 and +3. {condition}"
+}
