@@ -1,7 +1,9 @@
-// Reads each hint as a player would, and holds what it says against the hidden chain.
+// Reads each hint, and the words about each diamond, as a player would, and holds what they say
+// against the hidden chain.
 import ../rules/apprentice { advise }
 import ../rules/chain { Chain, Kilograms }
 import ../rules/commission { Commission }
+import ../rules/corners { Corners }
 import ../rules/game { Game }
 import ../rules/line { Line }
 import ../rules/puzzle { Puzzle }
@@ -152,4 +154,60 @@ test "each hint is true in a muddled game" (
   }
 
   expect first_false_hint(chain, read.map(at => Int(at) % span), sketch) == none
+}
+
+// The whole slopes for which a line through the point has been ruled, lowest first.
+fn ruled_slopes(point: Point, sketch: Sketch) -> List<Int> {
+  List.filled_by(301, i => i - 150).filter(slope => sketch.lines.any(line => {
+    [line.left, line.right].all(end => {
+      end.height - point.height == slope * (end.position - point.position)
+    })
+  }))
+}
+
+// Whether every weight that a player could take from the words is the chain's. As with the hints,
+// a sentence that isn't listed here counts as false.
+fn gives_true_weights(words: Str, point: Point, chain: Chain) -> Bool {
+  (pattern, numbers) = take_apart(words)
+  (at, slopes) = (numbers[0], numbers[1..])
+  is_on_chain = chain.heights[at] == point.height
+  at == point.position and slopes.all(before => slopes.all(after => {
+    is_promised = match pattern.cut_text(". ").1 else "" {
+      "If the chain kinks here, the difference is its weight." => chain.weights[at] > 0
+      "If the chain runs in along one and out along another, their difference is its weight." =>
+        (slope_after(chain, at - 1), slope_after(chain, at)) == (before, after)
+      else => return false
+    }
+
+    not (is_on_chain and is_promised and before < after) or chain.weights[at] == after - before
+  }))
+}
+
+// Besides the stretches, each line runs from a point of the chain to one that's on it or near it.
+test "whichever lines are ruled, the words about a diamond list them all and give no false weight" (
+  puzzle: Puzzle,
+  ruled: List<(u8, u8, i8)>,
+) {
+  set_time_limit(120s)
+  (chain, span) = (puzzle.chain(), puzzle.commission.span)
+  on_chain =
+    List.filled_by(span + 1, position => Point { position, height: chain.heights[position] })
+  var sketch = Sketch {}
+  for at in 0..span {
+    sketch.rule(Line { left: on_chain[at], right: on_chain[at + 1] })
+  }
+
+  for (from, to, offset) in ruled {
+    near = on_chain[Int(to) % (span + 1)]
+    end = Point { ..near, height: near.height + Int(offset) % 4 }
+    sketch.rule(Line.through(on_chain[Int(from) % (span + 1)], end) else continue)
+  }
+
+  corners = Corners(sketch.corners(puzzle.commission), Game(chain).survey)
+  for position in 1..span {
+    diamond = corners.highest_diamond_at(position) else continue
+    words = about_corner(diamond)
+    expect gives_true_weights(words, diamond.point, chain)
+    expect take_apart(words).1[1..] == ruled_slopes(diamond.point, sketch)
+  }
 }
