@@ -1,4 +1,10 @@
-import test_tabs { css, open_tab }
+import json
+import test_tabs { css, open_blank_tab, open_tab }
+import ./player { caption, press_at }
+import ./rules/examples { line_through }
+import ./rules/journal { Attempt, Journal }
+import ./rules/puzzle { Puzzle }
+import ./rules/sketch { Sketch }
 
 with test_tabs
 
@@ -36,4 +42,24 @@ test "in a window of any shape, the stage keeps its own and leaves a finger room
 test "clicking, typing and reloading at random breaks nothing" {
   set_time_limit(120s)
   open_tab(each("/", "/?arch=cathedral&chain=7")).run_random_steps(80)
+}
+
+test "however many lines meet at a diamond, the caption keeps off the stage and the gallery" {
+  set_time_limit(120s)
+  lines = List.filled_by(each(3, 141), height => line_through((14, 40), (15, height)))
+  attempt = Attempt {
+    puzzle: Puzzle { commission: :cathedral, number: 1 },
+    sketch: Sketch { lines },
+  }
+
+  tab = open_blank_tab()
+  tab.store(:local, "journal", json.encode(Journal { attempts: [attempt] }))
+  tab.visit("/")
+  press_at(tab, 14, "escape")
+  expect caption(tab).starts_with("Lines meet at 14, with slopes of −40, −39")
+  for width in [360, 390, 800, 1024, 1280] {
+    tab.resize(width, 800)
+    words = tab.bounding_box(css(".caption p"))
+    expect ["#stage", "nav"].all(part => not words.overlaps(tab.bounding_box(css(part))))
+  }
 }

@@ -69,7 +69,7 @@ pub fn Corners.highest_diamond_at(self, position: Int) -> Corner? {
   }
 
   here = @diamonds.filter(corner => corner.point.position == position)
-  here.max_by(corner => (corner.point.height, corner.weight()))
+  here.max_by(corner => corner.point.height)
 }
 
 pub fn Corners.highest_cross_at(self, position: Int) -> Cross? {

@@ -3,6 +3,7 @@
 import ./chain { Kilograms }
 import ./commission { Commission }
 import ./line { Corner, Line }
+import ./survey { Point }
 
 pub data Guess { key position: Int, weight: Kilograms }
 
@@ -45,6 +46,17 @@ pub fn Sketch.answer(self, commission: Commission) -> List<Kilograms> {
     and every at, weight in result { weight == @weight_at(at) }
 
   List.filled_by(commission.span + 1, position => @weight_at(position))
+}
+
+// The slopes of the lines through a point, lowest first. One that isn't whole is left out.
+pub fn Sketch.slopes_through(self, point: Point) -> List<Int> {
+  claim every slope: Int {
+    result.has(slope) == any line in @lines { line.has(point) and line.whole_slope() == slope }
+  }
+
+  claim every i in 1..result.size { result[i - 1] <= result[i] }
+
+  @lines.filter(line => line.has(point)).filter_map(line => line.whole_slope()).sorted()
 }
 
 // The corners that the lines make on the curtain. Nothing says that the chain goes through them.

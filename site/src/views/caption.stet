@@ -3,12 +3,12 @@ import icons { Icon }
 import ../rules/apprentice { Advice }
 import ../rules/corners { Cross }
 import ../rules/game { Verdict }
-import ../rules/line { Corner }
+import ../rules/sketch { Sketch }
 import ../rules/survey { Point }
 import ../state/looking_back
 import ../state/play
 import ./look_back { StepCaption }
-import ./wording { signed }
+import ./wording { joined_with_and, signed }
 
 pub view Caption() {
   <div class="caption" tabindex="-1">
@@ -63,7 +63,10 @@ fn message() -> Text {
     return "This chain carries only {weights}, and you’ve hung {play.sketch.guesses.size}."
   }
 
-  if play.corners.highest_diamond_at(play.cursor) is some(corner) { return about_corner(corner) }
+  if play.corners.highest_diamond_at(play.cursor) is some(corner) {
+    return about_diamond(corner.point, play.sketch)
+  }
+
   match play.corners.highest_cross_at(play.cursor) {
     some(cross) => about_cross(cross)
     none => "The chain behind this curtain carries {weights}. Lift the curtain to read its height, "
@@ -79,9 +82,12 @@ fn about_cord(misses: [Point]) -> Text {
   }
 }
 
-fn about_corner(corner: Corner) -> Text {
-  "Two lines meet at {corner.point.position}, with slopes of {signed(corner.slope_in)} and "
-    + "{signed(corner.slope_out)}. If the chain kinks here, the difference is its weight."
+// A line may pass through a kink without lying along a stretch, so no two are singled out.
+fn about_diamond(point: Point, sketch: Sketch) -> Text {
+  slopes = sketch.slopes_through(point).map(signed)
+  lines = if slopes.size == 2 { "Two lines" } else { "Lines" }
+  "{lines} meet at {point.position}, with slopes of {joined_with_and(slopes)}. "
+    + "If the chain runs in along one and out along another, their difference is its weight."
 }
 
 fn about_cross(cross: Cross) -> Text {

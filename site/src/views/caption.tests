@@ -7,7 +7,6 @@ import ../rules/corners { Corners }
 import ../rules/game { Game }
 import ../rules/line { Line }
 import ../rules/puzzle { Puzzle }
-import ../rules/sketch { Sketch }
 
 // Takes the numbers out of the words, and leaves a # for each.
 fn take_apart(words: Str) -> (Text, List<Int>) {
@@ -165,22 +164,17 @@ fn ruled_slopes(point: Point, sketch: Sketch) -> List<Int> {
   }))
 }
 
-// Whether every weight that a player could take from the words is the chain's. As with the hints,
-// a sentence that isn't listed here counts as false.
-fn gives_true_weights(words: Str, point: Point, chain: Chain) -> Bool {
+// Whether the weight that the words promise, if any, is the chain's. As with the hints, a sentence
+// that isn't listed here counts as false.
+fn gives_true_weight(words: Str, point: Point, chain: Chain) -> Bool {
   (pattern, numbers) = take_apart(words)
   (at, slopes) = (numbers[0], numbers[1..])
-  is_on_chain = chain.heights[at] == point.height
-  at == point.position and slopes.all(before => slopes.all(after => {
-    is_promised = match pattern.cut_text(". ").1 else "" {
-      "If the chain kinks here, the difference is its weight." => chain.weights[at] > 0
-      "If the chain runs in along one and out along another, their difference is its weight." =>
-        (slope_after(chain, at - 1), slope_after(chain, at)) == (before, after)
-      else => return false
-    }
-
-    not (is_on_chain and is_promised and before < after) or chain.weights[at] == after - before
-  }))
+  (before, after) = (slope_after(chain, at - 1), slope_after(chain, at))
+  runs_along = chain.heights[at] == point.height and slopes.has(before) and slopes.has(after)
+  at == point.position
+    and pattern.cut_text(". ").1
+      == "If the chain runs in along one and out along another, their difference is its weight."
+    and (not runs_along or chain.weights[at] == after - before)
 }
 
 // Besides the stretches, each line runs from a point of the chain to one that's on it or near it.
@@ -206,8 +200,8 @@ test "whichever lines are ruled, the words about a diamond list them all and giv
   corners = Corners(sketch.corners(puzzle.commission), Game(chain).survey)
   for position in 1..span {
     diamond = corners.highest_diamond_at(position) else continue
-    words = about_corner(diamond)
-    expect gives_true_weights(words, diamond.point, chain)
+    words = about_diamond(diamond.point, sketch)
+    expect gives_true_weight(words, diamond.point, chain)
     expect take_apart(words).1[1..] == ruled_slopes(diamond.point, sketch)
   }
 }

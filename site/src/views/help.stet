@@ -33,6 +33,10 @@ pub view Help(on.close) {
       "That’s free. A cross catches no line, and holds no weight. Any other corner is a diamond, "
       "which the chain may still miss."
     </p>
+    <p>
+      "The caption lists the whole slopes of your lines through a diamond. If the chain runs in "
+      "along one and out along another, their difference is its weight."
+    </p>
     <details>
       <summary>"Why the slope gives the weight"</summary>
       <p>

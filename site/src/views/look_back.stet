@@ -15,6 +15,7 @@ import ./curtain { Pins, Tassels }
 import ./finale { HangingChain }
 import ./lantern { Shading }
 import ./weights { places_along }
+import ./wording { joined_with_and }
 
 table words_for(mark: Mark) -> Str {
   :showed_up_an_answer => "showed up a wrong answer"
@@ -115,8 +116,7 @@ fn listed(weights: [Kilograms]) -> Text {
     if weight > 0 { items.push("{weight} kg at {position}") }
   }
 
-  last = items.pop() else panic("every commission has a weight")
-  if items.is_empty() { last } else { "{items.join(", ")} and {last}" }
+  joined_with_and(items)
 }
 
 pub view StepList() {

@@ -12,6 +12,12 @@ pub fn slope_text(line: Line) -> Text {
   "{sign}{line.slope().abs().to_fixed(2)}"
 }
 
+// As in "a, b and c".
+pub fn joined_with_and(items: [Text]) -> Text {
+  last = items.last() else panic("there's nothing to list")
+  if items.size == 1 { last } else { "{items[..items.size - 1].join(", ")} and {last}" }
+}
+
 pub fn star_row(stars: Int) -> Text {
   List.filled_by(3, i => if i < stars { "★" } else { "☆" }).join("")
 }
