@@ -1,8 +1,8 @@
-import test_tabs { css }
+import test_tabs { BrowserTab, css, open_blank_tab, open_tab }
 import ./app
 import ./player {
-  caption, click_at, drag_line, hang, open_footbridge, pull_tassels, solve_footbridge, weights,
-  x_of, y_of,
+  caption, click_at, drag_line, hang, name_by_keys, open_footbridge, press_at, pull_tassels,
+  read_by_keys, solve_footbridge, verdict, weights, x_of, y_of,
 }
 
 with test_tabs
@@ -81,4 +81,55 @@ test "in the end the curtain is gone, and the chain has turned over to lie insid
   expect not tab.is_visible(css(".tassel"))
   crown = tab.bounding_box(css(".medallion", text: "6"))
   expect crown.y < tab.bounding_box(css(".links")).y < crown.y + crown.height
+}
+
+const fits_but = "Your cord passes through every pin, but "
+const not_whole = fits_but + "its slopes aren’t whole, so these weights can’t be named."
+const too_low = fits_but + "it dips below 0 cm, so these weights can’t be named."
+
+fn cost(tab: BrowserTab) -> Text { tab.texts(css(".total b")).join("") }
+
+test "when the lantern says that one chain is possible, no other answer can be named" {
+  set_time_limit(120s)
+  tab = open_tab("/?arch=gate&chain=1")
+  name_by_keys(tab, [(8, 6)])
+  tab.visit("/?arch=gate&chain=4")
+  read_by_keys(tab, [6])
+  tab.press("c")
+  press_at(tab, 7, "8")
+  expect tab.is_visible("Position 6, 8 cm") and caption(tab) == not_whole
+  expect tab.is_disabled("Name the weights") and cost(tab) == "Cost 2"
+  tab.press("backspace")
+  name_by_keys(tab, [(8, 5)])
+  expect verdict(tab).starts_with("Proved") and cost(tab) == "Cost 2"
+  expect tab.texts(css(".curtain-call p")) == ["★★★ Level with par"]
+  expect tab.count(css(".curtain-call .seal")) == 0
+}
+
+test "a cord that dips below the floor can't be named, and slopes that aren't whole come first" {
+  (second, said) = each((12, too_low), (8, not_whole))
+  tab = open_tab("/?arch=footbridge&chain=4")
+  for position in [6, second] { press_at(tab, position, "9") }
+  expect caption(tab) == said and tab.is_disabled("Name the weights") and cost(tab) == "Cost 0"
+}
+
+test "a possible chain can be named with nothing read, and costs 2 if it's wrong" {
+  tab = open_tab("/?arch=footbridge&chain=4")
+  name_by_keys(tab, [(4, 4), (6, 11)])
+  expect caption(tab).starts_with("Not quite. The architect lifts the curtain at 11,")
+  expect tab.is_visible("Position 11, 23 cm") and cost(tab) == "Cost 2"
+}
+
+// The answer, 8 kg at 7, fits the reading at 6, but its slopes aren't whole.
+const journal_with_impossible_answer = `{"attempts":[{"puzzle":{"commission":"gate","number":4},`
+  + `"moves":[{"lift":6},{"name":[0,0,0,0,0,0,0,8,0,0,0,0,0]}],`
+  + `"sketch":{"lines":[],"guesses":[{"position":7,"weight":8}]}}],"monuments":[]}`
+
+test "an impossible answer in an old save counts as it did" {
+  tab = open_blank_tab()
+  tab.store(:local, "journal", journal_with_impossible_answer)
+  tab.visit("/")
+  expect tab.address() == "/?arch=gate&chain=4"
+  expect tab.texts(css(".heights li")) == ["at 0 30", "at 5 5", "at 6 8", "at 12 26"]
+  expect tab.texts(css(".score p")) == ["Cost 3 Par 2", "2 readings + 1 wrong answer"]
 }
