@@ -1,9 +1,17 @@
+import json
+import random
 import test_tabs { BrowserTab, css, open_blank_tab, open_tab }
 import ./app
 import ./player {
   caption, click_at, drag_line, hang, name_by_keys, open_footbridge, press_at, pull_tassels,
   read_by_keys, solve_footbridge, verdict, weights, x_of, y_of,
 }
+import ./rules/commission { Commission }
+import ./rules/game { Game, Move }
+import ./rules/journal { Attempt, Journal }
+import ./rules/puzzle { Puzzle }
+import ./rules/sketch { Sketch }
+import ./rules/survey { Survey }
 
 with test_tabs
 
@@ -132,4 +140,54 @@ test "an impossible answer in an old save counts as it did" {
   expect tab.address() == "/?arch=gate&chain=4"
   expect tab.texts(css(".heights li")) == ["at 0 30", "at 5 5", "at 6 8", "at 12 26"]
   expect tab.texts(css(".score p")) == ["Cost 3 Par 2", "2 readings + 1 wrong answer"]
+}
+
+type Standing = misses_a_pin | slopes_not_whole | under_the_floor | too_light | possible
+
+// The slow model balances the weights by their moments, and goes by README.md's possible chain.
+fn standing_of(sketch: Sketch, survey: Survey) -> Standing {
+  span = survey.commission.span
+  (left, right) = survey.hooks()
+  scaled = List.filled_by(span + 1, at => {
+    sag = sketch.guesses.sum(it => it.weight * min(at, it.position) * (span - max(at, it.position)))
+    left * (span - at) + right * at - sag
+  })
+
+  if survey.points().any(pin => scaled[pin.position] != pin.height * span) { return :misses_a_pin }
+  if scaled.any(height => height % span != 0) { return :slopes_not_whole }
+  if scaled.any(height => height < 0) { return :under_the_floor }
+  if sketch.guesses.any(guess => guess.weight < 2) { :too_light } else { :possible }
+}
+
+// Only a save that's been edited by hand can have a weight of 1 kg.
+test "an answer is invited, and can be named, just when it's a possible chain" {
+  set_time_limit(240s)
+  commission = each(Commission.footbridge, Commission.cloister, Commission.cathedral)
+  var rng = random.new(3), seen = List<Standing>()
+  tab = open_tab("/?arch={commission.name}&chain=4")
+  puzzle = Puzzle { commission, number: 4 }
+  start = Game(puzzle.chain())
+  for _ in 0..20_000 {
+    var sketch = Sketch {}
+    while sketch.guesses.size < commission.weight_count {
+      sketch.hang(rng.between(1, commission.span - 1), rng.between(1, 9))
+    }
+
+    moves = List.filled_by(rng.below(2), _ => Move.lift(rng.between(1, commission.span - 1)))
+    standing = standing_of(sketch, start.replay(moves).survey)
+    if seen.count(it => it == standing) == 5 { continue }
+    seen.push(standing)
+    attempt = Attempt { puzzle, moves, sketch }
+    tab.store(:local, "journal", json.encode(Journal { attempts: [attempt] }))
+    expect tab.is_enabled("Name the weights") == (standing == :possible)
+    expect caption(tab).contains(match standing {
+      :misses_a_pin => "your cord misses"
+      :slopes_not_whole => not_whole
+      :under_the_floor => too_low
+      :too_light => "no weight is under 2 kg"
+      :possible => "Name them if you’re sure."
+    })
+  }
+
+  expect Standing.all.all(standing => seen.has(standing))
 }
