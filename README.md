@@ -22,7 +22,9 @@ tried only in Chromium.
    from the tray. Two lines may also meet at a corner that the chain cuts off, which is crossed out
    once a ruler through two pins shows that.
 4. **Name.** With the right number of weights hung, a cord shows how they'd really hang. Once it
-   passes through every pin, you can name them.
+   passes through every pin, you can name them, so long as it's a possible chain. If it isn't, it
+   can't be named and costs nothing, and the caption says that its slopes aren't whole, or else that
+   it dips below 0 cm. A hint that's showing keeps the caption.
 
 There are six commissions, with one to six weights, and the first talks you through itself. A
 reading or a hint costs 1, and a hint lasts until your next reading or answer. A wrong answer costs
@@ -88,6 +90,9 @@ gallery when it's opened. Opening a game doesn't make it a later win. Saves have
 such wins, the one that the gallery was showing counts as the later. Between two others, the first
 to be opened keeps the place.
 
+An old save may have a wrong answer that fitted the pins but wasn't a possible chain. It still costs
+2, and keeps its reading.
+
 The address names the chain, so it can be sent to a friend. Each commission has 999 numbers, though
 the small ones repeat: the Gate has only about two dozen different chains. New chain always gives
 one whose hooks are at other heights than the last.
@@ -109,6 +114,7 @@ What the page draws and says is only tested.
 | The lantern is paid for once | It's charged just when it goes from out to lit, and stays lit until there's a new reading or a win. | game.stet |
 | "Proved" is never said while another chain fits | A win is proved just when one chain is possible, and that's then the hidden one. A lucky win's number is that of the other possible chains. | game.stet |
 | The seal is earned, and kept | A game has it just when it's proved, under par, and has no paid hint, lantern or wrong answer. A new arch takes the gallery's place unless the one there has more stars, or as many and the only seal. Changing or forgetting a game changes no arch. | game.stet, journal.stet |
+| Only a possible chain can be named | An answer that's allowed has the weights of a possible chain, and the right answer is always allowed. The code that decides is never given the chain. That every other possible chain is allowed too, and that the Name button goes by this rule, are only tested. | answer.stet |
 | A refusal is fair | Only the right answer fits every height, and after any other full answer the player has a reading that rules it out. | cord.stet, game.stet |
 | Corners are where the lines meet | Two lines have a corner just when they have whole slopes and cross at a whole position. Every such corner on the curtain is found, and no others. It has its two lines' slopes. Their difference needn't be the chain's weight there, even at a kink, unless the lines run along the two stretches. The slopes through a point are those of just the whole-sloped lines that pass through it, in order. | line.stet, sketch.stet |
 | A cross says only what a ruler would, and is true | A corner is crossed out just when a ruler through two pins rules it out, and is otherwise a diamond. One that the hidden chain passes through is never crossed out, and each cross has the side on which that chain passes. The highest diamond or cross at a position is found whenever there is one. The code that crosses out is given only the corners and the pins. That the test of one ruler misses nothing is only tested. | corners.stet, ruler.stet |

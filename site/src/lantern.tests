@@ -36,7 +36,7 @@ test "a hint, a line and a weight leave the lantern lit, and an answer puts it o
     tab.click(label)
   }
 
-  press_at(tab, 4, each("4", "5"))
+  press_at(tab, 4, each("4", "8"))
   press_at(tab, 11, "6")
   expect sign(tab)[0] == "414 possible chains" and tab.count(css(".beacon")) == 1
   tab.click("Name the weights")

@@ -84,7 +84,7 @@ test "no double click pulls a tassel that its first half brought under the point
   tab = open_footbridge()
   tab.resize(390, 500)
   press_at(tab, 11, "6")
-  press_at(tab, 4, if button == "Name the weights" { "5" } else { "4" })
+  press_at(tab, 4, if button == "Name the weights" { "8" } else { "4" })
   if button != "Name the weights" { tab.click("Name the weights") }
   box = tab.bounding_box(button)
   tab.scroll_by(css("html"), 0.0, box.y + box.height / 2.0 - y)

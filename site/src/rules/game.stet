@@ -235,7 +235,8 @@ fn Game.lift(edit self, position: Int) {
 }
 
 // An answer that the readings already rule out tells the player nothing, so it costs nothing. For
-// any other wrong answer, the architect lifts the curtain where it's furthest out.
+// any other wrong answer, the architect lifts the curtain where it's furthest out. The page lets
+// only a possible chain be named, but an old save may have any that fitted, and those still count.
 fn Game.name(edit self, weights: [Kilograms]) {
   if not is_full_set(@survey.commission, weights) { return }
   cord = Cord(@survey, weights)

@@ -1,6 +1,8 @@
 // The line over the stage, which says how things stand.
 import icons { Icon }
+import ../rules/answer { Flaw }
 import ../rules/apprentice { Advice }
+import ../rules/chain { lightest }
 import ../rules/corners { Cross }
 import ../rules/game { Verdict }
 import ../rules/sketch { Sketch }
@@ -57,7 +59,7 @@ fn message() -> Text {
 
   if play.line_start is not none { return "Choose a second point to rule the line through." }
   if play.advice is some(advice) { return put_in_words(advice) }
-  if play.cord is some(cord) { return about_cord(cord.misses(play.survey)) }
+  if play.cord is some(cord) { return about_cord(cord.misses(play.survey), play.flaw) }
   weights = play.commission.weight_count.with_noun("weight", "weights")
   if play.sketch.guesses.size > play.commission.weight_count {
     return "This chain carries only {weights}, and you’ve hung {play.sketch.guesses.size}."
@@ -74,11 +76,23 @@ fn message() -> Text {
   }
 }
 
-fn about_cord(misses: [Point]) -> Text {
+fn about_cord(misses: [Point], flaw: Flaw?) -> Text {
   match misses {
-    [] => "With these weights, your cord passes through every pin. Name them if you’re sure."
+    [] => if flaw is some(found) {
+      "Your cord passes through every pin, but {about_flaw(found)}, so these weights can’t be named."
+    } else {
+      "With these weights, your cord passes through every pin. Name them if you’re sure."
+    }
     [missed] => "With these weights, your cord misses the reading at {missed.position}."
     else => "With these weights, your cord misses {misses.size} of your readings."
+  }
+}
+
+fn about_flaw(flaw: Flaw) -> Text {
+  match flaw {
+    :slopes_not_whole => "its slopes aren’t whole"
+    :dips_below_floor => "it dips below 0 cm"
+    :too_light => "no weight is under {lightest} kg"
   }
 }
 

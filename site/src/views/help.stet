@@ -74,7 +74,11 @@ view Steps() {
       "Where neighboring stretches meet, hang the difference of their slopes. "
       "Beware: two lines may meet at a corner that the chain cuts off."
     </li>
-    <li><b>"Name. "</b> "Once your cord passes through every pin, name the weights."</li>
+    <li>
+      <b>"Name. "</b>
+      "Once your cord passes through every pin, name the weights. A cord whose slopes aren’t whole, "
+      "or that dips below 0 cm, can’t be named, and costs nothing."
+    </li>
   </ol>
 }
 
