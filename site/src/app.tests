@@ -59,7 +59,7 @@ test "however many lines meet at a diamond, the caption keeps off the stage and 
   expect caption(tab).starts_with("Lines meet at 14, with slopes of −40, −39")
   for width in [360, 390, 800, 1024, 1280] {
     tab.resize(width, 800)
-    words = tab.bounding_box(css(".caption p"))
+    words = tab.bounding_box(css(".caption .words"))
     expect ["#stage", "nav"].all(part => not words.overlaps(tab.bounding_box(css(part))))
   }
 }

@@ -1,9 +1,9 @@
 /* It keeps room for the usual messages, so that the stage never moves under the pointer. */
 .caption { display: flex; align-items: center; gap: 0.75rem; height: 3.1rem; outline: none; }
-p { flex: 1; margin: 0; font-size: clamp(1rem, 1.45vw, 1.15rem); line-height: 1.3; }
+p { margin: 0; font-size: clamp(1rem, 1.45vw, 1.15rem); line-height: 1.3; }
 
 /* A list of slopes can be any length, so it scrolls once it has filled the gaps round the caption. */
-p { max-height: calc(100% + 1.3rem); padding-block: 0.1rem; overflow-y: auto; }
+.words { flex: 1; max-height: calc(100% + 1.3rem); padding-block: 0.1rem; overflow-y: auto; }
 
 b { color: var(--brass); }
 .paid-help { display: flex; }

@@ -14,15 +14,17 @@ import ./wording { joined_with_and, signed }
 
 pub view Caption() {
   <div class="caption" tabindex="-1">
-    <p role="status">
-      if looking_back.steps.last() is some(step) {
-        <StepCaption step={step}/>
-      } else if play.verdict is some(verdict) {
-        <Win verdict={verdict}/>
-      } else {
-        {message()}
-      }
-    </p>
+    <div class="words">
+      <p role="status">
+        if looking_back.steps.last() is some(step) {
+          <StepCaption step={step}/>
+        } else if play.verdict is some(verdict) {
+          <Win verdict={verdict}/>
+        } else {
+          {message()}
+        }
+      </p>
+    </div>
     if not play.game.is_solved { <PaidHelp/> }
   </div>
 }
