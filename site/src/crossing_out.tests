@@ -202,3 +202,23 @@ test "the caption lists each whole slope through a diamond, and doesn't guess wh
   tab.click("Erase the +1 line through 8 and 9")
   expect caption(tab) == "Two lines meet at 9, with slopes of −2 and +3. {condition}"
 }
+
+test "a hint doubts a diamond, but says that the chain cuts a corner that's crossed out" {
+  set_time_limit(120s)
+  tab = rule_both_ends([])
+  tab.click("Hint (+1)")
+  expect diamonds(tab) == [(5, 5)]
+  expect caption(tab)
+    == "Two stretches’ lines cross near 5, but the chain may cut that corner. "
+      + "Lift the curtain at 5 to see."
+
+  read_by_keys(tab, [8])
+  press_at(tab, 5, "escape")
+  expect caption(tab) == "Two lines meet at 5, but the chain passes above the cross at 5 cm."
+  tab.click("Hint (+1)")
+  expect caption(tab)
+    == "Two stretches’ lines cross at 5, but the chain cuts that corner. "
+      + "Lift the curtain at 5 to see by how much."
+
+  expect tab.is_visible("Cost 5")
+}
