@@ -7,6 +7,7 @@ import ../rules/corners { Corners }
 import ../rules/game { Game }
 import ../rules/line { Line }
 import ../rules/puzzle { Puzzle }
+import ../rules/survey { Survey }
 
 // Takes the numbers out of the words, and leaves a # for each.
 fn take_apart(words: Str) -> (Text, List<Int>) {
@@ -52,9 +53,19 @@ fn cross_near(chain: Chain, found: [Int], at: Int) -> Bool {
   }
 }
 
+// Whether the stage has a cross at `at`, where two found stretches meet with no other between them.
+fn is_crossed_out(chain: Chain, found: [Int], at: Int, survey: Survey, sketch: Sketch) -> Bool {
+  crosses = Corners(sketch.corners(survey.commission), survey).crosses
+  any i in 1..found.size {
+    point = Point { position: at, height: extended(chain, found[i], at) }
+    extended(chain, found[i - 1], at) == point.height and crosses.any(cross => cross.point == point)
+  }
+}
+
 // A sentence that isn't listed here counts as false, so that a new one has to be checked too.
-fn is_true(words: Str, chain: Chain, pins: [Int], sketch: Sketch) -> Bool {
+fn is_true(words: Str, chain: Chain, survey: Survey, sketch: Sketch) -> Bool {
   span = chain.commission.span
+  pins = survey.points().map(point => point.position)
   found = found_stretches(chain, pins)
   (pattern, numbers) = take_apart(words)
   (fact, request) = pattern.cut_text(". ")
@@ -66,7 +77,14 @@ fn is_true(words: Str, chain: Chain, pins: [Int], sketch: Sketch) -> Bool {
     ("Two stretches’ lines cross near #, but the chain may cut that corner", [near, at]) => request
         == "Lift the curtain at # to see."
       and cross_near(chain, found, near)
+      and not is_crossed_out(chain, found, near, survey, sketch)
       and at == near
+      and not pins.has(at)
+    ("Two stretches’ lines cross at #, but the chain cuts that corner", [corner, at]) => request
+        == "Lift the curtain at # to see by how much."
+      and is_crossed_out(chain, found, corner, survey, sketch)
+      and found.all(start => extended(chain, start, corner) < chain.heights[corner])
+      and at == corner
       and not pins.has(at)
     ("The chain cuts the corner, so there’s a stretch that you haven’t found", [at]) => request
         == "Lift the curtain at # to get its slope."
@@ -99,8 +117,7 @@ fn first_false_hint(chain: Chain, read: [Int], take sketch: Sketch) -> Text? {
   for position in read { game.play(:lift(position)) }
   for _ in 0..100 {
     advice = advise(game.survey, sketch)
-    pins = game.survey.points().map(point => point.position)
-    if not is_true(put_in_words(advice), chain, pins, sketch) { return put_in_words(advice) }
+    if not is_true(put_in_words(advice), chain, game.survey, sketch) { return put_in_words(advice) }
     match advice {
       :lift(position, _) => game.play(:lift(position))
       :rule(line) => sketch.rule(line)
