@@ -1,13 +1,14 @@
 // The architect's apprentice knows a sure method, and gives the hints. She sees only the survey.
 import ./chain { Chain, heaviest }
 import ./convexity { are_in_line, is_on_chain, runs_along, stretch_after }
-import ./line { Corner, Line }
+import ./line { Corner, Line, cross_once }
+import ./ruler { side_of, sides_are_true }
 import ./sketch { Sketch }
 import ./survey { Point, Survey }
 
 part proofs/apprentice
 
-pub type Purpose = find_end_stretch | test_crossing | find_slope
+pub type Purpose = find_end_stretch | test_crossing | measure_cut | find_slope
 
 pub type Advice =
   | lift(position: Int, purpose: Purpose)
@@ -34,7 +35,16 @@ spec fn is_straight(line: Line, chain: Chain, survey: Survey) -> Bool {
 spec fn is_worth_reading(position: Int, purpose: Purpose, chain: Chain, survey: Survey) -> Bool {
   survey.is_unread(position) and match purpose {
     :find_end_stretch => position == 1 or position == chain.commission.span - 1
-    :test_crossing => any pair: (Line, Line) { cross_near(pair, position, chain, survey) }
+
+    // She doubts a corner only if it isn't crossed out. If it is, the chain does pass above it.
+    :test_crossing => any pair: (Line, Line) {
+      cross_near(pair, position, chain, survey) and not meet_at_a_cross(pair.0, pair.1, survey)
+    }
+    :measure_cut => any pair: (Line, Line) {
+      cross_near(pair, position, chain, survey)
+        and meet_at_a_cross(pair.0, pair.1, survey)
+        and pair.0.level_at(position) == pair.1.level_at(position) < chain.heights[position]
+    }
 
     // The chain cuts the corner, by a third stretch from the last position to this one.
     :find_slope => survey.heights[position - 1] is not none and any pair: (Line, Line) {
@@ -140,16 +150,13 @@ pub fn next_reading(survey: Survey) -> (Int, Purpose)? {
 
   position = try left.whole_position_before_crossing(right)
   prove every chain: Chain {
-    if could_be(chain, survey) { is_next_reading(position, chain, survey) }
+    if could_be(chain, survey) { is_next_reading(left, right, position, chain, survey) }
   } by {
     crossing_is_worth_reading(stretches, left, right, position, chain, survey)
   }
 
-  if survey.point_at(position) is none {
-    (position, :test_crossing)
-  } else {
-    (position + 1, :find_slope)
-  }
+  if survey.point_at(position) is not none { return (position + 1, :find_slope) }
+  (position, if meet_at_a_cross(left, right, survey) { :measure_cut } else { :test_crossing })
 }
 
 // The lines that the chain is sure to run along, from left to right. It can't kink between
@@ -214,6 +221,12 @@ fn is_seen_to_kink(left: Line, right: Line, survey: Survey) -> Bool {
   claim result == meet_at_a_pin(left, right, survey)
 
   left.corner_with(right) is some(corner) and survey.point_at(corner.point.position) == corner.point
+}
+
+// Once both lines are ruled, the stage has a cross where they meet.
+fn meet_at_a_cross(left: Line, right: Line, survey: Survey) -> Bool {
+  corner = left.corner_with(right) else return false
+  corner.is_on_curtain(survey.commission) and side_of(corner.point, survey) is not none
 }
 
 // How likely it is that another stretch lies between these two. It's certain if no one weight could

@@ -1,4 +1,5 @@
 // Construction lines, and the corners where they meet.
+import ./commission { Commission }
 import ./survey { Point }
 
 part proofs/line
@@ -11,6 +12,11 @@ pub data Corner { point: Point, slope_in: Int, slope_out: Int } where slope_in <
 
 // The weight that would make this kink.
 pub fn Corner.weight(self) -> Int { @slope_out - @slope_in }
+
+// Any other corner isn't drawn.
+pub fn Corner.is_on_curtain(self, commission: Commission) -> Bool {
+  commission.is_between_hooks(@point.position) and 0 <= @point.height <= commission.ceiling()
+}
 
 // It's none for an upright line, since no stretch of a chain is upright.
 pub fn Line.through(a: Point, b: Point) -> Line? {

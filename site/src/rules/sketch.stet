@@ -81,9 +81,7 @@ pub fn Sketch.corners(self, commission: Commission) -> List<Corner> {
       invariant has_crossings(corners, line, @lines[..j], commission)
 
       corner = line.corner_with(earlier) else continue
-      is_on_curtain = commission.is_between_hooks(corner.point.position)
-        and 0 <= corner.point.height <= commission.ceiling()
-      if is_on_curtain { corners.push(corner) }
+      if corner.is_on_curtain(commission) { corners.push(corner) }
     }
   }
 

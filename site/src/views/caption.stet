@@ -119,6 +119,9 @@ fn put_in_words(advice: Advice) -> Text {
     :lift(position, :test_crossing) =>
       "Two stretches’ lines cross near {position}, but the chain may cut that corner. "
         + "Lift the curtain at {position} to see."
+    :lift(position, :measure_cut) =>
+      "Two stretches’ lines cross at {position}, but the chain cuts that corner. "
+        + "Lift the curtain at {position} to see by how much."
     :lift(position, :find_slope) =>
       "The chain cuts the corner, so there’s a stretch that you haven’t found. "
         + "Lift the curtain at {position} to get its slope."

@@ -171,10 +171,22 @@ proof fn some_corner_is_unseen(lines: [Line], chain: Chain, survey: Survey) {
 }
 
 // The crossing is worth reading, or if it's been read, the position after it is.
-spec fn is_next_reading(crossing: Int, chain: Chain, survey: Survey) -> Bool {
+spec fn is_next_reading(
+  left: Line,
+  right: Line,
+  crossing: Int,
+  chain: Chain,
+  survey: Survey,
+) -> Bool {
   0 < crossing < survey.commission.span
     and if survey.heights[crossing] is none {
-      is_worth_reading(crossing, :test_crossing, chain, survey)
+      purpose: Purpose = if meet_at_a_cross(left, right, survey) {
+        :measure_cut
+      } else {
+        :test_crossing
+      }
+
+      is_worth_reading(crossing, purpose, chain, survey)
     } else {
       is_worth_reading(crossing + 1, :find_slope, chain, survey)
     }
@@ -216,6 +228,19 @@ spec fn are_neighbors(left: Line, right: Line, lines: [Line]) -> Bool {
   any i in 0..lines.size - 1 { lines[i] == left and lines[i + 1] == right }
 }
 
+// The chain misses a cross, and never goes below the line of a stretch.
+proof fn cross_is_cut(left: Line, right: Line, crossing: Int, chain: Chain, survey: Survey) {
+  require could_be(chain, survey) and runs_along(left, chain) and left.crosses_near(right, crossing)
+  require 0 < crossing < chain.commission.span and meet_at_a_cross(left, right, survey)
+  claim left.level_at(crossing) == right.level_at(crossing) < chain.heights[crossing]
+
+  lies_under(left, crossing, chain)
+  if left.corner_with(right) is some(corner) {
+    cross_once(left, right, crossing, corner.point.position)
+    sides_are_true(corner.point, chain, survey)
+  }
+}
+
 proof fn crossing_is_worth_reading(
   lines: [Line],
   left: Line,
@@ -228,11 +253,16 @@ proof fn crossing_is_worth_reading(
   require every at in 0..survey.commission.span { has_step(lines, at, survey) }
   require are_neighbors(left, right, lines) and not meet_at_a_pin(left, right, survey)
   require left.crosses_near(right, crossing)
-  claim is_next_reading(crossing, chain, survey)
+  claim is_next_reading(left, right, crossing, chain, survey)
 
   later_is_steeper(left, right, chain)
   cross_between(left, right, crossing, chain)
-  if survey.heights[crossing] is none { return }
+  if survey.heights[crossing] is none {
+    prove cross_near((left, right), crossing, chain, survey)
+    if meet_at_a_cross(left, right, survey) { cross_is_cut(left, right, crossing, chain, survey) }
+
+    return
+  }
 
   // The chain leaves the crossing along neither line, so it's on a stretch between theirs.
   convexity.steepens(chain, left.left.position, crossing)

@@ -37,7 +37,7 @@ proof fn common_factor_cancels(above: Int, below: Int, factor: Int, quotient: In
   claim quotient * below <= above < (quotient + 1) * below
 }
 
-proof fn cross_once(a: Line, b: Line, near: Int, at: Int) {
+pub proof fn cross_once(a: Line, b: Line, near: Int, at: Int) {
   require a.crosses_near(b, near) and a.level_at(at) == b.level_at(at)
   claim at == near
 }
