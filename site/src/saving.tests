@@ -1,8 +1,9 @@
 import json
-import test_tabs { css, open_blank_tab, open_tab }
+import test_tabs { BrowserTab, css, open_blank_tab, open_tab, wait }
 import ./app
 import ./player {
-  click_at, drag_line, hang, open_footbridge, pull_tassels, slopes, solve_footbridge, weights,
+  click_at, drag_line, hang, name_by_keys, open_footbridge, pull_tassels, read_by_keys, slopes,
+  solve_footbridge, weights,
 }
 import ./rules/commission { Commission }
 import ./rules/journal { Attempt, Journal }
@@ -110,6 +111,34 @@ test "the game can be played when what's saved is damaged, and nothing more can 
   tab.click("Move right")
   tab.click("Lift here")
   expect tab.texts(css(".pin")) == ["30", "25", "20", "26"]
+}
+
+const notice = "Your saved games and arches couldn’t be read, so the page is starting afresh."
+
+fn saved_text(tab: BrowserTab) -> Text {
+  tab.stored(:local, "journal") else panic("nothing's saved")
+}
+
+test "a save that's cut short gets a notice, which is in view and outlasts the next move" {
+  set_time_limit(120s)
+  width = each(390, 1280)
+  tab = open_tab("/?arch=gate&chain=1")
+  tab.resize(width, 700)
+  expect not tab.is_visible(notice)
+  name_by_keys(tab, [(8, 6)])
+  damaged = saved_text(tab).first_bytes(saved_text(tab).size - 10)
+  tab.store(:local, "journal", damaged, is_heard: false)
+  tab.reload()
+  expect tab.is_visible(notice)
+  box = tab.bounding_box(notice)
+  expect 0.0 <= box.x < box.x + box.width <= F64(width)
+    and 0.0 <= box.y < box.y + box.height <= 700.0
+
+  read_by_keys(tab, [3])
+  wait(1m)
+  expect tab.is_visible(notice) and tab.stored(:local, "journal.unread") == damaged
+  tab.reload()
+  expect tab.count(css(".pin")) == 3 and tab.is_visible("Cost 1") and not tab.is_visible(notice)
 }
 
 // Its wrong answer is 12 cm out at each of 7, 8 and 9, and earned the reading at 7.
