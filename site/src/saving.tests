@@ -1,4 +1,5 @@
 import json
+import random
 import test_tabs { BrowserTab, css, open_blank_tab, open_tab, wait }
 import ./app
 import ./player {
@@ -156,6 +157,43 @@ test "a game that the first version saved opens as it was left" {
   expect slopes(tab) == ["−5"] and weights(tab) == ["4 kg at 7", "6 kg at 9"]
   expect tab.texts(css(".score p")) == ["Cost 4 Par 4", "2 readings + 1 wrong answer + 1 hint"]
   expect tab.is_visible("Gate, 2 of 3 stars")
+}
+
+// A tab may not hear another's write, as when it's frozen, and then finds it at its next save.
+type Discovery = on_opening | from_another_tab | at_the_next_move
+
+test "however a save is damaged, and whenever that's found, there's a notice if it can't be read" {
+  set_time_limit(240s)
+  discovery = each(Discovery.all)
+  whole = first_version_journal
+  var rng = random.new(5)
+  var texts: List<Text> = [
+    whole,
+    "",
+    "null",
+    "[]",
+    whole.replace("ask_for_hint", "a_later_versions_move"),
+    whole.replace(`"number":4`, `"number":1000`),
+  ]
+  for _ in 0..6 {
+    at = rng.below(whole.size)
+    texts.push(whole[..at])
+    texts.push(whole[..at] + whole[at + 1..])
+  }
+
+  for i, text in texts {
+    tab = open_blank_tab(browser: "player {i}")
+    tab.store(:local, "journal", whole)
+    tab.visit("/?arch=gate&chain=1")
+    tab.store(:local, "journal", text, is_heard: discovery == :from_another_tab)
+    if discovery == :on_opening { tab.reload() }
+    notices = Int(json.try_decode<Journal>(text) is none)
+    if discovery != :at_the_next_move { expect tab.count(notice) == notices }
+    read_by_keys(tab, [3, 4])
+    expect tab.count(notice) == notices and tab.count(css(".pin")) == 4
+    if notices > 0 { expect tab.stored(:local, "journal.unread") == text }
+    tab.close()
+  }
 }
 
 // The chains are pinned by a test that runs as native code, but the page runs as JavaScript.
