@@ -85,6 +85,13 @@ The browser keeps the last 100 games that you've begun, and forgets the oldest w
 is no list of saved games. A commission's button returns to the one of its games that you last had
 open, and Back or its address leads to any other.
 
+If the page opens and can't read what's saved, a notice says so, and that it's starting afresh. It
+stays until you dismiss it or leave. At the next save, the old text is set aside unchanged in the
+browser's storage, under `journal.unread` (then `journal.unread.2`). **The page doesn't try to repair
+it,** and offers no way back, so even one lost character can cost every game and arch. Damage that
+leaves the text readable gets no notice. A page that was already open keeps its games, and saves them
+again at its next move.
+
 For each commission, the gallery keeps the arch with most stars, then one with a seal, then the
 later win. It may show any arch once earned, even if that chain is behind the curtain again, and a
 seal outlasts its forgotten game. A game that was won before there were seals brings its seal to the
@@ -169,7 +176,7 @@ These are only tested.
 - On sampled puzzles the hints solve a fresh game in par, and finish a muddled one. The generator
   rejects any chain for which they'd need more readings than par.
 - Finding the nearest pin or ruler mark, checking a typed point, how many stars a win earns, saving,
-  and which game a visit returns to.
+  the notice of a damaged save, and which game a visit returns to.
 - On sampled puzzles, the stones cover the overturned chain with no gaps or overlaps.
 - That the page gives the rules the right game and sketch, all that it draws, and what its controls
   do, including interrupted drags and two tabs. The finale's last frame is tested, and the frames

@@ -140,6 +140,7 @@ test "an impossible answer in an old save counts as it did" {
   expect tab.address() == "/?arch=gate&chain=4"
   expect tab.texts(css(".heights li")) == ["at 0 30", "at 5 5", "at 6 8", "at 12 26"]
   expect tab.texts(css(".score p")) == ["Cost 3 Par 2", "2 readings + 1 wrong answer"]
+  expect not tab.has_text(css("body"), "starting afresh")
 }
 
 type Standing = misses_a_pin | slopes_not_whole | under_the_floor | too_light | possible

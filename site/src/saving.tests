@@ -116,6 +116,8 @@ test "the game can be played when what's saved is damaged, and nothing more can 
 
 const notice = "Your saved games and arches couldn’t be read, so the page is starting afresh."
 
+fn notice_box() -> Text { css("[data-kind=warning]", showing: notice) }
+
 fn saved_text(tab: BrowserTab) -> Text {
   tab.stored(:local, "journal") else panic("nothing's saved")
 }
@@ -131,7 +133,7 @@ test "a save that's cut short gets a notice, which is in view and outlasts the n
   tab.store(:local, "journal", damaged, is_heard: false)
   tab.reload()
   expect tab.is_visible(notice)
-  box = tab.bounding_box(notice)
+  box = tab.bounding_box(notice_box())
   expect 0.0 <= box.x < box.x + box.width <= F64(width)
     and 0.0 <= box.y < box.y + box.height <= 700.0
 
@@ -140,6 +142,19 @@ test "a save that's cut short gets a notice, which is in view and outlasts the n
   expect tab.is_visible(notice) and tab.stored(:local, "journal.unread") == damaged
   tab.reload()
   expect tab.count(css(".pin")) == 3 and tab.is_visible("Cost 1") and not tab.is_visible(notice)
+}
+
+test "the notice outlasts a change of puzzle, and stays away once it's dismissed" {
+  tab = open_blank_tab()
+  tab.store(:local, "journal", "not a journal")
+  tab.visit("/")
+  tab.press("escape")
+  tab.click("Citadel")
+  expect tab.count(notice_box()) == 1
+  tab.click("Dismiss")
+  tab.click("Lift here")
+  wait(1s)
+  expect tab.count(notice_box()) == 0
 }
 
 // Its wrong answer is 12 cm out at each of 7, 8 and 9, and earned the reading at 7.
@@ -162,7 +177,7 @@ test "a game that the first version saved opens as it was left" {
 // A tab may not hear another's write, as when it's frozen, and then finds it at its next save.
 type Discovery = on_opening | from_another_tab | at_the_next_move
 
-test "however a save is damaged, and whenever that's found, there's a notice if it can't be read" {
+test "however a save is damaged, and whenever that's found, the page keeps its games or says so" {
   set_time_limit(240s)
   discovery = each(Discovery.all)
   whole = first_version_journal
@@ -187,11 +202,18 @@ test "however a save is damaged, and whenever that's found, there's a notice if 
     tab.visit("/?arch=gate&chain=1")
     tab.store(:local, "journal", text, is_heard: discovery == :from_another_tab)
     if discovery == :on_opening { tab.reload() }
-    notices = Int(json.try_decode<Journal>(text) is none)
-    if discovery != :at_the_next_move { expect tab.count(notice) == notices }
+    is_unreadable = json.try_decode<Journal>(text) is none
+    starts_afresh = is_unreadable and discovery == :on_opening
+    expect tab.count(notice_box()) == Int(starts_afresh)
     read_by_keys(tab, [3, 4])
-    expect tab.count(notice) == notices and tab.count(css(".pin")) == 4
-    if notices > 0 { expect tab.stored(:local, "journal.unread") == text }
+    expect tab.count(notice_box()) == Int(starts_afresh) and tab.count(css(".pin")) == 4
+    if is_unreadable {
+      expect tab.stored(:local, "journal.unread") == text
+      tab.visit("/?arch=footbridge&chain=1")
+      expect tab.is_visible("Cost 4") != starts_afresh
+      expect tab.is_visible("Gate, 2 of 3 stars") != starts_afresh
+    }
+
     tab.close()
   }
 }

@@ -1,6 +1,7 @@
 // Which puzzle is open, and the saved journal. The puzzle is in the address, so it can be shared.
 import router
 import storage
+import widgets/toasts
 import ../rules/commission { Commission }
 import ../rules/game { Move }
 import ../rules/journal { Journal, Monument }
@@ -12,6 +13,14 @@ const first_puzzle = Puzzle { commission: :gate, number: 4 }
 
 live saved = storage.slot("journal", Journal {})
 pub live journal = @saved.value
+
+// The slot sets the old text aside at its next save. If the damage comes while the page is open, the
+// slot keeps the journal that it has, so nothing is lost.
+task warn_of_an_unreadable_save {
+  if not @saved.is_unreadable { return }
+  notice = "Your saved games and arches couldn’t be read, so the page is starting afresh."
+  toasts.show(notice, kind: :warning, duration: 0s)
+}
 
 var resumed = @journal.attempts.last()?.puzzle else first_puzzle
 pub live puzzle = puzzle_in_address() else @resumed
