@@ -129,15 +129,16 @@ What the page draws and says is only tested.
 | A cross says only what a ruler would, and is true | A corner is crossed out just when a ruler through two pins rules it out, and is otherwise a diamond. One that the hidden chain passes through is never crossed out, and each cross has the side on which that chain passes. The highest diamond or cross at a position is found whenever there is one. The code that crosses out is given only the corners and the pins. That the test of one ruler misses nothing is only tested. | corners.stet, ruler.stet |
 | The hints are true | Each is true of every chain that fits the readings. The chain is straight where a hint says so, and has the kink, slopes and weight that one gives. A hinted tassel is unread, two stretches' lines do cross there if it says so, and the chain does cut a corner that's said to be cut. A corner that it "may cut" isn't crossed out. The hint to name the weights comes only when they're right. | apprentice.stet |
 | Lines never snap to anything hidden | A dragged line's end is a hook, a reading, a diamond of the player's own lines, or a mark that depends only on the pointer and the commission. The code that snaps is never given the chain. | snap.stet |
-| One game doesn't erase another | Opening or changing one game leaves every other that you've begun as it was, except to keep within the limit of 100. That the oldest is then the one to go is only tested. | journal.stet |
+| One game doesn't erase another | Opening or changing one game leaves every other that you've begun as it was, except to keep within the limit of 100. That the oldest is then the one to go is only tested. Putting an arch or a seal in the gallery changes no game. | journal.stet |
 
 **Saving and replaying are only partly proved.** The page saves each move, and then rebuilds the game
 by replaying them all, so the cost, the lantern, the verdict and the seal all depend on both. It's
 proved that a replay keeps the chain, is won just when a move names it, and keeps an unfinished game's
 lifts and hints. These parts aren't proved:
 
-- That a replay keeps the right lanterns and wrong answers, or a won game's readings and hints.
-- That the game you're playing is saved, and that putting an arch in the gallery loses no game.
+- That a replay keeps the right lanterns and wrong answers, or a won game's readings and hints. Its
+  readings, cost and seal are compared with a slow model on sampled moves, with impossible answers.
+- That the game you're playing is saved.
 
 It's also proved that the page saves an arch for the gallery only with a star (app.stet), which
 rests on Stet's experimental model of a page.

@@ -4,7 +4,7 @@ import test_tabs { BrowserTab, css, open_blank_tab, open_tab, wait }
 import ./app
 import ./player {
   click_at, drag_line, hang, name_by_keys, open_footbridge, pull_tassels, read_by_keys, slopes,
-  solve_footbridge, weights,
+  solve_footbridge, verdict, weights,
 }
 import ./rules/commission { Commission }
 import ./rules/journal { Attempt, Journal }
@@ -247,4 +247,25 @@ test "leafing through new chains forgets no game" {
   for _ in 0..100 { tab.click("New chain") }
   tab.click("Footbridge")
   expect tab.texts(css(".pin")) == ["40", "35", "38"]
+}
+
+test "a won game keeps its cost after a reload, and winning it loses no other" {
+  set_time_limit(120s)
+  tab = open_tab("/?arch=citadel&chain=5")
+  read_by_keys(tab, [3])
+  citadel = tab.texts(css(".heights li"))
+  tab.visit("/?arch=footbridge&chain=1")
+  read_by_keys(tab, [1, 15, 8])
+  for aid in ["Hint (+1)", "Lantern (+1)"] { tab.click(aid) }
+  name_by_keys(tab, [(4, 4), (6, 11)])
+  for _ in 0..2 {
+    expect verdict(tab).starts_with("Proved") and tab.count(css(".seal")) == 0
+    expect tab.texts(css(".score p")) == ["Cost 5 Par 4", "3 readings + 1 hint + 1 lantern"]
+    expect tab.texts(css(".curtain-call p")) == ["★★☆ 1 over par"]
+    tab.reload()
+  }
+
+  tab.click("Citadel")
+  expect tab.address() == "/?arch=citadel&chain=5"
+  expect citadel.size == 3 and tab.texts(css(".heights li")) == citadel
 }

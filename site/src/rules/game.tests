@@ -94,3 +94,68 @@ test "a hint, a lantern or a wrong answer forfeits the seal, even from a proof t
   expect game.verdict() == :proved and game.cost() < 12
   expect game.has_seal() == (aid is none)
 }
+
+// A guess has the chain's own weights, with the first moved or changed. So it often fits the
+// readings, whether or not it's a possible chain.
+type SavedMove = read(u8) | hint | lantern | guess(position: u8, weight: Kilograms) | win
+
+// The slow model keeps its own accounts, and balances each answer by its moments.
+test "a replay keeps each reading and charge, even for an answer that can no longer be named" (
+  puzzle: Puzzle,
+  saved: List<SavedMove>,
+) {
+  set_time_limit(120s)
+  (chain, span) = (puzzle.chain(), puzzle.commission.span)
+  var moves = List<Move>(), read = List<Int>(), aids = 0, is_lit = false, is_won = false
+  for entry in saved {
+    var weights = chain.weights
+    if entry is :guess(position, weight) {
+      weights[weights.find_where(it => it > 0) else panic("a chain has a weight")] = 0
+      weights[1 + Int(position) % (span - 1)] = weight
+    }
+
+    move: Move = match entry {
+      :read(at) => :lift(1 + Int(at) % (span - 1))
+      :hint => :ask_for_hint
+      :lantern => :light_lantern
+      else => :name(weights)
+    }
+
+    moves.push(move)
+    if is_won { continue }
+    known = read.size
+    match move {
+      :lift(at) => if not read.has(at) { read.push(at) }
+      :ask_for_hint => aids += 1
+      :light_lantern => aids += Int(not is_lit)
+      :name(_) => {
+        gaps = List.filled_by(span + 1, at => {
+          (moment(weights, at) - moment(chain.weights, at)).abs()
+        })
+
+        is_won = weights == chain.weights
+        is_full = weights.count(it => it > 0) == puzzle.commission.weight_count
+        if not is_won and is_full and read.all(at => gaps[at] == 0) {
+          aids += 1
+          read.push(gaps.find_where(gap => gap == gaps.max()) else panic("one gap is widest"))
+        }
+      }
+    }
+
+    is_lit = (is_lit or move == :light_lantern) and read.size == known
+  }
+
+  game = Game(chain).replay(moves)
+  expect game.read_order == read and game.cost() == read.size + aids and game.is_solved == is_won
+  expect game.survey.readings().map(point => point.position) == read.sorted()
+  if is_won {
+    is_earned = aids == 0 and read.size < puzzle.commission.par() and game.verdict() == :proved
+    expect game.has_seal() == is_earned
+  }
+}
+
+// How far the weights make a chain sag at a position, multiplied by the span.
+fn moment(weights: [Kilograms], at: Int) -> Int {
+  span = weights.size - 1
+  List.filled_by(span + 1, i => weights[i] * min(at, i) * (span - max(at, i))).sum()
+}

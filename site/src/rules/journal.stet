@@ -85,7 +85,8 @@ pub fn Journal.build(edit self, monument: Monument) {
     @monument_for(monument.puzzle.commission) == monument
   }
 
-  // No other commission loses its arch.
+  // Winning loses no game, and no other commission loses its arch.
+  claim @attempts == old @attempts
   claim every other in old @monuments {
     other.puzzle.commission == monument.puzzle.commission or @monuments.has(other)
   }
@@ -99,6 +100,8 @@ pub fn Journal.build(edit self, monument: Monument) {
 // For a sealed game that's just been opened, and may have been won before there were seals. Opening
 // isn't winning, so it doesn't take the place of another seal unless it's known to be the later.
 pub fn Journal.add_late_seal(edit self, puzzle: Puzzle, stars: Int) {
+  claim @attempts == old @attempts
+
   sealed = Monument { puzzle, stars, has_seal: true }
   best = @monument_for(puzzle.commission) else return @build(sealed)
   if best.has_seal {
