@@ -83,7 +83,7 @@ cross, though it may miss a diamond, even when just one chain is possible.
 
 The browser keeps the last 100 games that you've begun, and forgets the oldest without a word. There
 is no list of saved games. A commission's button returns to the one of its games that you last had
-open, and Back or its address leads to any other.
+open, but passes over a linked chain that hasn't been played. Back or its address leads to any other.
 
 If the page opens and can't read what's saved, a notice says so, and that it's starting afresh. It
 stays until you dismiss it or leave. At the next save, the old text is set aside unchanged in the

@@ -85,10 +85,12 @@ test "the help explains proofs and lucky guesses, and lists the lantern's key" {
   expect tab.is_visible("Light the lantern, to count the chains")
 }
 
-test "the help says when a corner is crossed out" {
+test "the help says when a corner is crossed out, what gives a weight, and what can't be named" {
   tab = open_footbridge()
   tab.click("How to play")
   expect tab.has_text(css(".help"), "crossed out when a ruler through two pins rules it out.")
+  expect tab.has_text(css(".help"), "If the chain runs in along one and out along another,")
+  expect tab.has_text(css(".help"), "or that dips below 0 cm, can’t be named, and costs nothing.")
 }
 
 // The lines make a corner at 4, 20 cm up, where the curtain hasn't been lifted.

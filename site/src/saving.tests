@@ -85,6 +85,14 @@ test "however a begun game was reached, its commission and the next visit return
   expect tab.address() == left_at
 }
 
+test "a commission's button passes over a linked chain that hasn't been played" {
+  tab = open_tab("/?arch=citadel&chain=5")
+  read_by_keys(tab, [3])
+  tab.visit("/?arch=citadel&chain=6")
+  for commission in ["Gate", "Citadel"] { tab.click(commission) }
+  expect tab.address() == "/?arch=citadel&chain=5"
+}
+
 test "two tabs on one chain share their readings" {
   (first, second) = (open_footbridge(), open_footbridge())
   second.click("Move right")

@@ -31,7 +31,8 @@ pub view Help(on.close) {
       "the ruler’s slope needn’t be whole. The chain passes below a corner that’s over the ruler, "
       "at or between those pins, and above one that’s under the ruler, at or beyond either pin. "
       "That’s free. A cross catches no line, and holds no weight. Any other corner is a diamond, "
-      "which the chain may still miss."
+      "which the chain may still miss. A hint says that the chain cuts a corner that’s crossed out, "
+      "and only that it may cut a diamond."
     </p>
     <p>
       "The caption lists the whole slopes of your lines through a diamond. If the chain runs in "
@@ -43,6 +44,13 @@ pub view Help(on.close) {
         "The chain’s sideways pull is the same all along it, so a weight is held up only by the "
         "change in slope. The architect has spaced the positions one centimeter apart for each "
         "kilogram of that pull, which makes the change in slope equal to the weight."
+      </p>
+    </details>
+    <details>
+      <summary>"Saved games"</summary>
+      <p>
+        "This browser keeps your games and arches. If the page can’t read them, it says so and starts "
+        "afresh. It sets the old text aside, but doesn’t repair it."
       </p>
     </details>
     <details>
