@@ -205,6 +205,9 @@ proof fn cross_between(left: Line, right: Line, crossing: Int, chain: Chain) {
   (first, last) = (left.left.position + 1, right.left.position)
   lies_under(right, first, chain)
   lies_under(left, last, chain)
+
+  // The steeper line would be on the wrong side of the other, if they crossed too early or too
+  // late.
   if crossing < first { gains_on(left, right, crossing + 1, first) }
   if crossing > last { gains_on(left, right, last, crossing) }
 }
@@ -258,7 +261,6 @@ proof fn crossing_is_worth_reading(
   later_is_steeper(left, right, chain)
   cross_between(left, right, crossing, chain)
   if survey.heights[crossing] is none {
-    prove cross_near((left, right), crossing, chain, survey)
     if meet_at_a_cross(left, right, survey) { cross_is_cut(left, right, crossing, chain, survey) }
 
     return
@@ -382,6 +384,8 @@ proof fn kink_has_a_corner(
   claim any corner in corners { corner.point.position == at }
 
   before = stretch_after(chain, at - 1)
+
+  // The stretches on both sides of the kink are among the lines.
   has_every_stretch(lines, before, chain, survey)
   has_every_stretch(lines, before + 1, chain, survey)
   meet_at_their_kink(lines[before], lines[before + 1], at, chain)
