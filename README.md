@@ -70,11 +70,11 @@ cross, though it may miss a diamond, even when just one chain is possible.
 - Until the cord is strung, a weight hangs from the highest diamond at its position, else from the
   pin, else stands on the floor.
 - The caption lists the slope of every whole-sloped line through the highest diamond at the plumb
-  line, lowest first. A difference is the weight only if the chain runs in along one of those lines
-  and out along another, and it says so. A list that's too long for the caption scrolls.
+  line, lowest first. It calls a difference the weight only on condition that the chain runs in
+  along one of those lines and out along another. A list that's too long for the caption scrolls.
 - If there are only crosses, the caption says that the chain passes above, or below, the highest one.
 - A hint says that the chain does cut a corner that's crossed out. It says only that the chain "may
-  cut" a diamond, or a crossing that makes no corner on the curtain. Either way it names the same tassel.
+  cut" a diamond, or a crossing that makes no corner on the curtain.
 - Crosses come and go with their lines. They're free, and add nothing to what's saved.
 - Each step of Look back has the crosses of that step's pins. The rival's weights keep clear of the
   heights and the slope tags.
@@ -126,8 +126,8 @@ What the page draws and says is only tested.
 | Only a possible chain can be named | An answer that's allowed has the weights of a possible chain, and the right answer is always allowed. The code that decides is never given the chain. That every other possible chain is allowed too, and that the Name button goes by this rule, are only tested. | answer.stet |
 | A refusal is fair | Only the right answer fits every height, and after any other full answer the player has a reading that rules it out. | cord.stet, game.stet |
 | Corners are where the lines meet | Two lines have a corner just when they have whole slopes and cross at a whole position. Every such corner on the curtain is found, and no others. It has its two lines' slopes. Their difference needn't be the chain's weight there, even at a kink, unless the lines run along the two stretches. The slopes through a point are those of just the whole-sloped lines that pass through it, in order. | line.stet, sketch.stet |
-| A cross says only what a ruler would, and is true | A corner is crossed out just when a ruler through two pins rules it out, and is otherwise a diamond. One that the hidden chain passes through is never crossed out, and each cross has the side on which that chain passes. The highest diamond or cross at a position is found whenever there is one. The code that crosses out is given only the corners and the pins. That the test of one ruler misses nothing is only tested. | corners.stet, ruler.stet |
-| The hints are true | Each is true of every chain that fits the readings. The chain is straight where a hint says so, and has the kink, slopes and weight that one gives. A hinted tassel is unread, two stretches' lines do cross there if it says so, and the chain does cut a corner that's said to be cut. A corner that it "may cut" isn't crossed out. The hint to name the weights comes only when they're right. | apprentice.stet |
+| A cross says only what a ruler would, and is true | A corner is crossed out just when a ruler through two pins rules it out, and is otherwise a diamond. One that the hidden chain passes through is never crossed out, and each cross has the side on which that chain passes. The highest diamond or cross at a position is found whenever there is one. The code that crosses out is given only the corners and the pins. What a single ruler shows is proved true, but it's only tested that it's no more and no less than the two rules above. | corners.stet, ruler.stet |
+| The hints are true | Each is true of every chain that fits the readings. The chain is straight where a hint says so, and has the kink, slopes and weight that one gives. A hinted tassel is unread, two stretches' lines do cross there if it says so, and the chain does cut a corner that's said to be cut. The hint to name the weights comes only when they're right. That "may cut" is never said of a cross on the stage is only tested. | apprentice.stet |
 | Lines never snap to anything hidden | A dragged line's end is a hook, a reading, a diamond of the player's own lines, or a mark that depends only on the pointer and the commission. The code that snaps is never given the chain. | snap.stet |
 | One game doesn't erase another | Opening or changing one game leaves every other that you've begun as it was, except to keep within the limit of 100. That the oldest is then the one to go is only tested. Putting an arch or a seal in the gallery changes no game. | journal.stet |
 
@@ -170,8 +170,8 @@ These are only tested.
 - Which pins and marks each step of a look back has, that looking back saves nothing, that a hint
   outlasts the lighting of the lantern, and how a seal reaches the gallery, from a new win or an old.
 - The hints' words are true of the hidden chain, and agree with the crosses, from the start of every
-  puzzle, after any readings of any Gate, and in sampled muddled games. That includes "a stretch that you haven't found", which
-  isn't in the proof.
+  puzzle, after any readings of any Gate, and in sampled muddled games. That includes "a stretch that
+  you haven't found", which isn't in the proof.
 - On sampled puzzles and lines, the caption's words about a diamond list each whole slope once, and
   promise no weight but the chain's.
 - On sampled puzzles the hints solve a fresh game in par, and finish a muddled one. The generator
@@ -184,7 +184,8 @@ These are only tested.
   before it were only looked at.
 
 Speed was measured by hand, in Chromium on a server. An untouched Cathedral's lantern took about
-0.15 s, and its look back with a rival about 0.35 s.
+0.15 s, and its look back with a rival about 0.35 s. On a Cathedral with 190 lines, a reading took
+about 0.1 s. With 141 lines through one corner, it took 0.1 to 0.5 s.
 
 A link's number, and the numbers, weights and lines of a saved game, are checked against their types
 at run time, as they're read. Those don't keep a line on the curtain, so one that's been edited by
@@ -196,7 +197,7 @@ The chain is worked out in the browser, so someone with a debugger can find it.
 
 | In site/src | What it has |
 |-|-|
-| rules/ | The chain, the generator, the game, the lines, the ruler and its crosses, the hints and the census of possible chains, with no vars or views |
+| rules/ | The chain, the generator, the game, the lines, the ruler and its crosses, the answers that can be named, the hints and the census of possible chains, with no vars or views |
 | rules/proofs/, rules/convexity.stet | The lemmas behind the claims about corners, crosses, hints and the census |
 | drawing/ | The geometry of the stage, the slope tags, the rival's weights and the stones |
 | state/ | The open puzzle, the saved journal, the look back, and what the pointer and the keys are doing |

@@ -68,7 +68,11 @@ pub fn Sketch.corners(self, commission: Commission) -> List<Corner> {
     }
   }
 
-  // None on the curtain is missed.
+  // Each is on the curtain, and none on the curtain is missed.
+  claim every corner in result {
+    0 < corner.point.position < commission.span and 0 <= corner.point.height <= commission.ceiling()
+  }
+
   claim every i, line in @lines { has_crossings(result, line, @lines[..i], commission) }
 
   var corners = List<Corner>()

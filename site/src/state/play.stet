@@ -1,7 +1,7 @@
 // The game that's being played. It's worked out afresh from the puzzle and the moves, so nothing
 // that the page keeps can alter the chain.
 import extra/undo { History }
-import ../rules/answer { Flaw, can_be_named, flaw_in }
+import ../rules/answer { can_be_named, flaw_in }
 import ../rules/apprentice { Advice, advise }
 import ../rules/census { Census }
 import ../rules/chain { Kilograms, is_full_set }
@@ -117,7 +117,7 @@ live answer = @sketch.answer(@commission)
 // The cord is strung once the player has hung the right number of weights.
 pub live cord: Cord? = if is_full_set(@commission, @answer) { Cord(@survey, @answer) } else { none }
 
-pub live flaw: Flaw? = if @cord is none { none } else { flaw_in(@answer, @survey) }
+pub live flaw = flaw_in(@answer, @survey)
 pub live can_name = can_be_named(@answer, @survey) and not @game.is_solved
 
 // The lantern has its own sign, so it ends neither a hint nor the news of a wrong answer.

@@ -14,8 +14,8 @@ const first_puzzle = Puzzle { commission: :gate, number: 4 }
 live saved = storage.slot("journal", Journal {})
 pub live journal = @saved.value
 
-// The slot sets the old text aside at its next save. If the damage comes while the page is open, the
-// slot keeps the journal that it has, so nothing is lost.
+// The slot sets the old text aside at its next save. If the damage comes while the page is open,
+// the slot keeps the journal that it has, so nothing is lost.
 task warn_of_an_unreadable_save {
   if not @saved.is_unreadable { return }
   notice = "Your saved games and arches couldn’t be read, so the page is starting afresh."
