@@ -1,8 +1,7 @@
-import json
 import test_tabs { css, open_blank_tab, open_tab }
-import ./player { caption, press_at }
+import ./player { caption, press_at, store_game }
 import ./rules/examples { line_through }
-import ./rules/journal { Attempt, Journal }
+import ./rules/journal { Attempt }
 import ./rules/puzzle { Puzzle }
 import ./rules/sketch { Sketch }
 
@@ -53,7 +52,7 @@ test "however many lines meet at a diamond, the caption keeps off the stage and 
   }
 
   tab = open_blank_tab()
-  tab.store(:local, "journal", json.encode(Journal { attempts: [attempt] }))
+  store_game(tab, attempt)
   tab.visit("/")
   press_at(tab, 14, "escape")
   expect caption(tab).starts_with("Lines meet at 14, with slopes of −40, −39")

@@ -5,8 +5,9 @@
 import test_tabs { BrowserTab, css, open_tab }
 import ./app
 import ./player {
-  caption, click_at, drag_line, look_to_the_end, name_by_keys, open_footbridge, pick_pin,
-  pick_typed, press_at, read_by_keys, rule_by_keys, slopes, verdict,
+  caption, cathedral_answer, cathedral_proof, click_at, cost, drag_line, look_to_the_end,
+  name_by_keys, open_cathedral, open_footbridge, pick_pin, pick_typed, press_at, read_by_keys,
+  reward, rule_by_keys, slopes, verdict,
 }
 import ./rules/commission { Commission }
 
@@ -51,7 +52,7 @@ test "the chain passes above a cross that's under a pin, and a weight hangs from
   expect caption(tab) == "Two lines meet at 5, but the chain passes above the cross at 5 cm."
   tab.press("4")
   expect tab.attribute(css(".hoist"), "style") == "translate: 0px 368.5px;"
-  expect tab.is_visible("Cost 3")
+  expect cost(tab) == 3
 }
 
 test "with no pin or diamond, a weight stands on the floor under a cross" {
@@ -99,19 +100,19 @@ test "a corner is crossed out without a reading at its position, for free" {
   read_by_keys(tab, [1, 15, 7, 8])
   rule_by_keys(tab, [(7, 8), (0, 1), (15, 16)])
   expect diamonds(tab) == [(4, 12), (9, 17)] and crosses(tab) == [(5, 5)]
-  expect tab.is_visible("Cost 4")
+  expect cost(tab) == 4
 }
 
 test "a Cathedral has the same crosses in play and at the end of its look back" {
   set_time_limit(240s)
-  tab = open_tab("/?arch=cathedral&chain=17")
-  read_by_keys(tab, [1, 27, 14, 15, 7, 8, 21, 22, 11, 12, 18, 19])
+  tab = open_cathedral()
+  read_by_keys(tab, cathedral_proof)
   rule_by_keys(tab, [0, 7, 11, 14, 18, 21, 27].map(from => (from, from + 1)))
   (kept, crossed) = (marks(tab, ".corner", :cathedral), marks(tab, ".cross", :cathedral))
   expect kept.map(mark => mark.0) == [2, 10, 14, 17, 20, 24] and crossed == [(7, 28), (12, 28)]
-  name_by_keys(tab, [(8, 24), (3, 20), (4, 17), (4, 14), (4, 10), (8, 2)])
+  name_by_keys(tab, cathedral_answer)
   expect verdict(tab).starts_with("Proved")
-  expect tab.texts(css(".curtain-call p")) == ["★★★ Level with par"]
+  expect reward(tab) == "★★★ Level with par"
   look_to_the_end(tab)
   expect marks(tab, ".corner", :cathedral) == kept and marks(tab, ".cross", :cathedral) == crossed
 }
@@ -220,5 +221,5 @@ test "a hint doubts a diamond, but says that the chain cuts a corner that's cros
     == "Two stretches’ lines cross at 5, but the chain cuts that corner. "
       + "Lift the curtain at 5 to see by how much."
 
-  expect tab.is_visible("Cost 5")
+  expect cost(tab) == 5
 }

@@ -1,6 +1,8 @@
 import test_tabs { BrowserTab, css, open_tab, role }
 import ./app
-import ./player { drag_line, open_footbridge, point_to, press_at, slopes, weights }
+import ./player {
+  cost, drag_line, open_footbridge, point_to, press_at, saved_text, slopes, weights,
+}
 
 with test_tabs
 
@@ -12,7 +14,7 @@ test "a game can be played by keys, which do nothing once it's won" {
   expect tab.texts(css(".pin")) == ["40", "35", "38"]
   tab.press_in("Name the weights", "enter")
   for key in ["l", "9", "ctrl+z"] { tab.press(key) }
-  expect weights(tab) == ["4 kg at 4", "6 kg at 11"] and tab.is_visible("Cost 1")
+  expect weights(tab) == ["4 kg at 4", "6 kg at 11"] and cost(tab) == 1
 }
 
 test "Undo takes back lines and weights, but not readings" {
@@ -24,7 +26,7 @@ test "Undo takes back lines and weights, but not readings" {
   tab.click("Undo")
   expect weights(tab).is_empty() and slopes(tab) == ["−5"]
   tab.click("Undo")
-  expect slopes(tab).is_empty() and tab.is_disabled("Undo") and tab.is_visible("Cost 1")
+  expect slopes(tab).is_empty() and tab.is_disabled("Undo") and cost(tab) == 1
   tab.press("ctrl+shift+z")
   expect slopes(tab) == ["−5"]
 }
@@ -73,7 +75,7 @@ test "keys don't reach the game through the help" {
   expect tab.is_visible(role(:dialog))
   tab.press("l")
   tab.press("escape")
-  expect not tab.is_visible(role(:dialog)) and tab.is_visible("Cost 0")
+  expect not tab.is_visible(role(:dialog)) and cost(tab) == 0
 }
 
 test "the help explains proofs and lucky guesses, and lists the lantern's key" {
@@ -105,7 +107,7 @@ test "the keyboard can rule a line from a corner" {
   for _ in 4..9 { tab.press("left") }
   tab.press_in("Corner at 4, 20 cm", "enter")
   tab.press_in("Position 16, 38 cm", "enter")
-  expect slopes(tab) == ["−5", "−1", "+1.50"] and tab.is_visible("Cost 3")
+  expect slopes(tab) == ["−5", "−1", "+1.50"] and cost(tab) == 3
 }
 
 test "wherever a dragged line can end, the keyboard can end it too" {
@@ -120,7 +122,7 @@ test "wherever a dragged line can end, the keyboard can end it too" {
     by_keys.type("Position of another point", "{position}")
     by_keys.type("Its height in cm", "{height}")
     by_keys.press("enter")
-    expect by_keys.stored(:local, "journal") == by_mouse.stored(:local, "journal")
+    expect saved_text(by_keys) == saved_text(by_mouse)
   }
 
   expect slopes(by_keys) == ["−5", "−1", "−2.67", "+1.67", "+3.57", "+3.29", "−2.14"]

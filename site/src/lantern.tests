@@ -1,7 +1,8 @@
 import test_tabs { BrowserTab, css, open_tab }
 import ./app
 import ./player {
-  caption, click_at, drag_line, open_footbridge, press_at, read_by_keys, shaded_at, slopes, stage,
+  caption, click_at, cost, drag_line, open_cathedral, open_footbridge, press_at, read_by_keys,
+  score, shaded_at, slopes, stage,
 }
 
 with test_tabs
@@ -26,7 +27,7 @@ test "the lantern counts and shades until the next reading, beside a hint and ac
   expect shaded_at(tab, 4) == (12.0, 28.0)
   expect caption(tab) == hint and tab.count(css(".beacon")) == 1
   expect tab.is_disabled("Lantern (+1)") and not tab.is_visible("Hint (+1)")
-  expect tab.texts(css(".score p")) == ["Cost 4 Par 4", "1 reading + 1 hint + 2 lanterns"]
+  expect score(tab) == ["Cost 4 Par 4", "1 reading + 1 hint + 2 lanterns"]
 }
 
 test "a hint, a line and a weight leave the lantern lit, and an answer puts it out" {
@@ -67,7 +68,7 @@ test "two tabs share one lantern, and pay for it once" {
   (first, second) = (open_footbridge(), open_footbridge())
   for tab in [first, second] { tab.press("c") }
   for tab in [first, second] {
-    expect sign(tab)[0] == "414 possible chains" and tab.is_visible("Cost 1")
+    expect sign(tab)[0] == "414 possible chains" and cost(tab) == 1
   }
 }
 
@@ -76,12 +77,12 @@ test "a double click buys a hint or a lantern, and never both" {
   tab = open_footbridge()
   tab.resize(each(360, 1280), 800)
   tab.double_click(each("Hint (+1)", "Lantern (+1)"))
-  expect tab.is_visible("Cost 1")
+  expect cost(tab) == 1
 }
 
 test "an untouched Cathedral's sign fits the stage, moves nothing, and covers no pin or hint" {
   set_time_limit(120s)
-  tab = open_tab("/?arch=cathedral&chain=17")
+  tab = open_cathedral()
   tab.resize(each(320, 700, 1280), 800)
   frame = tab.bounding_box(stage())
   tab.tap("Lantern (+1)")

@@ -1,12 +1,11 @@
-import json
 import test_tabs { css, open_tab }
 import ./app
 import ./player {
-  click_at, drag_line, open_footbridge, pick_typed, point_to, press_at, pull_tassels, stage, x_of,
-  y_of,
+  click_at, cost, drag_line, open_footbridge, pick_typed, point_to, press_at, pull_tassels, score,
+  stage, store_game, x_of, y_of,
 }
 import ./rules/examples { line_through }
-import ./rules/journal { Attempt, Journal }
+import ./rules/journal { Attempt }
 import ./rules/puzzle { Puzzle }
 import ./rules/sketch { Sketch }
 
@@ -74,13 +73,13 @@ test "a double click on the way to the next commission spends none of its readin
   press_at(tab, 11, "6")
   tab.click("Name the weights")
   tab.double_click("On to the Cloister")
-  expect tab.texts(css(".score p")) == ["Cost 0 Par 6", "0 readings"]
+  expect score(tab) == ["Cost 0 Par 6", "0 readings"]
 }
 
 // These are the buttons that scroll, each with the y in the window to which it brings the tassels.
 test "no double click pulls a tassel that its first half brought under the pointer" {
   set_time_limit(240s)
-  (button, y, cost) = each(("Name the weights", 297.0, 2), ("On to the Cloister", 425.0, 0))
+  (button, y, spent) = each(("Name the weights", 297.0, 2), ("On to the Cloister", 425.0, 0))
   tab = open_footbridge()
   tab.resize(390, 500)
   press_at(tab, 11, "6")
@@ -92,7 +91,7 @@ test "no double click pulls a tassel that its first half brought under the point
   tab.double_click(button)
   tassel = tab.bounding_box(css(".tassel.chosen"))
   expect tassel.y < y < tassel.y + tassel.height
-  expect tab.texts(css(".total b")) == ["Cost {cost}"]
+  expect cost(tab) == spent
 }
 
 test "a click on a corner at the hem spends no reading" {
@@ -103,7 +102,7 @@ test "a click on a corner at the hem spends no reading" {
   pick_typed(tab, 9, 7)
   expect tab.attribute(css(".corner"), "transform") == "translate(500.0,505.0)"
   click_at(tab, 8.0, -0.2)
-  expect tab.texts(css(".total b")) == ["Cost 1"]
+  expect cost(tab) == 1
 }
 
 test "a cross at the hem doesn't keep a click from the tassel" {
@@ -125,18 +124,17 @@ test "every part of a corner's diamond is the corner, at the largest scale and t
   tab = open_tab("/?arch={puzzle.commission.name}&chain={puzzle.number}")
   for height in reverse 0..=3 {
     lines = [-1, 1].map(slope => line_through((6, height), (6 + slope, height + 1)))
-    attempt = Attempt { puzzle, sketch: Sketch { lines } }
-    tab.store(:local, "journal", json.encode(Journal { attempts: [attempt] }))
+    store_game(tab, Attempt { puzzle, sketch: Sketch { lines } })
     (box, frame) = (tab.bounding_box(css(".corner")), tab.bounding_box(stage()))
     for (across, down) in [(0.5, 0.1), (0.2, 0.6), (0.8, 0.6), (0.5, 0.9)] {
       (x, y) = (box.x + box.width * across - frame.x, box.y + box.height * down - frame.y)
       tab.point_at(stage(), x * 1000.0 / frame.width, y * 1000.0 / frame.width)
       tab.pointer_down()
       tab.pointer_up()
-      expect tab.texts(css("output, .total b")) == ["Position 6", "Cost 0"]
+      expect tab.texts(css("output")) == ["Position 6"] and cost(tab) == 0
     }
   }
 
   tab.click(css(".tassel.chosen path"))
-  expect tab.is_visible("Cost 1")
+  expect cost(tab) == 1
 }

@@ -1,8 +1,9 @@
-import test_tabs { BrowserTab, css, open_blank_tab, open_tab }
+import test_tabs { BrowserTab, css, open_tab }
 import ./app
 import ./player {
-  caption, journal_before_seals, look_to_the_end, name_by_keys, open_footbridge, press_at,
-  pull_tassels, read_by_keys, rule_by_keys, shaded_at, verdict, win_footbridge,
+  caption, cathedral_answer, cathedral_proof, journal_before_seals, look_to_the_end, name_by_keys,
+  open_and_win_footbridge, open_cathedral, open_footbridge, open_saved, press_at, pull_tassels,
+  read_by_keys, reward, rule_by_keys, saved_text, shaded_at, verdict,
 }
 
 with test_tabs
@@ -14,12 +15,9 @@ fn rival(tab: BrowserTab) -> Text { tab.texts(css(".step-controls p")).join("") 
 test "each step has its moment's pins, count and shading, in a new win or an old one" {
   set_time_limit(120s)
   tab = if each(true, false) {
-    win_footbridge([1, 15, 8])
+    open_and_win_footbridge([1, 15, 8])
   } else {
-    returning = open_blank_tab()
-    returning.store(:local, "journal", journal_before_seals)
-    returning.visit("/")
-    returning
+    open_saved(journal_before_seals)
   }
 
   look_to_the_end(tab)
@@ -39,7 +37,7 @@ test "each step has its moment's pins, count and shading, in a new win or an old
 
 test "a lucky win's last step draws its rival, and lists the weights" {
   set_time_limit(120s)
-  tab = win_footbridge([8, 4, 12])
+  tab = open_and_win_footbridge([8, 4, 12])
   look_to_the_end(tab)
   expect steps(tab) == ["The hooks alone 414", "16 cm at 8 41", "20 cm at 4 4", "18 cm at 12 2"]
   expect shaded_at(tab, 2) == (22.0, 30.0)
@@ -55,11 +53,11 @@ test "a lucky win's last step draws its rival, and lists the weights" {
 
 test "the rival's weights cover no height or slope tag, on a phone or a desk" {
   set_time_limit(240s)
-  tab = open_tab("/?arch=cathedral&chain=17")
+  tab = open_cathedral()
   tab.set_reduced_motion(true)
   read_by_keys(tab, [1, 27, 14, 15, 7, 21])
   rule_by_keys(tab, [(0, 1), (27, 28), (14, 15)])
-  name_by_keys(tab, [(8, 24), (3, 20), (4, 17), (4, 14), (4, 10), (8, 2)])
+  name_by_keys(tab, cathedral_answer)
   look_to_the_end(tab)
   expect rival(tab)
     == "The rival has 4 kg at 1, 4 kg at 3, 8 kg at 12, 2 kg at 15, 7 kg at 20 and 6 kg at 25."
@@ -104,12 +102,12 @@ test "a win with no reading has one step" {
 
 test "a Cathedral's thirteen steps fit a phone" {
   set_time_limit(240s)
-  tab = open_tab("/?arch=cathedral&chain=17")
+  tab = open_cathedral()
   tab.resize(320, 700)
-  read_by_keys(tab, [1, 27, 14, 15, 7, 8, 21, 22, 11, 12, 18, 19])
-  name_by_keys(tab, [(8, 24), (3, 20), (4, 17), (4, 14), (4, 10), (8, 2)])
+  read_by_keys(tab, cathedral_proof)
+  name_by_keys(tab, cathedral_answer)
   expect verdict(tab).starts_with("Proved") and tab.count(css(".seal")) == 0
-  expect tab.texts(css(".curtain-call p")) == ["★★★ Level with par"]
+  expect reward(tab) == "★★★ Level with par"
   look_to_the_end(tab)
   expect tab.texts(css(".steps b")).join("; ")
     == "1,727,708,673; 147,174,510; 13,461,113; 282,753; 36,874; 1,730; 1,710; 93; 29; 6; 3; 1; 1"
@@ -134,8 +132,8 @@ test "the chain hangs uncurtained with its weights and the player's lines, until
 
 test "the keys step both ways and return, and nothing that's done meanwhile is saved" {
   set_time_limit(120s)
-  tab = win_footbridge([8, 4])
-  saved = tab.stored(:local, "journal")
+  tab = open_and_win_footbridge([8, 4])
+  saved = saved_text(tab)
   tab.press_in("Look back", "enter")
   expect tab.is_focused(css(".step-controls"))
   for (key, step) in [
@@ -148,12 +146,12 @@ test "the keys step both ways and return, and nothing that's done meanwhile is s
 
   pull_tassels(tab, [2])
   tab.press("escape")
-  expect tab.is_focused("Look back") and tab.stored(:local, "journal") == saved
+  expect tab.is_focused("Look back") and saved_text(tab) == saved
 }
 
 test "opening another puzzle ends it, even one that's been won" {
   set_time_limit(120s)
-  tab = win_footbridge([8])
+  tab = open_and_win_footbridge([8])
   tab.visit("/?arch=gate&chain=1")
   name_by_keys(tab, [(8, 6)])
   tab.click("Look back")

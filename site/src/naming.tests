@@ -1,14 +1,14 @@
-import json
 import random
-import test_tabs { BrowserTab, css, open_blank_tab, open_tab }
+import test_tabs { css, open_tab }
 import ./app
 import ./player {
-  caption, click_at, drag_line, hang, name_by_keys, open_footbridge, press_at, pull_tassels,
-  read_by_keys, solve_footbridge, verdict, weights, x_of, y_of,
+  caption, click_at, cost, drag_line, hang, name_by_keys, name_footbridge_by_mouse, open_footbridge,
+  open_saved, press_at, pull_tassels, read_by_keys, reward, score, store_game, verdict, weights,
+  x_of, y_of,
 }
 import ./rules/commission { Commission }
 import ./rules/game { Game, Move }
-import ./rules/journal { Attempt, Journal }
+import ./rules/journal { Attempt }
 import ./rules/puzzle { Puzzle }
 import ./rules/sketch { Sketch }
 import ./rules/survey { Survey }
@@ -70,7 +70,7 @@ test "a wrong answer that fits the readings earns one that it doesn't fit" {
 test "the chain is drawn only once it's named, and its arch has a pinnacle for each weight" {
   tab = open_footbridge()
   expect tab.count(css(".links, .stone")) == 0
-  solve_footbridge(tab)
+  name_footbridge_by_mouse(tab)
   expect tab.attribute(css(".open-links"), "points")
     == "80.0,85.0 290.0,295.0 657.5,368.5 920.0,106.0"
 
@@ -85,7 +85,7 @@ test "in the end the curtain is gone, and the chain has turned over to lie insid
   tab = open_footbridge()
   tab.set_reduced_motion(true)
   expect tab.is_visible(css(".tassel"))
-  solve_footbridge(tab)
+  name_footbridge_by_mouse(tab)
   expect not tab.is_visible(css(".tassel"))
   crown = tab.bounding_box(css(".medallion", text: "6"))
   expect crown.y < tab.bounding_box(css(".links")).y < crown.y + crown.height
@@ -94,8 +94,6 @@ test "in the end the curtain is gone, and the chain has turned over to lie insid
 const fits_but = "Your cord passes through every pin, but "
 const not_whole = fits_but + "its slopes aren’t whole, so these weights can’t be named."
 const too_low = fits_but + "it dips below 0 cm, so these weights can’t be named."
-
-fn cost(tab: BrowserTab) -> Text { tab.texts(css(".total b")).join("") }
 
 test "when the lantern says that one chain is possible, no other answer can be named" {
   set_time_limit(120s)
@@ -106,11 +104,11 @@ test "when the lantern says that one chain is possible, no other answer can be n
   tab.press("c")
   press_at(tab, 7, "8")
   expect tab.is_visible("Position 6, 8 cm") and caption(tab) == not_whole
-  expect tab.is_disabled("Name the weights") and cost(tab) == "Cost 2"
+  expect tab.is_disabled("Name the weights") and cost(tab) == 2
   tab.press("backspace")
   name_by_keys(tab, [(8, 5)])
-  expect verdict(tab).starts_with("Proved") and cost(tab) == "Cost 2"
-  expect tab.texts(css(".curtain-call p")) == ["★★★ Level with par"]
+  expect verdict(tab).starts_with("Proved") and cost(tab) == 2
+  expect reward(tab) == "★★★ Level with par"
   expect tab.count(css(".curtain-call .seal")) == 0
 }
 
@@ -118,14 +116,14 @@ test "a cord that dips below the floor can't be named, and slopes that aren't wh
   (second, said) = each((12, too_low), (8, not_whole))
   tab = open_tab("/?arch=footbridge&chain=4")
   for position in [6, second] { press_at(tab, position, "9") }
-  expect caption(tab) == said and tab.is_disabled("Name the weights") and cost(tab) == "Cost 0"
+  expect caption(tab) == said and tab.is_disabled("Name the weights") and cost(tab) == 0
 }
 
 test "a possible chain can be named with nothing read, and costs 2 if it's wrong" {
   tab = open_tab("/?arch=footbridge&chain=4")
   name_by_keys(tab, [(4, 4), (6, 11)])
   expect caption(tab).starts_with("Not quite. The architect lifts the curtain at 11,")
-  expect tab.is_visible("Position 11, 23 cm") and cost(tab) == "Cost 2"
+  expect tab.is_visible("Position 11, 23 cm") and cost(tab) == 2
 }
 
 // The answer, 8 kg at 7, fits the reading at 6, but its slopes aren't whole.
@@ -134,12 +132,10 @@ const journal_with_impossible_answer = `{"attempts":[{"puzzle":{"commission":"ga
   + `"sketch":{"lines":[],"guesses":[{"position":7,"weight":8}]}}],"monuments":[]}`
 
 test "an impossible answer in an old save counts as it did" {
-  tab = open_blank_tab()
-  tab.store(:local, "journal", journal_with_impossible_answer)
-  tab.visit("/")
+  tab = open_saved(journal_with_impossible_answer)
   expect tab.address() == "/?arch=gate&chain=4"
   expect tab.texts(css(".heights li")) == ["at 0 30", "at 5 5", "at 6 8", "at 12 26"]
-  expect tab.texts(css(".score p")) == ["Cost 3 Par 2", "2 readings + 1 wrong answer"]
+  expect score(tab) == ["Cost 3 Par 2", "2 readings + 1 wrong answer"]
   expect not tab.has_text(css("body"), "starting afresh")
 }
 
@@ -178,8 +174,7 @@ test "an answer is invited, and can be named, just when it's a possible chain" {
     standing = standing_of(sketch, start.replay(moves).survey)
     if seen.count(it => it == standing) == 5 { continue }
     seen.push(standing)
-    attempt = Attempt { puzzle, moves, sketch }
-    tab.store(:local, "journal", json.encode(Journal { attempts: [attempt] }))
+    store_game(tab, Attempt { puzzle, moves, sketch })
     expect tab.is_enabled("Name the weights") == (standing == :possible)
     expect caption(tab).contains(match standing {
       :misses_a_pin => "your cord misses"

@@ -1,11 +1,36 @@
 // Steps that the page tests share. They find places on the stage by their own arithmetic.
-import test_tabs { BrowserTab, css, open_tab }
+import json
+import test_tabs { BrowserTab, css, open_blank_tab, open_tab }
+import ./rules/journal { Attempt, Journal }
 
 // Footbridge 1 has 4 kg at 4 and 6 kg at 11, so its slopes are -5, -1 and 5, and its heights are:
 //
 //     position   0  1  2  3  4  5  6  7  8  9 10 11 12 13 14 15 16
 //     height    40 35 30 25 20 19 18 17 16 15 14 13 18 23 28 33 38
 pub fn open_footbridge() -> BrowserTab { open_tab("/?arch=footbridge&chain=1") }
+
+pub fn open_cathedral() -> BrowserTab { open_tab("/?arch=cathedral&chain=17") }
+
+// That Cathedral's weights, each with its position, and twelve readings that leave no other chain.
+pub const cathedral_answer: List<(Int, Int)> = [(8, 24), (3, 20), (4, 17), (4, 14), (4, 10), (8, 2)]
+pub const cathedral_proof: List<Int> = [1, 27, 14, 15, 7, 8, 21, 22, 11, 12, 18, 19]
+
+// Opens the page with no puzzle in its address, and this text as its saved journal.
+pub fn open_saved(journal: Str) -> BrowserTab {
+  tab = open_blank_tab()
+  tab.store(:local, "journal", journal)
+  tab.visit("/")
+  tab
+}
+
+// Replaces the saved journal with one that has just this game.
+pub fn store_game(tab: BrowserTab, attempt: Attempt) {
+  tab.store(:local, "journal", json.encode(Journal { attempts: [attempt] }))
+}
+
+pub fn saved_text(tab: BrowserTab) -> Text {
+  tab.stored(:local, "journal") else panic("nothing's saved")
+}
 
 pub fn stage() -> Text { css("#stage") }
 
@@ -55,7 +80,8 @@ pub fn weights(tab: BrowserTab) -> List<Text> { tab.texts(css(".weights li")) }
 
 pub fn caption(tab: BrowserTab) -> Text { tab.texts(css(".caption p")).join("") }
 
-pub fn solve_footbridge(tab: BrowserTab) {
+// Hangs and names the right weights, in a tab that already has Footbridge 1 open.
+pub fn name_footbridge_by_mouse(tab: BrowserTab) {
   hang(tab, 4, 4)
   hang(tab, 6, 11)
   tab.click("Name the weights")
@@ -103,7 +129,8 @@ pub fn name_by_keys(tab: BrowserTab, hung: [(Int, Int)]) {
   tab.press_in("Name the weights", "enter")
 }
 
-pub fn win_footbridge(readings: [Int]) -> BrowserTab {
+// Opens Footbridge 1 in a new tab, takes these readings and names the right weights, all by keys.
+pub fn open_and_win_footbridge(readings: [Int]) -> BrowserTab {
   tab = open_footbridge()
   read_by_keys(tab, readings)
   name_by_keys(tab, [(4, 4), (6, 11)])
@@ -116,6 +143,17 @@ pub fn look_to_the_end(tab: BrowserTab) {
 }
 
 pub fn verdict(tab: BrowserTab) -> Text { tab.texts(css(".caption b")).join("") }
+
+// The stars, the cost against par and any seal, as they're given under the arch.
+pub fn reward(tab: BrowserTab) -> Text { tab.texts(css(".curtain-call p")).join("") }
+
+pub fn cost(tab: BrowserTab) -> Int {
+  shown = tab.texts(css(".total b")).join("")
+  shown.strip_prefix("Cost ")?.to_int() else panic("the notebook shows no cost")
+}
+
+// The line with the cost and par, and then the one that says what was paid for.
+pub fn score(tab: BrowserTab) -> List<Text> { tab.texts(css(".score p")) }
 
 // Footbridge 1, won after reading 1, 15 and 8, as it was saved before there were seals.
 pub const journal_before_seals = `{"attempts":[{"puzzle":{"commission":"footbridge","number":1},`

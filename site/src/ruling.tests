@@ -1,8 +1,6 @@
 import test_tabs { css }
 import ./app
-import ./player {
-  click_at, drag_line, open_footbridge, point_to, pull_tassels, slopes, stage, x_of, y_of,
-}
+import ./player { click_at, drag_line, open_footbridge, pull_tassels, slopes, stage, x_of, y_of }
 
 with test_tabs
 

@@ -1,10 +1,11 @@
 import json
 import random
-import test_tabs { BrowserTab, css, open_blank_tab, open_tab, wait }
+import test_tabs { css, open_blank_tab, open_tab, wait }
 import ./app
 import ./player {
-  click_at, drag_line, hang, name_by_keys, open_footbridge, pull_tassels, read_by_keys, slopes,
-  solve_footbridge, verdict, weights,
+  click_at, cost, drag_line, hang, name_by_keys, name_footbridge_by_mouse, open_footbridge,
+  open_saved, pull_tassels, read_by_keys, reward, saved_text, score, slopes, store_game, verdict,
+  weights,
 }
 import ./rules/commission { Commission }
 import ./rules/journal { Attempt, Journal }
@@ -103,7 +104,7 @@ test "two tabs on one chain share their readings" {
 
 test "a finished arch stays in the gallery" {
   tab = open_footbridge()
-  solve_footbridge(tab)
+  name_footbridge_by_mouse(tab)
   tab.click("New chain")
   tab.reload()
   expect tab.is_visible("Footbridge, 3 of 3 stars") and tab.texts(css("nav .stars")) == ["★★★"]
@@ -112,9 +113,7 @@ test "a finished arch stays in the gallery" {
 }
 
 test "the game can be played when what's saved is damaged, and nothing more can be saved" {
-  tab = open_blank_tab()
-  tab.store(:local, "journal", "not a journal")
-  tab.visit("/")
+  tab = open_saved("not a journal")
   tab.set_storage_full(true)
   tab.click("Lift here")
   tab.click("Move right")
@@ -125,10 +124,6 @@ test "the game can be played when what's saved is damaged, and nothing more can 
 const notice = "Your saved games and arches couldn’t be read, so the page is starting afresh."
 
 fn notice_box() -> Text { css("[data-kind=warning]", showing: notice) }
-
-fn saved_text(tab: BrowserTab) -> Text {
-  tab.stored(:local, "journal") else panic("nothing's saved")
-}
 
 test "a save that's cut short gets a notice, which is in view and outlasts the next move" {
   set_time_limit(120s)
@@ -149,13 +144,11 @@ test "a save that's cut short gets a notice, which is in view and outlasts the n
   wait(1m)
   expect tab.is_visible(notice) and tab.stored(:local, "journal.unread") == damaged
   tab.reload()
-  expect tab.count(css(".pin")) == 3 and tab.is_visible("Cost 1") and not tab.is_visible(notice)
+  expect tab.count(css(".pin")) == 3 and cost(tab) == 1 and not tab.is_visible(notice)
 }
 
 test "the notice outlasts a change of puzzle, and stays away once it's dismissed" {
-  tab = open_blank_tab()
-  tab.store(:local, "journal", "not a journal")
-  tab.visit("/")
+  tab = open_saved("not a journal")
   tab.press("escape")
   tab.click("Citadel")
   expect tab.count(notice_box()) == 1
@@ -173,12 +166,10 @@ const first_version_journal = `{"attempts":[{"puzzle":{"commission":"footbridge"
   + `"monuments":[{"puzzle":{"commission":"gate","number":4},"stars":2}]}`
 
 test "a game that the first version saved opens as it was left" {
-  tab = open_blank_tab()
-  tab.store(:local, "journal", first_version_journal)
-  tab.visit("/")
+  tab = open_saved(first_version_journal)
   expect tab.texts(css(".heights li")) == ["at 0 40", "at 1 35", "at 7 17", "at 16 38"]
   expect slopes(tab) == ["−5"] and weights(tab) == ["4 kg at 7", "6 kg at 9"]
-  expect tab.texts(css(".score p")) == ["Cost 4 Par 4", "2 readings + 1 wrong answer + 1 hint"]
+  expect score(tab) == ["Cost 4 Par 4", "2 readings + 1 wrong answer + 1 hint"]
   expect tab.is_visible("Gate, 2 of 3 stars")
 }
 
@@ -218,7 +209,7 @@ test "however a save is damaged, and whenever that's found, the page keeps its g
     if is_unreadable {
       expect tab.stored(:local, "journal.unread") == text
       tab.visit("/?arch=footbridge&chain=1")
-      expect tab.is_visible("Cost 4") != starts_afresh
+      expect cost(tab) == if starts_afresh { 0 } else { 4 }
       expect tab.is_visible("Gate, 2 of 3 stars") != starts_afresh
     }
 
@@ -232,7 +223,7 @@ test "a link opens the chain that's pinned for its number" {
   puzzle = Puzzle { commission: each(Commission.all), number: each(1, 999) }
   won = Attempt { puzzle, moves: [:name(puzzle.chain().weights)] }
   tab = open_blank_tab()
-  tab.store(:local, "journal", json.encode(Journal { attempts: [won] }))
+  store_game(tab, won)
   tab.visit("/?arch={puzzle.commission.name}&chain={puzzle.number}")
   expect tab.count(css("#stage.solved")) == 1
 }
@@ -268,8 +259,8 @@ test "a won game keeps its cost after a reload, and winning it loses no other" {
   name_by_keys(tab, [(4, 4), (6, 11)])
   for _ in 0..2 {
     expect verdict(tab).starts_with("Proved") and tab.count(css(".seal")) == 0
-    expect tab.texts(css(".score p")) == ["Cost 5 Par 4", "3 readings + 1 hint + 1 lantern"]
-    expect tab.texts(css(".curtain-call p")) == ["★★☆ 1 over par"]
+    expect score(tab) == ["Cost 5 Par 4", "3 readings + 1 hint + 1 lantern"]
+    expect reward(tab) == "★★☆ 1 over par"
     tab.reload()
   }
 

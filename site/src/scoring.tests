@@ -1,6 +1,8 @@
 import test_tabs { css, open_tab }
 import ./app
-import ./player { caption, drag_line, hang, open_footbridge, pull_tassels, solve_footbridge }
+import ./player {
+  caption, drag_line, hang, name_footbridge_by_mouse, open_footbridge, pull_tassels, reward, score,
+}
 
 with test_tabs
 
@@ -26,7 +28,7 @@ test "a newcomer who does as the captions say builds the gate in par" {
   for _ in 5..11 { tab.click("Move left") }
   tab.click("Hang 8 kg")
   tab.click("Name the weights")
-  expect tab.texts(css(".curtain-call p")) == ["★★★ Level with par"]
+  expect reward(tab) == "★★★ Level with par"
 
   tab.click("New chain")
   expect tab.count(css(".beacon")) == 0 and tab.is_enabled("Hint (+1)")
@@ -36,7 +38,7 @@ test "a hint costs one, and lasts until the next reading" {
   tab = open_footbridge()
   pull_tassels(tab, [1])
   tab.double_click("Hint (+1)")
-  expect tab.texts(css(".score p")) == ["Cost 2 Par 4", "1 reading + 1 hint"]
+  expect score(tab) == ["Cost 2 Par 4", "1 reading + 1 hint"]
   drag_line(tab, (0.0, 40.0), (1.0, 35.0))
   expect caption(tab).contains("tassel 15")
   pull_tassels(tab, [15])
@@ -49,20 +51,20 @@ test "a wrong answer costs two, and the stars follow the cost" {
   hang(tab, 6, 7)
   hang(tab, 4, 10)
   tab.click("Name the weights")
-  expect tab.texts(css(".score p")) == ["Cost 5 Par 4", "4 readings + 1 wrong answer"]
+  expect score(tab) == ["Cost 5 Par 4", "4 readings + 1 wrong answer"]
   expect tab.count(css(".tally .spent")) == 5 and tab.count(css(".tally .over")) == 1
   tab.click("Take off the 6 kg at 7")
   tab.click("Take off the 4 kg at 10")
-  solve_footbridge(tab)
-  expect tab.texts(css(".curtain-call p")) == ["★★☆ 1 over par"]
+  name_footbridge_by_mouse(tab)
+  expect reward(tab) == "★★☆ 1 over par"
   tab.click("On to the Cloister")
   expect tab.is_visible("The Cloister") and tab.is_visible("Footbridge, 2 of 3 stars")
 }
 
 test "a friend who opens the link gets the same chain, still hidden" {
   tab = open_footbridge()
-  solve_footbridge(tab)
-  expect tab.texts(css(".curtain-call p")) == ["★★★ 4 under par"]
+  name_footbridge_by_mouse(tab)
+  expect reward(tab) == "★★★ 4 under par"
   tab.click("Challenge a friend")
   expect tab.copied() is some(link) and link.starts_with("http") and link.ends_with(tab.address())
   friend = open_tab(tab.address(), browser: "friend")

@@ -2,24 +2,22 @@ import json
 import test_tabs { BrowserTab, css, open_tab }
 import ./app
 import ./player {
-  journal_before_seals, name_by_keys, open_footbridge, press_at, read_by_keys, verdict,
-  win_footbridge,
+  cost, journal_before_seals, name_by_keys, open_and_win_footbridge, open_footbridge, press_at,
+  read_by_keys, reward, saved_text, verdict,
 }
 import ./rules/journal { Journal }
 import ./rules/puzzle { Puzzle }
 
 with test_tabs
 
-fn reward(tab: BrowserTab) -> Text { tab.texts(css(".curtain-call p")).join("") }
-
 test "a win is proved if the readings left no other chain" {
-  tab = win_footbridge([1, 15, 8])
-  expect verdict(tab) == "Proved: no other chain was possible." and tab.is_visible("Cost 3")
+  tab = open_and_win_footbridge([1, 15, 8])
+  expect verdict(tab) == "Proved: no other chain was possible." and cost(tab) == 3
 }
 
 test "a lucky win says how many others there were, and keeps its stars" {
   set_time_limit(120s)
-  tab = win_footbridge([8, 4, 12])
+  tab = open_and_win_footbridge([8, 4, 12])
   expect verdict(tab) == "Lucky: 1 other chain was possible." and reward(tab) == "★★★ 1 under par"
   tab.visit("/?arch=gate&chain=1")
   name_by_keys(tab, [(8, 6)])
@@ -46,7 +44,7 @@ fn shows_the_sealed_first_footbridge(tab: BrowserTab) -> Bool {
 
 test "a proof under par earns the seal, which a later win by lantern doesn't displace" {
   set_time_limit(120s)
-  tab = win_footbridge([1, 15, 8])
+  tab = open_and_win_footbridge([1, 15, 8])
   expect reward(tab) == "★★★ 1 under par, with the architect’s seal"
   expect tab.count(css(".curtain-call .seal")) == 1 and shows_the_sealed_first_footbridge(tab)
 
@@ -67,21 +65,21 @@ test "an old win brings its seal to the gallery when it's opened, and the seal o
   expect verdict(tab).starts_with("Proved") and tab.count(css(".curtain-call .seal")) == 1
   expect shows_the_sealed_first_footbridge(tab)
 
-  var journal = json.decode<Journal>(tab.stored(:local, "journal") else panic("it was just saved"))
+  var journal = json.decode<Journal>(saved_text(tab))
   for number in 1..=100 {
     journal.amend(Puzzle { commission: :gate, number }, it => it.sketch.hang(3, 4))
   }
 
   tab.store(:local, "journal", json.encode(journal))
   tab.reload()
-  expect tab.is_visible("Cost 0") and tab.count(css(".curtain-call")) == 0
+  expect cost(tab) == 0 and tab.count(css(".curtain-call")) == 0
   expect shows_the_sealed_first_footbridge(tab)
 }
 
 test "a win that another tab is watching is sealed in both" {
   set_time_limit(120s)
   watcher = open_footbridge()
-  tab = win_footbridge([1, 15, 8])
+  tab = open_and_win_footbridge([1, 15, 8])
   watcher.reload()
   for either in [tab, watcher] { expect shows_the_sealed_first_footbridge(either) }
 }
