@@ -1,7 +1,8 @@
 import test_tabs { BrowserTab, css, open_tab }
 import ./app
+import ./old_journals { journal_before_seals }
 import ./player {
-  caption, cathedral_answer, cathedral_proof, journal_before_seals, look_to_the_end, name_by_keys,
+  caption, cathedral_answer, cathedral_proof, look_to_the_end, name_by_keys,
   open_and_win_footbridge, open_cathedral, open_footbridge, open_saved, press_at, pull_tassels,
   read_by_keys, reward, rule_by_keys, saved_text, shaded_at, verdict,
 }

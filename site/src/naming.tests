@@ -3,8 +3,7 @@ import test_tabs { css, open_tab }
 import ./app
 import ./player {
   caption, click_at, cost, drag_line, hang, name_by_keys, name_footbridge_by_mouse, open_footbridge,
-  open_saved, press_at, pull_tassels, read_by_keys, reward, score, store_game, verdict, weights,
-  x_of, y_of,
+  press_at, pull_tassels, read_by_keys, reward, store_game, verdict, weights, x_of, y_of,
 }
 import ./rules/commission { Commission }
 import ./rules/game { Game, Move }
@@ -124,19 +123,6 @@ test "a possible chain can be named with nothing read, and costs 2 if it's wrong
   name_by_keys(tab, [(4, 4), (6, 11)])
   expect caption(tab).starts_with("Not quite. The architect lifts the curtain at 11,")
   expect tab.is_visible("Position 11, 23 cm") and cost(tab) == 2
-}
-
-// The answer, 8 kg at 7, fits the reading at 6, but its slopes aren't whole.
-const journal_with_impossible_answer = `{"attempts":[{"puzzle":{"commission":"gate","number":4},`
-  + `"moves":[{"lift":6},{"name":[0,0,0,0,0,0,0,8,0,0,0,0,0]}],`
-  + `"sketch":{"lines":[],"guesses":[{"position":7,"weight":8}]}}],"monuments":[]}`
-
-test "an impossible answer in an old save counts as it did" {
-  tab = open_saved(journal_with_impossible_answer)
-  expect tab.address() == "/?arch=gate&chain=4"
-  expect tab.texts(css(".heights li")) == ["at 0 30", "at 5 5", "at 6 8", "at 12 26"]
-  expect score(tab) == ["Cost 3 Par 2", "2 readings + 1 wrong answer"]
-  expect not tab.has_text(css("body"), "starting afresh")
 }
 
 type Standing = misses_a_pin | slopes_not_whole | under_the_floor | too_light | possible

@@ -154,9 +154,3 @@ pub fn cost(tab: BrowserTab) -> Int {
 
 // The line with the cost and par, and then the one that says what was paid for.
 pub fn score(tab: BrowserTab) -> List<Text> { tab.texts(css(".score p")) }
-
-// Footbridge 1, won after reading 1, 15 and 8, as it was saved before there were seals.
-pub const journal_before_seals = `{"attempts":[{"puzzle":{"commission":"footbridge","number":1},`
-  + `"moves":[{"lift":1},{"lift":15},{"lift":8},{"name":[0,0,0,0,4,0,0,0,0,0,0,6,0,0,0,0,0]}],`
-  + `"sketch":{"lines":[],"guesses":[{"position":4,"weight":4},{"position":11,"weight":6}]}}],`
-  + `"monuments":[{"puzzle":{"commission":"footbridge","number":1},"stars":3}]}`

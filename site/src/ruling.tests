@@ -83,3 +83,11 @@ test "going Back with a finger down doesn't leave the stage waiting for it" {
   drag_line(tab, (0.0, 40.0), (5.0, 30.0))
   expect slopes(tab) == ["−2"]
 }
+
+test "the plumb line and a half-ruled line don't carry over to another puzzle" {
+  tab = open_footbridge()
+  click_at(tab, 16.0, 38.0)
+  expect tab.texts(css("output")) == ["Position 15"] and tab.count(css(".ring")) == 1
+  tab.click("Gate")
+  expect tab.texts(css("output")) == ["Position 1"] and tab.count(css(".ring")) == 0
+}

@@ -1,9 +1,10 @@
 import json
 import test_tabs { BrowserTab, css, open_tab }
 import ./app
+import ./old_journals { journal_before_seals }
 import ./player {
-  cost, journal_before_seals, name_by_keys, open_and_win_footbridge, open_footbridge, press_at,
-  read_by_keys, reward, saved_text, verdict,
+  cost, name_by_keys, open_and_win_footbridge, open_footbridge, press_at, read_by_keys, reward,
+  saved_text, verdict,
 }
 import ./rules/journal { Journal }
 import ./rules/puzzle { Puzzle }
