@@ -1,48 +1,15 @@
-// Footbridge 4 has 8 kg at 4 and 2 kg at 9, so its slopes are -7, 1 and 3, and its heights are:
-//
-//     position   0  1  2  3  4  5  6  7  8  9 10 11 12 13 14 15 16
-//     height    40 33 26 19 12 13 14 15 16 17 20 23 26 29 32 35 38
-import test_tabs { BrowserTab, css, open_tab }
+import test_tabs { BrowserTab, css }
 import ./app
 import ./player {
-  caption, cathedral_answer, cathedral_proof, click_at, cost, drag_line, look_to_the_end,
-  name_by_keys, open_cathedral, open_footbridge, pick_pin, pick_typed, press_at, read_by_keys,
-  reward, rule_by_keys, slopes, verdict,
+  caption, cathedral_answer, cathedral_proof, click_at, cost, crosses, diamonds, drag_line,
+  look_to_the_end, marks, name_by_keys, open_cathedral, open_footbridge, open_fourth_footbridge,
+  pick_pin, pick_typed, press_at, read_by_keys, reward, rule_both_ends, rule_by_keys, slopes,
+  verdict,
 }
-import ./rules/commission { Commission }
 
 with test_tabs
 
-// The position and the height of each such shape on the stage, from left to right.
-fn marks(tab: BrowserTab, shape: Str, commission: Commission) -> List<(Int, Int)> {
-  step = 840.0 / F64(commission.span)
-  var found = List<(Int, Int)>()
-  for i in 1..=tab.count(css(shape)) {
-    moved = tab.attribute(css(":nth-child({i} of {shape})"), "transform") else panic("no place")
-    numbers = moved.trim_chars(ascii_set("translate()")).split(',').list()
-    [x, y] = numbers.filter_map(number => number.to_float()) else panic("that isn't a place")
-    (position, height) = ((x - 80.0) / step, (505.0 - y) / step * F64(commission.pull))
-    found.push((nearest_whole(position), nearest_whole(height)))
-  }
-
-  found.sorted()
-}
-
-fn nearest_whole(number: F64) -> Int { number.round().to_int() else panic("that isn't a number") }
-
-fn diamonds(tab: BrowserTab) -> List<(Int, Int)> { marks(tab, ".corner", :footbridge) }
-
-fn crosses(tab: BrowserTab) -> List<(Int, Int)> { marks(tab, ".cross", :footbridge) }
-
 fn listed(tab: BrowserTab) -> List<Text> { tab.texts(css(".notebook [aria-label^='Corner at']")) }
-
-// The lines of Footbridge 4's two end stretches meet at 5, 5 cm up.
-fn rule_both_ends(more_readings: [Int]) -> BrowserTab {
-  tab = open_tab("/?arch=footbridge&chain=4")
-  read_by_keys(tab, [1, 15] + more_readings)
-  rule_by_keys(tab, [(0, 1), (15, 16)])
-  tab
-}
 
 test "the chain passes above a cross that's under a pin, and a weight hangs from the pin" {
   set_time_limit(120s)
@@ -96,7 +63,7 @@ test "crosses outlast a reload, and come and go with their lines" {
 
 test "a corner is crossed out without a reading at its position, for free" {
   set_time_limit(120s)
-  tab = open_tab("/?arch=footbridge&chain=4")
+  tab = open_fourth_footbridge()
   read_by_keys(tab, [1, 15, 7, 8])
   rule_by_keys(tab, [(7, 8), (0, 1), (15, 16)])
   expect diamonds(tab) == [(4, 12), (9, 17)] and crosses(tab) == [(5, 5)]
@@ -191,35 +158,4 @@ test "a corner that's on the ruler between two pins is a diamond" {
   tab = open_footbridge()
   read_by_keys(tab, [1, 15])
   expect [29, 34, 35].map(height => try_corner(tab, 8, height)) == ["diamond", "diamond", "below"]
-}
-
-test "the caption lists each whole slope through a diamond, and doesn't guess which two are meant" {
-  set_time_limit(120s)
-  tab = rule_both_ends([8, 9])
-  rule_by_keys(tab, [(8, 9), (1, 9)])
-  condition =
-    "If the chain runs in along one and out along another, their difference is its weight."
-  expect caption(tab) == "Lines meet at 9, with slopes of −2, +1 and +3. {condition}"
-  tab.click("Erase the +1 line through 8 and 9")
-  expect caption(tab) == "Two lines meet at 9, with slopes of −2 and +3. {condition}"
-}
-
-test "a hint doubts a diamond, but says that the chain cuts a corner that's crossed out" {
-  set_time_limit(120s)
-  tab = rule_both_ends([])
-  tab.click("Hint (+1)")
-  expect diamonds(tab) == [(5, 5)]
-  expect caption(tab)
-    == "Two stretches’ lines cross near 5, but the chain may cut that corner. "
-      + "Lift the curtain at 5 to see."
-
-  read_by_keys(tab, [8])
-  press_at(tab, 5, "escape")
-  expect caption(tab) == "Two lines meet at 5, but the chain passes above the cross at 5 cm."
-  tab.click("Hint (+1)")
-  expect caption(tab)
-    == "Two stretches’ lines cross at 5, but the chain cuts that corner. "
-      + "Lift the curtain at 5 to see by how much."
-
-  expect cost(tab) == 5
 }

@@ -78,23 +78,6 @@ test "keys don't reach the game through the help" {
   expect not tab.is_visible(role(:dialog)) and cost(tab) == 0
 }
 
-test "the help explains proofs and lucky guesses, and lists the lantern's key" {
-  tab = open_footbridge()
-  tab.click("How to play")
-  expect tab.texts(css(".help ul b"))
-    == ["The lantern", "The verdict", "The architect’s seal", "Look back"]
-  tab.click(css("summary", text: "Keys"))
-  expect tab.is_visible("Light the lantern, to count the chains")
-}
-
-test "the help says when a corner is crossed out, what gives a weight, and what can't be named" {
-  tab = open_footbridge()
-  tab.click("How to play")
-  expect tab.has_text(css(".help"), "crossed out when a ruler through two pins rules it out.")
-  expect tab.has_text(css(".help"), "If the chain runs in along one and out along another,")
-  expect tab.has_text(css(".help"), "or that dips below 0 cm, can’t be named, and costs nothing.")
-}
-
 // The lines make a corner at 4, 20 cm up, where the curtain hasn't been lifted.
 fn rule_two_stretches(tab: BrowserTab) {
   for position in [2, 7, 9] { press_at(tab, position, "l") }

@@ -3,7 +3,8 @@ import test_tabs { css, open_tab }
 import ./app
 import ./player {
   caption, click_at, cost, drag_line, hang, name_by_keys, name_footbridge_by_mouse, open_footbridge,
-  press_at, pull_tassels, read_by_keys, reward, store_game, verdict, weights, x_of, y_of,
+  open_fourth_footbridge, press_at, pull_tassels, read_by_keys, reward, store_game, verdict,
+  weights, x_of, y_of,
 }
 import ./rules/commission { Commission }
 import ./rules/game { Game, Move }
@@ -113,13 +114,13 @@ test "when the lantern says that one chain is possible, no other answer can be n
 
 test "a cord that dips below the floor can't be named, and slopes that aren't whole come first" {
   (second, said) = each((12, too_low), (8, not_whole))
-  tab = open_tab("/?arch=footbridge&chain=4")
+  tab = open_fourth_footbridge()
   for position in [6, second] { press_at(tab, position, "9") }
   expect caption(tab) == said and tab.is_disabled("Name the weights") and cost(tab) == 0
 }
 
 test "a possible chain can be named with nothing read, and costs 2 if it's wrong" {
-  tab = open_tab("/?arch=footbridge&chain=4")
+  tab = open_fourth_footbridge()
   name_by_keys(tab, [(4, 4), (6, 11)])
   expect caption(tab).starts_with("Not quite. The architect lifts the curtain at 11,")
   expect tab.is_visible("Position 11, 23 cm") and cost(tab) == 2

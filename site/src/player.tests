@@ -1,6 +1,7 @@
 // Steps that the page tests share. They find places on the stage by their own arithmetic.
 import json
 import test_tabs { BrowserTab, css, open_blank_tab, open_tab }
+import ./rules/commission { Commission }
 import ./rules/journal { Attempt, Journal }
 
 // Footbridge 1 has 4 kg at 4 and 6 kg at 11, so its slopes are -5, -1 and 5, and its heights are:
@@ -8,6 +9,12 @@ import ./rules/journal { Attempt, Journal }
 //     position   0  1  2  3  4  5  6  7  8  9 10 11 12 13 14 15 16
 //     height    40 35 30 25 20 19 18 17 16 15 14 13 18 23 28 33 38
 pub fn open_footbridge() -> BrowserTab { open_tab("/?arch=footbridge&chain=1") }
+
+// Footbridge 4 has 8 kg at 4 and 2 kg at 9, so its slopes are -7, 1 and 3, and its heights are:
+//
+//     position   0  1  2  3  4  5  6  7  8  9 10 11 12 13 14 15 16
+//     height    40 33 26 19 12 13 14 15 16 17 20 23 26 29 32 35 38
+pub fn open_fourth_footbridge() -> BrowserTab { open_tab("/?arch=footbridge&chain=4") }
 
 pub fn open_cathedral() -> BrowserTab { open_tab("/?arch=cathedral&chain=17") }
 
@@ -109,6 +116,35 @@ pub fn rule_by_keys(tab: BrowserTab, lines: [(Int, Int)]) {
     pick_pin(tab, to)
   }
 }
+
+// Opens Footbridge 4, and rules its two end stretches, whose lines meet at 5, 5 cm up.
+pub fn rule_both_ends(more_readings: [Int]) -> BrowserTab {
+  tab = open_fourth_footbridge()
+  read_by_keys(tab, [1, 15] + more_readings)
+  rule_by_keys(tab, [(0, 1), (15, 16)])
+  tab
+}
+
+// The position and the height of each such shape on the stage, from left to right.
+pub fn marks(tab: BrowserTab, shape: Str, commission: Commission) -> List<(Int, Int)> {
+  step = 840.0 / F64(commission.span)
+  var found = List<(Int, Int)>()
+  for i in 1..=tab.count(css(shape)) {
+    moved = tab.attribute(css(":nth-child({i} of {shape})"), "transform") else panic("no place")
+    numbers = moved.trim_chars(ascii_set("translate()")).split(',').list()
+    [x, y] = numbers.filter_map(number => number.to_float()) else panic("that isn't a place")
+    (position, height) = ((x - 80.0) / step, (505.0 - y) / step * F64(commission.pull))
+    found.push((nearest_whole(position), nearest_whole(height)))
+  }
+
+  found.sorted()
+}
+
+fn nearest_whole(number: F64) -> Int { number.round().to_int() else panic("that isn't a number") }
+
+pub fn diamonds(tab: BrowserTab) -> List<(Int, Int)> { marks(tab, ".corner", :footbridge) }
+
+pub fn crosses(tab: BrowserTab) -> List<(Int, Int)> { marks(tab, ".cross", :footbridge) }
 
 // The lowest and the highest height that are shaded at one of a Footbridge's positions.
 pub fn shaded_at(tab: BrowserTab, position: Int) -> (F64, F64) {
