@@ -1,6 +1,6 @@
 import ./chain { Kilograms }
 import ./commission { Commission }
-import ./examples { footbridge_read_at }
+import ./examples { handmade_read_at }
 import ./game { Game }
 import ./puzzle { ChainNumber, Puzzle }
 
@@ -18,11 +18,11 @@ fn follow_advice(edit game: Game, take sketch: Sketch) {
 
 test "she reads beside the hooks, and then where their lines cross" {
   // The lines 34 - 5x and 5x - 40 cross at 7.4.
-  expect next_reading(footbridge_read_at([]).survey) == (1, :find_end_stretch)
-  expect next_reading(footbridge_read_at([2, 4]).survey) == (15, :find_end_stretch)
-  expect next_reading(footbridge_read_at([1, 15]).survey) == (7, :test_crossing)
-  expect next_reading(footbridge_read_at([1, 15, 7]).survey) == (8, :find_slope)
-  expect next_reading(footbridge_read_at([1, 15, 7, 8]).survey) is none
+  expect next_reading(handmade_read_at([]).survey) == (1, :find_end_stretch)
+  expect next_reading(handmade_read_at([2, 4]).survey) == (15, :find_end_stretch)
+  expect next_reading(handmade_read_at([1, 15]).survey) == (7, :test_crossing)
+  expect next_reading(handmade_read_at([1, 15, 7]).survey) == (8, :find_slope)
+  expect next_reading(handmade_read_at([1, 15, 7, 8]).survey) is none
 }
 
 test "her method solves any puzzle in par" (commission: Commission, number: ChainNumber) {

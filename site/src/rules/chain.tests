@@ -1,7 +1,8 @@
-import ./examples { footbridge, weights_at }
+import ./examples { handmade_chain, weights_at }
 
 test "a chain runs straight between its weights, and its higher hook is at the ceiling" {
-  expect footbridge().heights == [34, 29, 24, 19, 14, 9, 10, 11, 12, 13, 14, 15, 20, 25, 30, 35, 40]
+  expect handmade_chain().heights
+    == [34, 29, 24, 19, 14, 9, 10, 11, 12, 13, 14, 15, 20, 25, 30, 35, 40]
   falling = Chain.hang(:gate, weights_at(:gate, [(5, 8)]), -5)
   expect falling?.heights == [30, 25, 20, 15, 10, 5, 8, 11, 14, 17, 20, 23, 26]
 }

@@ -1,6 +1,6 @@
 import random
 import ./commission { Commission }
-import ./examples { footbridge_read_at, line_through }
+import ./examples { handmade_read_at, line_through }
 import ./game { Game }
 import ./line { Line }
 import ./puzzle { Puzzle }
@@ -11,7 +11,7 @@ test "of two corners at one position, the higher is the one that counts" {
     line_through((0, 10), (5, 5)), line_through((0, 0), (5, 5)),
     line_through((0, 30), (5, 20)), line_through((0, 20), (5, 20)),
   ]
-  corners = Corners(Sketch { lines }.corners(:footbridge), footbridge_read_at([]).survey)
+  corners = Corners(Sketch { lines }.corners(:footbridge), handmade_read_at([]).survey)
   expect corners.highest_diamond_at(5)?.point.height == 20 and corners.highest_cross_at(5) is none
 }
 
@@ -23,7 +23,7 @@ fn around_a_pin(heights: [Int]) -> Corners {
     slope_out: 1,
   })
 
-  Corners(drawn, footbridge_read_at([5]).survey)
+  Corners(drawn, handmade_read_at([5]).survey)
 }
 
 test "with crosses on both sides of the chain, the highest is one that it passes below" {

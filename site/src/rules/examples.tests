@@ -12,14 +12,15 @@ pub fn weights_at(commission: Commission, hung: [(Int, Kilograms)]) -> List<Kilo
   weights
 }
 
-// It has 6 kg at 5 and 4 kg at 11, so its slopes are -5, 1 and 5.
-pub fn footbridge() -> Chain {
+// A chain of a Footbridge's size, which isn't one of the puzzles that the page tests open. It has
+// 6 kg at 5 and 4 kg at 11, so its slopes are -5, 1 and 5.
+pub fn handmade_chain() -> Chain {
   weights = weights_at(:footbridge, [(5, 6), (11, 4)])
   Chain.hang(:footbridge, weights, -5) else panic("the example doesn't hang")
 }
 
-pub fn footbridge_read_at(positions: [Int]) -> Game {
-  var game = Game(footbridge())
+pub fn handmade_read_at(positions: [Int]) -> Game {
+  var game = Game(handmade_chain())
   for position in positions { game.play(:lift(position)) }
   game
 }

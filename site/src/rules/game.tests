@@ -1,4 +1,4 @@
-import ./examples { footbridge, footbridge_read_at, weights_at }
+import ./examples { handmade_chain, handmade_read_at, weights_at }
 import ./puzzle { Puzzle }
 
 fn known(game: Game) -> List<(Int, Int)> {
@@ -6,15 +6,15 @@ fn known(game: Game) -> List<(Int, Int)> {
 }
 
 test "the player knows the hooks, and each place where they've lifted the curtain" {
-  expect known(footbridge_read_at([])) == [(0, 34), (16, 40)]
-  expect known(footbridge_read_at([9, 2, 9, -1, 16, 17])) == [(0, 34), (2, 24), (9, 13), (16, 40)]
+  expect known(handmade_read_at([])) == [(0, 34), (16, 40)]
+  expect known(handmade_read_at([9, 2, 9, -1, 16, 17])) == [(0, 34), (2, 24), (9, 13), (16, 40)]
 }
 
 test "the right answer reveals the chain, and ends the game" {
-  var game = footbridge_read_at([2])
+  var game = handmade_read_at([2])
   expect game.revealed() is none
   game.play(:name(weights_at(:footbridge, [(5, 6), (11, 4)])))
-  expect game.revealed() == footbridge()
+  expect game.revealed() == handmade_chain()
   game.play(:lift(7))
   game.play(:ask_for_hint)
   expect game.survey.readings().size == 1 and game.hints == 0
@@ -23,7 +23,7 @@ test "the right answer reveals the chain, and ends the game" {
 test "a wrong answer is shown up where it's furthest out, and counts only once" {
   // These weights have the same first and last stretches, but touch the floor at 8.
   answer = weights_at(:footbridge, [(2, 1), (8, 9)])
-  var game = footbridge_read_at([1, 15])
+  var game = handmade_read_at([1, 15])
   game.play(:name(answer))
   game.play(:name(answer))
   expect not game.is_solved and game.corrections == [8]
@@ -31,22 +31,22 @@ test "a wrong answer is shown up where it's furthest out, and counts only once" 
 }
 
 test "an answer costs nothing if it's incomplete, or a reading rules it out" {
-  var game = footbridge_read_at([1])
+  var game = handmade_read_at([1])
   game.play(:name(weights_at(:footbridge, [(5, 6)])))
   game.play(:name(weights_at(:footbridge, [(5, 4), (11, 6)])))
   game.play(:name([]))
-  expect game == footbridge_read_at([1])
+  expect game == handmade_read_at([1])
 }
 
 test "a cord needn't hang at whole heights" {
   // The hooks' midpoint is at 37, and 3 kg in the middle of 16 steps sags by 3 * 8 * 8 / 16.
-  cord = Cord(footbridge_read_at([]).survey, weights_at(:footbridge, [(8, 3)]))
+  cord = Cord(handmade_read_at([]).survey, weights_at(:footbridge, [(8, 3)]))
   expect [0, 1, 8, 16].map(at => cord.height_at(at)) == [34.0, 32.875, 25.0, 40.0]
 }
 
 test "par earns three stars, and up to three more earns two" {
   (hints, stars) = each((0, 3), (1, 2), (3, 2), (4, 1))
-  var game = footbridge_read_at([1, 15])
+  var game = handmade_read_at([1, 15])
   game.play(:name(weights_at(:footbridge, [(2, 1), (8, 9)])))
   for _ in 0..hints { game.play(:ask_for_hint) }
   expect game.stars() == 0
@@ -63,12 +63,12 @@ test "a lantern is paid for once, and outlasts every move that shows nothing" {
     :name([]),
     :light_lantern,
   ]
-  game = footbridge_read_at([1]).replay(moves)
+  game = handmade_read_at([1]).replay(moves)
   expect game.is_lantern_lit and game.lanterns == 1 and game.cost() == 3
 }
 
 test "a reading or an answer puts the lantern out, and it can be bought again until the win" {
-  var game = footbridge_read_at([1, 15])
+  var game = handmade_read_at([1, 15])
   game.play(:light_lantern)
   game.play(
     each(

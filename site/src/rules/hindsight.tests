@@ -1,5 +1,5 @@
 import ./commission { Commission }
-import ./examples { footbridge_read_at, weights_at }
+import ./examples { handmade_read_at, weights_at }
 import ./game { Move }
 import ./puzzle { Puzzle }
 
@@ -23,7 +23,7 @@ fn marks(steps: [Step]) -> List<Text> {
 }
 
 test "there's nothing to look back on until the win" {
-  expect step_after([], footbridge_read_at([1, 15, 8])) is none
+  expect step_after([], handmade_read_at([1, 15, 8])) is none
 }
 
 test "the steps follow the order of the readings, and leave out moves that showed nothing" {
