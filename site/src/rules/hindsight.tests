@@ -47,7 +47,8 @@ test "only the first reading to leave one chain is marked so" {
   expect marks(steps) == ["18 left_one_chain", "19 ruled_nothing_out"]
 }
 
-// An answer needn't have whole slopes to be named, so it may never have been a possible chain.
+// Only an old save can have this answer. Its slopes aren't whole, so it was never a possible chain,
+// and the page no longer lets it be named.
 test "a reading can show up a wrong answer, and still rule nothing out" {
   steps = steps_of(:gate, 4, [:lift(6), :name(weights_at(:gate, [(7, 8)]))])
   expect marks(steps) == ["6 left_one_chain", "5 showed_up_an_answer", "5 ruled_nothing_out"]

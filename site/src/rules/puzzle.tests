@@ -40,12 +40,6 @@ test "every puzzle has a chain that obeys statics, clears the floor and has plai
   }
 }
 
-// Saved games and shared links hold only the number, so the generator mustn't change its answers.
-test "a puzzle keeps the chain that it's always had" {
-  weights = Puzzle { commission: :cathedral, number: 2 }.chain().weights
-  expect [4, 7, 12, 18, 23, 26].map(position => Int(weights[position])) == [5, 2, 2, 7, 9, 7]
-}
-
 // A digest of every weight and height of a commission's chains, in the order of their numbers.
 fn fingerprint(commission: Commission) -> Text {
   var listing = ""
@@ -58,8 +52,9 @@ fn fingerprint(commission: Commission) -> Text {
   codec.hex(sha256.sha256(listing)[..8])
 }
 
-// If this fails, some saved games and links now open another chain. The cause may be a change to
-// the hints, which `is_fair` consults, or to std's random numbers. Don't paste in the new digest.
+// Saved games and links hold only the number, so if this fails, some now open another chain. The
+// cause may be a change to the hints, which `is_fair` consults, or to std's random numbers. Don't
+// paste in the new digest.
 test "every one of the 5,994 puzzles keeps its chain" {
   set_time_limit(120s)
   (commission, pinned) = each(
