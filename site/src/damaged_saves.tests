@@ -55,6 +55,19 @@ test "the notice outlasts a change of puzzle, and stays away once it's dismissed
   expect tab.count(notice_box()) == 0
 }
 
+test "each damaged save gets its own notice, and is set aside under its own key" {
+  tab = open_blank_tab()
+  for text in ["one", "two"] {
+    tab.store(:local, "journal", text, is_heard: false)
+    tab.visit("/")
+    expect tab.is_visible(notice)
+    read_by_keys(tab, [3])
+  }
+
+  expect tab.stored(:local, "journal.unread") == "one"
+  expect tab.stored(:local, "journal.unread.2") == "two"
+}
+
 // A tab may not hear another's write, as when it's frozen, and then finds it at its next save.
 type Discovery = on_opening | from_another_tab | at_the_next_move
 
