@@ -1,6 +1,9 @@
-import test_tabs { css }
+import test_tabs { BrowserTab, css }
 import ./app
-import ./player { click_at, drag_line, open_footbridge, pull_tassels, slopes, stage, x_of, y_of }
+import ./player {
+  click_at, drag_line, open_footbridge, pick_pin, press_at, pull_tassels, read_by_keys,
+  rule_by_keys, slopes, stage, x_of, y_of,
+}
 
 with test_tabs
 
@@ -90,4 +93,47 @@ test "the plumb line and a half-ruled line don't carry over to another puzzle" {
   expect tab.texts(css("output")) == ["Position 15"] and tab.count(css(".ring")) == 1
   tab.click("Gate")
   expect tab.texts(css("output")) == ["Position 1"] and tab.count(css(".ring")) == 0
+}
+
+// The tab has read 1, and has the right weights hung and a line ruled, so every step does
+// something.
+fn half_rule_a_line() -> BrowserTab {
+  tab = open_footbridge()
+  read_by_keys(tab, [1])
+  press_at(tab, 11, "6")
+  press_at(tab, 4, "4")
+  rule_by_keys(tab, [(0, 1)])
+  pick_pin(tab, 16)
+  tab
+}
+
+fn is_half_ruled(tab: BrowserTab) -> Bool {
+  tab.attribute("Position 16, 38 cm", "aria-pressed") == "true"
+}
+
+test "a half-ruled line is dropped by a move, a change of weights, or a pull on a read tassel" {
+  set_time_limit(120s)
+  tab = half_rule_a_line()
+  expect is_half_ruled(tab)
+  match each("press", "drag", "pull again") {
+    "press" =>
+      tab.click(each("Lift here", "Hint (+1)", "Lantern (+1)", "Name the weights", "Hang 3 kg"))
+    "drag" => tab.drag("Hang 3 kg", stage())
+    else => pull_tassels(tab, [1])
+  }
+
+  expect not is_half_ruled(tab)
+}
+
+test "a half-ruled line outlasts the plumb line, Undo, Redo, erasing, and a lantern that's already lit" {
+  set_time_limit(120s)
+  tab = half_rule_a_line()
+  tab.press("c")
+  pick_pin(tab, 16)
+  for label in ["Move right", "Undo", "Redo", "Erase the −5 line through 0 and 1"] {
+    tab.click(label)
+  }
+
+  tab.press("c")
+  expect is_half_ruled(tab)
 }
