@@ -138,8 +138,9 @@ spec fn Game.adds_only(self, position: Int, earlier: Game) -> Bool {
   }
 }
 
-// The answer has the right number of weights, and no reading rules it out.
-spec fn is_possible(weights: [Kilograms], survey: Survey) -> Bool {
+// The answer has the right number of weights, and its cord passes through every pin. That's less
+// than being a possible chain, which answer.stet asks of an answer before it can be named.
+spec fn is_full_and_fits(weights: [Kilograms], survey: Survey) -> Bool {
   is_full_set(survey.commission, weights) and Cord(survey, weights).fits(survey)
 }
 
@@ -168,10 +169,10 @@ pub fn Game.play(edit self, move: Move) {
         or (old @is_lantern_lit and @survey == old @survey and not @is_solved))
   }
 
-  // A wrong answer that could have been right is counted, and shows one new height, where it's
-  // furthest out. Any other answer shows nothing and costs nothing.
+  // A wrong answer that's full and fits the readings is counted, and shows one new height, where
+  // it's furthest out. Any other answer shows nothing and costs nothing.
   claim if move is :name(weights) {
-    if not @is_solved and is_possible(weights, old @survey) {
+    if not @is_solved and is_full_and_fits(weights, old @survey) {
       @corrections.last() is some(position)
         and @corrections == old @corrections + [position]
         and (old @survey).is_unread(position)
@@ -183,7 +184,7 @@ pub fn Game.play(edit self, move: Move) {
   }
 
   // A player is never left with an answer that's been refused, and yet fits all that they've seen.
-  claim if move is :name(weights) and not @is_solved { not is_possible(weights, @survey) }
+  claim if move is :name(weights) and not @is_solved { not is_full_and_fits(weights, @survey) }
 
   // Whatever the move, even a kind that's added later, it never shows two heights.
   claim every first in 0..@survey.heights.size {
@@ -282,11 +283,11 @@ spec fn Game.looks_like(self, other: Game) -> Bool {
     and @is_solved == other.is_solved
 }
 
-// The move reads where the two chains differ, or gives an answer that could be right.
+// The move reads where the two chains differ, or gives a full answer that fits the readings.
 spec fn could_tell_apart(move: Move, game: Game, twin: Game) -> Bool {
   match move {
     :lift(at) => game.chain.heights.get(at) != twin.chain.heights.get(at)
-    :name(weights) => is_possible(weights, game.survey)
+    :name(weights) => is_full_and_fits(weights, game.survey)
     :ask_for_hint | :light_lantern => false
   }
 }
