@@ -18,8 +18,9 @@ pub fn tag_ems(line: Line) -> F64 {
 }
 
 pub fn place_tags(sketch: Sketch, survey: Survey, projection: Projection) -> List<Tag> {
-  pins = survey.points() + sketch.corners(survey.commission).map(corner => corner.point)
-  var taken = pins.map(pin => projection.place(pin))
+  // A tag keeps clear of every pin and corner, whether that's a diamond or a cross.
+  marked = survey.points() + sketch.corners(survey.commission).map(corner => corner.point)
+  var taken = marked.map(point => projection.place(point))
   var tags = List<Tag>()
   for line in sketch.lines {
     foot = projection.place(line.left).toward(projection.place(line.right), 0.5)

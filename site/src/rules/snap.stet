@@ -27,27 +27,27 @@ fn Spot.centimeters_to(self, point: Point, commission: Commission) -> F64 {
   across.hypot(@height - F64(point.height))
 }
 
-// The point is a hook, a reading or a diamond.
-spec fn is_in_sight(point: Point, survey: Survey, corners: Corners) -> Bool {
+// An anchor is what catches a line's end. It's a pin, which is a hook or a reading, or a diamond.
+spec fn is_anchor(point: Point, survey: Survey, corners: Corners) -> Bool {
   survey.heights.get(point.position) == some(some(point.height))
     or corners.diamonds.any(corner => corner.point == point)
 }
 
-fn pins_in_sight(survey: Survey, corners: Corners) -> List<Point> {
+fn anchors(survey: Survey, corners: Corners) -> List<Point> {
   survey.points() + corners.diamonds.map(corner => corner.point)
 }
 
-// The nearest hook, reading or diamond, if there's one within `reach` centimeters.
-pub fn pin_near(spot: Spot, reach: F64, survey: Survey, corners: Corners) -> Point? {
-  claim if result is some(point) { is_in_sight(point, survey, corners) }
+// The nearest anchor, if there's one within `reach` centimeters.
+pub fn anchor_near(spot: Spot, reach: F64, survey: Survey, corners: Corners) -> Point? {
+  claim if result is some(point) { is_anchor(point, survey, corners) }
 
   commission = survey.commission
-  nearest = try pins_in_sight(survey, corners).min_by(pin => spot.centimeters_to(pin, commission))
+  nearest = try anchors(survey, corners).min_by(point => spot.centimeters_to(point, commission))
   if spot.centimeters_to(nearest, commission) <= reach { nearest } else { none }
 }
 
 pub fn snap(spot: Spot, reach: F64, survey: Survey, corners: Corners) -> Point {
-  claim is_in_sight(result, survey, corners) or result == spot.nearest_ruler_mark(survey.commission)
+  claim is_anchor(result, survey, corners) or result == spot.nearest_ruler_mark(survey.commission)
 
-  pin_near(spot, reach, survey, corners) else spot.nearest_ruler_mark(survey.commission)
+  anchor_near(spot, reach, survey, corners) else spot.nearest_ruler_mark(survey.commission)
 }

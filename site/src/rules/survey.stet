@@ -16,7 +16,7 @@ pub spec fn Survey.is_unread(self, position: Int) -> Bool {
   0 < position < @commission.span and @heights[position] is none
 }
 
-// The point is a hook or a reading.
+// A pin is a hook or a reading, so the chain is known to pass through it. A diamond isn't one.
 pub spec fn Survey.has_pin(self, point: Point) -> Bool {
   0 <= point.position < @heights.size and @heights[point.position] == point.height
 }

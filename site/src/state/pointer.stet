@@ -1,6 +1,6 @@
 // What a mouse, a pen or a finger is doing on the stage.
 import ../drawing/projection { Place, Projection, stage_width }
-import ../rules/snap { Spot, pin_near, snap }
+import ../rules/snap { Spot, anchor_near, snap }
 import ../rules/survey { Point }
 import ./play
 import ./progress
@@ -11,7 +11,7 @@ pub const drag_threshold = 7.0
 // How far a corner's diamond reaches in the drawing, with its outline.
 const corner_radius = 11.0
 
-type Gesture = moving_cursor | pulling_tassel(position: Int) | holding_pin(Point) | ruling
+type Gesture = moving_cursor | pulling_tassel(position: Int) | holding_anchor(Point) | ruling
 
 // Only the first pointer to go down is followed.
 data Press { pointer_id: Int, start: Place, gesture: Gesture }
@@ -37,14 +37,14 @@ fn spot_of(event: PointerEvent) -> Spot {
   @projection.spot_at(Place { x: event.x * scale, y: event.y * scale })
 }
 
-// How near the pointer has to be to catch a pin, in centimeters.
+// How near the pointer has to be to catch a pin or a diamond, in centimeters.
 fn reach_of(event: PointerEvent) -> F64 {
   pixels = if event.touch { 20.0 } else { 15.0 }
   pixels * stage_width / event.width / @projection.centimeter()
 }
 
-fn pin_under(event: PointerEvent) -> Point? {
-  pin_near(spot_of(event), reach_of(event), play.survey, play.corners)
+fn anchor_under(event: PointerEvent) -> Point? {
+  anchor_near(spot_of(event), reach_of(event), play.survey, play.corners)
 }
 
 fn line_end_under(event: PointerEvent) -> Point {
@@ -59,7 +59,7 @@ fn is_on_stage(event: PointerEvent) -> Bool {
 // in front of them.
 fn tassel_at(spot: Spot) -> Int? {
   reach = corner_radius / @projection.centimeter()
-  if pin_near(spot, reach, play.survey, play.corners) is not none { return none }
+  if anchor_near(spot, reach, play.survey, play.corners) is not none { return none }
   position = spot.nearest_position(play.commission)
   if spot.height < 0.0 and play.commission.is_between_hooks(position) { position } else { none }
 }
@@ -74,7 +74,7 @@ pub fn press(event: PointerEvent) {
   if event.button != 0 or is_second_pointer or play.game.is_solved { return }
   gesture = begin_gesture(event)
   @current = Press { pointer_id: event.id, start: on_screen(event), gesture }
-  if gesture is :holding_pin(pin) { play.move_cursor(pin.position) } else { follow(event) }
+  if gesture is :holding_anchor(anchor) { play.move_cursor(anchor.position) } else { follow(event) }
 }
 
 // The first half of a double click may have scrolled the page, and so put a tassel under the
@@ -97,19 +97,19 @@ fn begin_gesture(event: PointerEvent) -> Gesture {
     return if is_meant { :pulling_tassel(position) } else { :moving_cursor }
   }
 
-  if pin_under(event) is some(pin) { :holding_pin(pin) } else { :moving_cursor }
+  if anchor_under(event) is some(anchor) { :holding_anchor(anchor) } else { :moving_cursor }
 }
 
 pub fn move(event: PointerEvent) {
-  if @current is none { @aim = pin_under(event) }
+  if @current is none { @aim = anchor_under(event) }
   held = press_of(event) else return
   match held.gesture {
     :moving_cursor => follow(event)
     :pulling_tassel(position) => if tassel_at(spot_of(event)) != position {
       @current = Press { ..held, gesture: :moving_cursor }
     }
-    :holding_pin(pin) => if is_dragged_off(pin, held, event) {
-      play.start_line(pin)
+    :holding_anchor(anchor) => if is_dragged_off(anchor, held, event) {
+      play.start_line(anchor)
       @current = Press { ..held, gesture: :ruling }
       @aim = line_end_under(event)
     }
@@ -117,8 +117,8 @@ pub fn move(event: PointerEvent) {
   }
 }
 
-fn is_dragged_off(pin: Point, held: Press, event: PointerEvent) -> Bool {
-  held.start.distance_to(on_screen(event)) >= drag_threshold and pin_under(event) != pin
+fn is_dragged_off(anchor: Point, held: Press, event: PointerEvent) -> Bool {
+  held.start.distance_to(on_screen(event)) >= drag_threshold and anchor_under(event) != anchor
 }
 
 pub fn release(event: PointerEvent) {
@@ -128,7 +128,7 @@ pub fn release(event: PointerEvent) {
   match held.gesture {
     :moving_cursor => play.cancel_line()
     :pulling_tassel(position) => if is_on_stage(event) { play.lift_curtain(position) }
-    :holding_pin(pin) => click_pin(pin)
+    :holding_anchor(anchor) => click_anchor(anchor)
     :ruling => if is_on_stage(event) {
       play.finish_line(line_end_under(event))
     } else {
@@ -138,8 +138,9 @@ pub fn release(event: PointerEvent) {
 }
 
 // People click a diamond to hang a weight on it, so that can end a line but doesn't start one.
-fn click_pin(pin: Point) {
-  if play.survey.point_at(pin.position) == pin { play.pick(pin) } else { play.finish_line(pin) }
+fn click_anchor(anchor: Point) {
+  is_pin = play.survey.point_at(anchor.position) == anchor
+  if is_pin { play.pick(anchor) } else { play.finish_line(anchor) }
 }
 
 pub fn leave() {
