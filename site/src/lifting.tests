@@ -11,7 +11,7 @@ import ./rules/sketch { Sketch }
 
 with test_tabs
 
-test "pulling a tassel pins the chain's height there, in line with the ruler" {
+test "pulling a tassel pins the chain's height there, in line with the posts' graduations" {
   tab = open_footbridge()
   expect tab.texts(css(".pin")) == ["40", "38"]
   pull_tassels(tab, [9, 2, 9, 2])

@@ -40,7 +40,7 @@ pub spec fn Chain.clears_the_floor(self) -> Bool {
 
 // Whether a chain through three neighboring heights turns by at least 1 in 7, or about 8 degrees.
 fn is_readable(before: Int, middle: Int, after: Int, commission: Commission) -> Bool {
-  // One step past a readable kink, the chain is at least two marks of the ruler off its old line.
+  // One step past a readable kink, the chain is at least 2 cm off its old line.
   claim if result { after - (middle + (middle - before)) >= 2 }
 
   (slope_in, slope_out, step) = (middle - before, after - middle, commission.step())

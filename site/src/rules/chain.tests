@@ -7,7 +7,7 @@ test "a chain runs straight between its weights, and its higher hook is at the c
   expect falling?.heights == [30, 25, 20, 15, 10, 5, 8, 11, 14, 17, 20, 23, 26]
 }
 
-test "a kink of one ruler mark is too slight" {
+test "a kink of one centimeter is too slight" {
   expect Chain.hang(:gate, weights_at(:gate, [(6, 1)]), -1) is none
   expect Chain.hang(:gate, weights_at(:gate, [(6, 2)]), -1) is not none
 }

@@ -11,13 +11,14 @@ pub fn Spot.nearest_position(self, commission: Commission) -> Int {
   @position.round().to_int_clamped(0, commission.span)
 }
 
-fn Spot.nearest_ruler_mark(self, commission: Commission) -> Point {
+// The curtain's grid has a point at each whole position and whole centimeter.
+fn Spot.nearest_grid_point(self, commission: Commission) -> Point {
   height = @height.round().to_int_clamped(0, commission.ceiling())
   Point { position: @nearest_position(commission), height }
 }
 
 // A point that the player has typed. It's none if that's off the curtain.
-pub fn ruler_mark(position: Int, height: Int, commission: Commission) -> Point? {
+pub fn grid_point(position: Int, height: Int, commission: Commission) -> Point? {
   is_on_curtain = 0 <= position <= commission.span and 0 <= height <= commission.ceiling()
   if is_on_curtain { Point { position, height } } else { none }
 }
@@ -47,7 +48,7 @@ pub fn anchor_near(spot: Spot, reach: F64, survey: Survey, corners: Corners) -> 
 }
 
 pub fn snap(spot: Spot, reach: F64, survey: Survey, corners: Corners) -> Point {
-  claim is_anchor(result, survey, corners) or result == spot.nearest_ruler_mark(survey.commission)
+  claim is_anchor(result, survey, corners) or result == spot.nearest_grid_point(survey.commission)
 
-  anchor_near(spot, reach, survey, corners) else spot.nearest_ruler_mark(survey.commission)
+  anchor_near(spot, reach, survey, corners) else spot.nearest_grid_point(survey.commission)
 }

@@ -1,6 +1,6 @@
 // The notebook lists all that's on the curtain, so the game can be played without pointing at it.
 import icons { Icon }
-import ../rules/snap { ruler_mark }
+import ../rules/snap { grid_point }
 import ../rules/survey { Point }
 import ../state/looking_back
 import ../state/play
@@ -80,7 +80,7 @@ view TypedPoint() {
   var position: Int? = none
   var height: Int? = none
   live point = if @position is some(position) and @height is some(height) {
-    ruler_mark(position, height, play.commission)
+    grid_point(position, height, play.commission)
   } else {
     none
   }

@@ -21,15 +21,15 @@ pub view Backdrop() {
   <rect y={floor_y} width={stage_width} height={stage_height - floor_y} fill="url(#boards)"/>
 }
 
-// The posts that carry the hooks are also the rulers.
+// The posts that carry the hooks are graduated in centimeters.
 pub view Posts(projection: Projection) {
   live ceiling = projection.commission.ceiling()
   live label_every = if @ceiling > 90 { 20 } else { 10 }
 
   <rect class="post" width={left_x} height={floor_y}/>
   <rect class="post" x={right_x} width={stage_width - right_x} height={floor_y}/>
-  <path class="marks" d={ruler_marks(projection, left_x, -1.0)}/>
-  <path class="marks" d={ruler_marks(projection, right_x, 1.0)}/>
+  <path class="marks" d={graduations(projection, left_x, -1.0)}/>
+  <path class="marks" d={graduations(projection, right_x, 1.0)}/>
   for height in 1..=@ceiling if height % @label_every == 0 {
     <text class="ruler-number" x="28" y={projection.y(height)}>{height}</text>
     <text class="ruler-number" x={stage_width - 28.0} y={projection.y(height)}>{height}</text>
@@ -37,7 +37,7 @@ pub view Posts(projection: Projection) {
 }
 
 // A mark for every centimeter, each running from `x` to the left (-1) or to the right (1).
-fn ruler_marks(projection: Projection, x: F64, direction: F64) -> Text {
+fn graduations(projection: Projection, x: F64, direction: F64) -> Text {
   var path = ""
   for height in 1..=projection.commission.ceiling() {
     length = if height % 10 == 0 { 26.0 } else if height % 5 == 0 { 19.0 } else { 11.0 }
