@@ -1,10 +1,9 @@
 // Which answers the player can name. That goes by the survey alone, so a refusal gives nothing
 // away.
-import ./apprentice { could_be }
 import ./census { is_possible_chain, load_at }
 import ./chain { Chain, Kilograms, is_full_set, lightest }
 import ./cord { Cord, only_the_answer_fits }
-import ./survey { Survey }
+import ./survey { Survey, could_be }
 
 // Why a cord isn't a possible chain, even if it passes through every pin. Only a save that's been
 // edited by hand can have a weight that's too light.

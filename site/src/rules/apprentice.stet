@@ -4,7 +4,7 @@ import ./convexity { are_in_line, is_on_chain, runs_along, stretch_after }
 import ./line { Corner, Line, cross_once }
 import ./ruler { side_of, sides_are_true }
 import ./sketch { Sketch }
-import ./survey { Point, Survey }
+import ./survey { Point, Survey, could_be }
 
 part proofs/apprentice
 
@@ -16,12 +16,6 @@ pub type Advice =
   | hang(Corner)
   | take_off(position: Int)
   | name
-
-// The chain could be the one behind the curtain. What she says is true of every such chain.
-pub spec fn could_be(chain: Chain, survey: Survey) -> Bool {
-  chain.commission == survey.commission
-    and every at, known in survey.heights { known is none or known == chain.heights[at] }
-}
 
 // The line joins two pins, and the chain runs straight from one to the other.
 spec fn is_straight(line: Line, chain: Chain, survey: Survey) -> Bool {
@@ -83,6 +77,7 @@ spec fn is_true(advice: Advice, chain: Chain, survey: Survey, sketch: Sketch) ->
 }
 
 pub fn advise(survey: Survey, sketch: Sketch) -> Advice {
+  // What she says is true of every chain that could be behind the curtain.
   claim every chain: Chain {
     if could_be(chain, survey) { is_true(result, chain, survey, sketch) }
   }

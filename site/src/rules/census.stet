@@ -1,8 +1,7 @@
 // Counts the chains that are still possible. It works from a Survey alone, so all that it finds
 // follows from the hooks and the readings.
-import ./apprentice { could_be }
 import ./chain { Chain, Kilograms, heaviest, lightest }
-import ./survey { Survey }
+import ./survey { Survey, could_be }
 
 part proofs/census
 

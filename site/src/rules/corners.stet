@@ -1,11 +1,10 @@
 // Which of the player's corners are crossed out. That goes by a ruler through the pins. If it went
 // by the hidden chain, or by the possible ones, free lines could measure them.
-import ./apprentice { could_be }
 import ./chain { Chain }
 import ./convexity { is_on_chain }
 import ./line { Corner }
 import ./ruler { Side, passes, side_of, sides_are_true }
-import ./survey { Point, Survey }
+import ./survey { Point, Survey, could_be }
 
 pub data Cross { point: Point, chain_passes: Side }
 

@@ -1,10 +1,9 @@
 // What a ruler through two pins shows of a point. A chain only bends upward, so it never rises over
 // the ruler between the pins, or sinks under it beyond them.
-import ./apprentice { could_be }
 import ./chain { Chain }
 import ./convexity { sags }
 import ./line { Line }
-import ./survey { Point, Survey }
+import ./survey { Point, Survey, could_be }
 
 pub type Side = above | below
 

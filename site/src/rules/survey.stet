@@ -1,5 +1,6 @@
 // All that the player knows about a chain. Everything that helps the player works from a Survey,
 // and is never given the Chain, so it has nothing hidden to give away.
+import ./chain { Chain }
 import ./commission { Commission }
 
 // A whole position, and a height in whole centimeters.
@@ -19,6 +20,13 @@ pub spec fn Survey.is_unread(self, position: Int) -> Bool {
 // A pin is a hook or a reading, so the chain is known to pass through it. A diamond isn't one.
 pub spec fn Survey.has_pin(self, point: Point) -> Bool {
   0 <= point.position < @heights.size and @heights[point.position] == point.height
+}
+
+// The chain could be the one behind the curtain. Only claims can ask this, and they use it to say
+// that some help is true of every such chain.
+pub spec fn could_be(chain: Chain, survey: Survey) -> Bool {
+  chain.commission == survey.commission
+    and every at, known in survey.heights { known is none or known == chain.heights[at] }
 }
 
 pub fn Survey.point_at(self, position: Int) -> Point? {
