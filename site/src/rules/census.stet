@@ -26,13 +26,13 @@ pub spec fn is_possible_chain(heights: [Int], survey: Survey) -> Bool {
     and range_list(1, span).count(at => load_at(heights, at) > 0) == survey.commission.weight_count
 }
 
-pub spec fn possible_chains(survey: Survey) -> [[Int]] { endings(first_place(survey), survey) }
+pub spec fn possible_chains(survey: Survey) -> [[Int]] { endings(first_tip(survey), survey) }
 
 // That list has every possible chain just once, and nothing else.
 pub proof fn lists_each_once(heights: [Int], survey: Survey) {
   claim possible_chains(survey).count_of(heights) == Int(is_possible_chain(heights, survey))
 
-  each_ending_once(heights, first_place(survey), survey)
+  each_ending_once(heights, first_tip(survey), survey)
   whole_endings_are_possible(heights, survey)
 }
 
@@ -113,7 +113,7 @@ fn Tip.after(self, bend: Int) -> Tip {
 // a Map of whole tips.
 fn Tip.row(self) -> Int {
   require 0 <= @position < 100 and 0 <= @weights_left < 10
-  claim place_in(result, @height) == @place()
+  claim tip_in(result, @height) == @exact()
 
   (@slope * 100 + @position) * 10 + @weights_left
 }
@@ -122,7 +122,7 @@ fn Tip.row(self) -> Int {
 type Tally { survey: Survey, rows: Map<Int, List<Int?>>, ranges: List<Range?> }
   claim every row, counts in @rows {
     every height, known in counts {
-      if known is some(count) { is_tallied(place_in(row, height), count, @ranges, @survey) }
+      if known is some(count) { is_tallied(tip_in(row, height), count, @ranges, @survey) }
     }
   }
 
@@ -132,8 +132,8 @@ fn Tally.new(survey: Survey) -> Tally {
 
 // The number of ways to get from this tip to the right hook.
 fn Tally.count_from(edit self, tip: Tip) -> Int {
-  claim @survey == old @survey and result == endings(tip.place(), @survey).size
-  claim is_widened(@ranges, old @ranges, endings(tip.place(), @survey), tip.position)
+  claim @survey == old @survey and result == endings(tip.exact(), @survey).size
+  claim is_widened(@ranges, old @ranges, endings(tip.exact(), @survey), tip.position)
 
   if is_hopeless(tip, @survey) { return 0 }
   if @rows.get(tip.row()) is some(counts) and counts[tip.height] is some(known) { return known }
@@ -141,8 +141,8 @@ fn Tally.count_from(edit self, tip: Tip) -> Int {
   spec middle = @ranges
   if count > 0 { @widen(tip.position, tip.height) }
   proof if count > 0 and tip.position < @survey.commission.span {
-    rests = onward(tip.place(), sharpest_bend(tip.position, @survey) + 1, @survey)
-    widened_at_tip(@ranges, middle, old @ranges, rests, tip.place())
+    rests = onward(tip.exact(), sharpest_bend(tip.position, @survey) + 1, @survey)
+    widened_at_tip(@ranges, middle, old @ranges, rests, tip.exact())
   }
 
   @record(tip, count)
@@ -152,26 +152,26 @@ fn Tally.count_from(edit self, tip: Tip) -> Int {
 fn Tally.count_after(edit self, tip: Tip) -> Int {
   proved require 0 <= tip.position < @survey.commission.span
 
-  spec rests = onward(tip.place(), sharpest_bend(tip.position, old @survey) + 1, old @survey)
+  spec rests = onward(tip.exact(), sharpest_bend(tip.position, old @survey) + 1, old @survey)
   claim @survey == old @survey and result == rests.size
   claim is_widened(@ranges, old @ranges, rests, tip.position + 1)
 
   var count = 0
   for bend in 0..sharpest_bend(tip.position, @survey) + 1 {
-    invariant @survey == old @survey and count == onward(tip.place(), bend, @survey).size
+    invariant @survey == old @survey and count == onward(tip.exact(), bend, @survey).size
 
     // The ranges have taken in the chains that go on by the gentler bends, and no others.
-    invariant is_widened(@ranges, old @ranges, onward(tip.place(), bend, @survey), tip.position + 1)
+    invariant is_widened(@ranges, old @ranges, onward(tip.exact(), bend, @survey), tip.position + 1)
 
     if tip.position > 0 and 0 < bend < lightest { continue }
-    spec (middle, done) = (@ranges, onward(tip.place(), bend, @survey))
+    spec (middle, done) = (@ranges, onward(tip.exact(), bend, @survey))
     count += @count_from(tip.after(bend))
     proof widened_twice(
       @ranges,
       middle,
       old @ranges,
       done,
-      endings(tip.place().after(bend), @survey),
+      endings(tip.exact().after(bend), @survey),
       tip.position + 1,
     )
   }
@@ -180,7 +180,7 @@ fn Tally.count_after(edit self, tip: Tip) -> Int {
 }
 
 fn Tally.record(edit self, tip: Tip, count: Int) {
-  proved require is_tallied(tip.place(), count, @ranges, @survey)
+  proved require is_tallied(tip.exact(), count, @ranges, @survey)
   claim @survey == old @survey and @ranges == old @ranges
 
   row = tip.row()
@@ -202,10 +202,10 @@ fn Tally.widen(edit self, position: Int, height: Int) {
 }
 
 fn is_hopeless(tip: Tip, survey: Survey) -> Bool {
-  claim if result { endings(tip.place(), survey).size == 0 } else { tip.place().is_allowed(survey) }
+  claim if result { endings(tip.exact(), survey).size == 0 } else { tip.exact().is_allowed(survey) }
   claim if not result and tip.position == survey.commission.span { tip.weights_left == 0 }
 
-  proof nothing_out_of_reach(tip.place(), survey)
+  proof nothing_out_of_reach(tip.exact(), survey)
   if tip.height < 0 { return true }
   if survey.heights[tip.position] is some(known) and known != tip.height { return true }
   if tip.position == 0 { return false }

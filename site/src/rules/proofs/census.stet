@@ -4,19 +4,19 @@
 part of census
 
 // A Tip whose numbers can't overflow.
-spec data Place { position: Int, height: Int, slope: Int, weights_left: Int }
+spec data ExactTip { position: Int, height: Int, slope: Int, weights_left: Int }
 
-spec fn Tip.place(self) -> Place {
-  Place { position: @position, height: @height, slope: @slope, weights_left: @weights_left }
+spec fn Tip.exact(self) -> ExactTip {
+  ExactTip { position: @position, height: @height, slope: @slope, weights_left: @weights_left }
 }
 
-spec fn first_place(survey: Survey) -> Place {
+spec fn first_tip(survey: Survey) -> ExactTip {
   height = survey.hooks().0
-  Place { position: 0, height, slope: -height, weights_left: survey.commission.weight_count }
+  ExactTip { position: 0, height, slope: -height, weights_left: survey.commission.weight_count }
 }
 
-spec fn Place.after(self, bend: Int) -> Place {
-  Place {
+spec fn ExactTip.after(self, bend: Int) -> ExactTip {
+  ExactTip {
     position: @position + 1,
     height: @height + @slope + bend,
     slope: @slope + bend,
@@ -24,31 +24,31 @@ spec fn Place.after(self, bend: Int) -> Place {
   }
 }
 
-spec fn Place.is_allowed(self, survey: Survey) -> Bool {
+spec fn ExactTip.is_allowed(self, survey: Survey) -> Bool {
   0 <= @position <= survey.commission.span and may_pass(@position, @height, survey)
 }
 
-spec fn Place.can_bend(self, bend: Int) -> Bool { @position == 0 or bend == 0 or bend >= 2 }
+spec fn ExactTip.can_bend(self, bend: Int) -> Bool { @position == 0 or bend == 0 or bend >= 2 }
 
-// Each ending is a chain's heights from this place to the right hook.
-spec fn endings(place: Place, survey: Survey) -> [[Int]] {
-  decreases (max(survey.commission.span - place.position, 0), 1, 0)
+// Each ending is a chain's heights from this tip to the right hook.
+spec fn endings(tip: ExactTip, survey: Survey) -> [[Int]] {
+  decreases (max(survey.commission.span - tip.position, 0), 1, 0)
 
-  if not place.is_allowed(survey) { return [] }
-  if place.position == survey.commission.span {
-    return if place.weights_left == 0 { [[place.height]] } else { [] }
+  if not tip.is_allowed(survey) { return [] }
+  if tip.position == survey.commission.span {
+    return if tip.weights_left == 0 { [[tip.height]] } else { [] }
   }
 
-  led_by(place.height, onward(place, sharpest_bend(place.position, survey) + 1, survey))
+  led_by(tip.height, onward(tip, sharpest_bend(tip.position, survey) + 1, survey))
 }
 
 // The endings that begin one step further on, after any bend that's less than `bends`.
-spec fn onward(place: Place, bends: Int, survey: Survey) -> [[Int]] {
-  decreases (max(survey.commission.span - place.position, 0), 0, max(bends, 0))
+spec fn onward(tip: ExactTip, bends: Int, survey: Survey) -> [[Int]] {
+  decreases (max(survey.commission.span - tip.position, 0), 0, max(bends, 0))
 
-  if bends <= 0 or place.position >= survey.commission.span { return [] }
-  if not place.can_bend(bends - 1) { return onward(place, bends - 1, survey) }
-  onward(place, bends - 1, survey) + endings(place.after(bends - 1), survey)
+  if bends <= 0 or tip.position >= survey.commission.span { return [] }
+  if not tip.can_bend(bends - 1) { return onward(tip, bends - 1, survey) }
+  onward(tip, bends - 1, survey) + endings(tip.after(bends - 1), survey)
 }
 
 spec fn led_by(height: Int, rests: [[Int]]) -> [[Int]] {
@@ -59,51 +59,46 @@ spec fn led_by(height: Int, rests: [[Int]]) -> [[Int]] {
   led_by(height, rests[..rests.size - 1]) + [[height] + rests[rests.size - 1]]
 }
 
-spec fn is_ending(heights: [Int], place: Place, survey: Survey) -> Bool {
+spec fn is_ending(heights: [Int], tip: ExactTip, survey: Survey) -> Bool {
   decreases heights.size
-  claim if result { heights.size == survey.commission.span + 1 - place.position }
+  claim if result { heights.size == survey.commission.span + 1 - tip.position }
 
-  if not place.is_allowed(survey) or heights.size == 0 or heights[0] != place.height {
-    return false
-  }
+  if not tip.is_allowed(survey) or heights.size == 0 or heights[0] != tip.height { return false }
 
-  if place.position == survey.commission.span {
-    return heights.size == 1 and place.weights_left == 0
-  }
+  if tip.position == survey.commission.span { return heights.size == 1 and tip.weights_left == 0 }
 
   if heights.size == 1 { return false }
-  bend = heights[1] - place.height - place.slope
-  0 <= bend <= sharpest_bend(place.position, survey)
-    and place.can_bend(bend)
-    and is_ending(heights[1..], place.after(bend), survey)
+  bend = heights[1] - tip.height - tip.slope
+  0 <= bend <= sharpest_bend(tip.position, survey)
+    and tip.can_bend(bend)
+    and is_ending(heights[1..], tip.after(bend), survey)
 }
 
-proof fn each_ending_once(heights: [Int], place: Place, survey: Survey) {
+proof fn each_ending_once(heights: [Int], tip: ExactTip, survey: Survey) {
   decreases (heights.size, 0, 0)
-  claim endings(place, survey).count_of(heights) == Int(is_ending(heights, place, survey))
+  claim endings(tip, survey).count_of(heights) == Int(is_ending(heights, tip, survey))
 
-  if place.is_allowed(survey) and place.position < survey.commission.span {
-    bends = sharpest_bend(place.position, survey) + 1
-    count_of_led(heights, place.height, onward(place, bends, survey))
-    if heights.size > 0 { each_onward_once(heights[1..], place, bends, survey) }
+  if tip.is_allowed(survey) and tip.position < survey.commission.span {
+    bends = sharpest_bend(tip.position, survey) + 1
+    count_of_led(heights, tip.height, onward(tip, bends, survey))
+    if heights.size > 0 { each_onward_once(heights[1..], tip, bends, survey) }
   }
 }
 
 // An ending's first height says which bend led to it.
-proof fn each_onward_once(rest: [Int], place: Place, bends: Int, survey: Survey) {
-  require place.position < survey.commission.span
+proof fn each_onward_once(rest: [Int], tip: ExactTip, bends: Int, survey: Survey) {
+  require tip.position < survey.commission.span
 
-  spec bend = if rest.size == 0 { -1 } else { rest[0] - place.height - place.slope }
+  spec bend = if rest.size == 0 { -1 } else { rest[0] - tip.height - tip.slope }
 
   decreases (rest.size, 1, max(bends, 0))
 
-  claim onward(place, bends, survey).count_of(rest) == Int(
-    0 <= bend < bends and place.can_bend(bend) and is_ending(rest, place.after(bend), survey)
-  )
+  claim onward(tip, bends, survey).count_of(rest)
+    == Int(0 <= bend < bends and tip.can_bend(bend) and is_ending(rest, tip.after(bend), survey))
 
   if bends > 0 {
-    each_onward_once(rest, place, bends - 1, survey)
-    each_ending_once(rest, place.after(bends - 1), survey)
+    each_onward_once(rest, tip, bends - 1, survey)
+    each_ending_once(rest, tip.after(bends - 1), survey)
   }
 }
 
@@ -114,7 +109,7 @@ proof fn count_of_led(heights: [Int], first: Int, rests: [[Int]]) {
   if rests.size > 0 { count_of_led(heights, first, rests[..rests.size - 1]) }
 }
 
-// What the ticket asks of a possible chain, from one position on.
+// What `is_possible_chain` asks of a chain, from one position on.
 spec fn is_possible_from(heights: [Int], from: Int, weights: Int, survey: Survey) -> Bool {
   require heights.size == survey.commission.span + 1 and 1 <= from <= survey.commission.span
 
@@ -124,17 +119,17 @@ spec fn is_possible_from(heights: [Int], from: Int, weights: Int, survey: Survey
     and range_list(from, span).count(at => load_at(heights, at) > 0) == weights
 }
 
-spec fn place_on(heights: [Int], position: Int, weights_left: Int) -> Place {
+spec fn tip_on(heights: [Int], position: Int, weights_left: Int) -> ExactTip {
   require 1 <= position < heights.size
 
   height = heights[position]
-  Place { position, height, slope: height - heights[position - 1], weights_left }
+  ExactTip { position, height, slope: height - heights[position - 1], weights_left }
 }
 
 proof fn endings_are_possible(heights: [Int], from: Int, weights: Int, survey: Survey) {
   require heights.size == survey.commission.span + 1 and 1 <= from <= survey.commission.span
   decreases survey.commission.span - from
-  claim is_ending(heights[from..], place_on(heights, from, weights), survey)
+  claim is_ending(heights[from..], tip_on(heights, from, weights), survey)
     == is_possible_from(heights, from, weights, survey)
 
   span = survey.commission.span
@@ -146,11 +141,11 @@ proof fn endings_are_possible(heights: [Int], from: Int, weights: Int, survey: S
 }
 
 proof fn whole_endings_are_possible(heights: [Int], survey: Survey) {
-  claim is_ending(heights, first_place(survey), survey) == is_possible_chain(heights, survey)
+  claim is_ending(heights, first_tip(survey), survey) == is_possible_chain(heights, survey)
 
   if heights.size == survey.commission.span + 1 and heights[0] == survey.hooks().0 {
     weights = survey.commission.weight_count
-    second = place_on(heights, 1, weights)
+    second = tip_on(heights, 1, weights)
     endings_are_possible(heights, 1, weights, survey)
 
     // A chain that set off above both hooks could never come down again.
@@ -173,40 +168,40 @@ proof fn loads_are_weights(chain: Chain, end: Int) {
   if end > 1 { loads_are_weights(chain, end - 1) }
 }
 
-spec fn Place.shortfall(self, survey: Survey) -> Int {
+spec fn ExactTip.shortfall(self, survey: Survey) -> Int {
   survey.hooks().1 - (@height + @slope * (survey.commission.span - @position))
 }
 
-spec fn Place.is_in_reach(self, survey: Survey) -> Bool {
+spec fn ExactTip.is_in_reach(self, survey: Survey) -> Bool {
   0
     <= 2 * @weights_left
     <= @shortfall(survey)
     <= 9 * @weights_left * (survey.commission.span - @position)
 }
 
-proof fn ending_is_in_reach(heights: [Int], place: Place, survey: Survey) {
-  require is_ending(heights, place, survey) and place.position > 0
+proof fn ending_is_in_reach(heights: [Int], tip: ExactTip, survey: Survey) {
+  require is_ending(heights, tip, survey) and tip.position > 0
   decreases heights.size
-  claim place.is_in_reach(survey)
+  claim tip.is_in_reach(survey)
 
-  steps = survey.commission.span - place.position
+  steps = survey.commission.span - tip.position
   if steps > 0 {
-    bend = heights[1] - place.height - place.slope
-    ending_is_in_reach(heights[1..], place.after(bend), survey)
+    bend = heights[1] - tip.height - tip.slope
+    ending_is_in_reach(heights[1..], tip.after(bend), survey)
 
     // The weight here lifts the chain by its kilograms at each step that's left.
-    prove place.shortfall(survey) == place.after(bend).shortfall(survey) + bend * steps
+    prove tip.shortfall(survey) == tip.after(bend).shortfall(survey) + bend * steps
     prove bend <= bend * steps <= 9 * steps
   }
 }
 
-proof fn nothing_out_of_reach(place: Place, survey: Survey) {
-  claim if place.position > 0 and not place.is_in_reach(survey) { endings(place, survey).size == 0 }
+proof fn nothing_out_of_reach(tip: ExactTip, survey: Survey) {
+  claim if tip.position > 0 and not tip.is_in_reach(survey) { endings(tip, survey).size == 0 }
 
-  if place.position > 0 and endings(place, survey).size > 0 {
-    first = endings(place, survey)[0]
-    each_ending_once(first, place, survey)
-    ending_is_in_reach(first, place, survey)
+  if tip.position > 0 and endings(tip, survey).size > 0 {
+    first = endings(tip, survey)[0]
+    each_ending_once(first, tip, survey)
+    ending_is_in_reach(first, tip, survey)
   }
 }
 
@@ -263,16 +258,16 @@ proof fn widened_at_tip(
   middle: [Range?],
   first: [Range?],
   rests: [[Int]],
-  place: Place,
+  tip: ExactTip,
 ) {
-  require rests.size > 0 and is_widened(middle, first, rests, place.position + 1)
-  require is_widened(last, middle, [[place.height]], place.position)
-  claim is_widened(last, first, led_by(place.height, rests), place.position)
+  require rests.size > 0 and is_widened(middle, first, rests, tip.position + 1)
+  require is_widened(last, middle, [[tip.height]], tip.position)
+  claim is_widened(last, first, led_by(tip.height, rests), tip.position)
 }
 
 // This undoes Tip.row.
-spec fn place_in(row: Int, height: Int) -> Place {
-  Place {
+spec fn tip_in(row: Int, height: Int) -> ExactTip {
+  ExactTip {
     position: row.floor_div(10).floor_mod(100),
     height,
     slope: row.floor_div(1000),
@@ -280,6 +275,6 @@ spec fn place_in(row: Int, height: Int) -> Place {
   }
 }
 
-spec fn is_tallied(place: Place, count: Int, ranges: [Range?], survey: Survey) -> Bool {
-  count == endings(place, survey).size and covers(ranges, endings(place, survey), place.position)
+spec fn is_tallied(tip: ExactTip, count: Int, ranges: [Range?], survey: Survey) -> Bool {
+  count == endings(tip, survey).size and covers(ranges, endings(tip, survey), tip.position)
 }
