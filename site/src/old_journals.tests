@@ -14,6 +14,7 @@ pub const journal_before_seals = `{"attempts":[{"puzzle":{"commission":"footbrid
   + `"monuments":[{"puzzle":{"commission":"footbridge","number":1},"stars":3}]}`
 
 // The answer, 8 kg at 7, fits the reading at 6, but its slopes aren't whole.
-pub const journal_with_impossible_answer = `{"attempts":[{"puzzle":{"commission":"gate","number":4},`
-  + `"moves":[{"lift":6},{"name":[0,0,0,0,0,0,0,8,0,0,0,0,0]}],`
-  + `"sketch":{"lines":[],"guesses":[{"position":7,"weight":8}]}}],"monuments":[]}`
+pub const journal_with_impossible_answer =
+  `{"attempts":[{"puzzle":{"commission":"gate","number":4},`
+    + `"moves":[{"lift":6},{"name":[0,0,0,0,0,0,0,8,0,0,0,0,0]}],`
+    + `"sketch":{"lines":[],"guesses":[{"position":7,"weight":8}]}}],"monuments":[]}`

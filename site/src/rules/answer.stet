@@ -1,6 +1,6 @@
 // Which answers the player can name. That goes by the survey alone, so a refusal gives nothing
 // away.
-import ./census { is_possible_chain, load_at }
+import ./census { counts_agree, is_possible_chain, load_at }
 import ./chain { Chain, Kilograms, is_full_set, lightest }
 import ./cord { Cord, only_the_answer_fits }
 import ./survey { Survey, could_be }
@@ -48,13 +48,4 @@ pub fn can_be_named(weights: [Kilograms], survey: Survey) -> Bool {
 
 spec fn whole_heights(cord: Cord, survey: Survey) -> [Int] {
   cord.scaled_heights.map(height => height / survey.commission.span)
-}
-
-proof fn counts_agree(heights: [Int], weights: [Kilograms], end: Int) {
-  require 1 <= end < weights.size and weights[0] == 0
-  require every at in 1..end { load_at(heights, at) == weights[at] }
-  claim range_list(1, end).count(at => load_at(heights, at) > 0)
-    == weights[..end].count(weight => weight > 0)
-
-  if end > 1 { counts_agree(heights, weights, end - 1) }
 }

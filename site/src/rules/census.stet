@@ -36,11 +36,21 @@ pub proof fn lists_each_once(heights: [Int], survey: Survey) {
   whole_endings_are_possible(heights, survey)
 }
 
+// Heights that hold up these weights are loaded at as many positions as there are weights.
+pub proof fn counts_agree(heights: [Int], weights: [Kilograms], end: Int) {
+  require 1 <= end < weights.size and weights[0] == 0
+  require every at in 1..end { load_at(heights, at) == weights[at] }
+  claim range_list(1, end).count(at => load_at(heights, at) > 0)
+    == weights[..end].count(weight => weight > 0)
+
+  if end > 1 { counts_agree(heights, weights, end - 1) }
+}
+
 pub proof fn counts_the_hidden_chain(chain: Chain, survey: Survey) {
   require could_be(chain, survey) and chain.clears_the_floor()
   claim is_possible_chain(chain.heights, survey) and possible_chains(survey).has(chain.heights)
 
-  loads_are_weights(chain, chain.commission.span)
+  counts_agree(chain.heights, chain.weights, chain.commission.span)
   lists_each_once(chain.heights, survey)
 }
 

@@ -156,18 +156,6 @@ proof fn whole_endings_are_possible(heights: [Int], survey: Survey) {
   }
 }
 
-proof fn loads_are_weights(chain: Chain, end: Int) {
-  require 1 <= end <= chain.commission.span
-  claim every at in 1..end {
-    load_at(chain.heights, at) == chain.weights[at] and chain.weights[at] != 1
-  }
-
-  claim range_list(1, end).count(at => load_at(chain.heights, at) > 0)
-    == chain.weights[..end].count(weight => weight > 0)
-
-  if end > 1 { loads_are_weights(chain, end - 1) }
-}
-
 spec fn ExactTip.shortfall(self, survey: Survey) -> Int {
   survey.hooks().1 - (@height + @slope * (survey.commission.span - @position))
 }
