@@ -21,6 +21,7 @@ test "lines run on through their pins to both posts, and their corner is marked"
 
   // The second tag stands 66 square off its line, from halfway between its pins.
   expect tab.attribute(css(".slope-tag", text: "−1"), "transform") == "translate(512.9,272.3)"
+  expect tab.count(css(".slope-tag rect[y='-0.62em'][height='1.24em'][rx='0.62em']")) == 2
   expect tab.count(css(".leader[d='M 500.0,337.0 L 512.9,272.3']")) == 1
   tab.click("Erase the −5 line through 0 and 2")
   expect slopes(tab) == ["−1"] and tab.count(css(".corner")) == 0

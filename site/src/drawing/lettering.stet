@@ -3,7 +3,7 @@ import ../rules/sketch { Sketch }
 import ../rules/survey { Point, Survey }
 import ./masonry { Node }
 import ./projection { Place, Projection, floor_y }
-import ./slope_tags { place_tags, tag_ems }
+import ./slope_tags { place_tags, tag_height_ems, tag_width_ems }
 
 // These are the style sheets' sizes for a phone. They're the largest, so what's apart there is
 // apart in any window.
@@ -11,8 +11,11 @@ const height_em = 30.0
 const tag_em = 27.0
 const weight_size = 34.0
 
-// Two numbers that are any closer read as one.
-const enough_room = 8.0
+// How far the middle of a brass weight hangs under its node.
+const weight_drop = 34.0
+
+// Two numbers whose edges are any closer read as one.
+const least_edge_gap = 8.0
 
 const usual_stem = 50.0
 
@@ -47,12 +50,14 @@ pub fn lettered_patches(
   }
 
   for i, tag in place_tags(sketch, survey, projection) {
-    width = tag_ems(sketch.lines[i]) * tag_em
-    patches.push(Patch { center: tag.place, width, height: 1.24 * tag_em })
+    width = tag_width_ems(sketch.lines[i]) * tag_em
+    patches.push(Patch { center: tag.place, width, height: tag_height_ems * tag_em })
   }
 
   for node in nodes {
-    if node.weight > 0 { patches.push(weight_patch(node.place.offset(0.0, 34.0))) }
+    if node.weight > 0 {
+      patches.push(weight_patch(node.place.offset(0.0, weight_drop)))
+    }
   }
 
   patches
@@ -68,7 +73,9 @@ pub fn stem_lengths(kinks: [Place], take taken: List<Patch>) -> List<F64> {
   var lengths = List<F64>()
   for kink in kinks {
     choices = stems_from(kink)
-    length = choices.first_where(choice => room_at(kink.offset(0.0, -choice), taken) >= enough_room)
+    length = choices.first_where(
+      choice => room_at(kink.offset(0.0, -choice), taken) >= least_edge_gap
+    )
       else choices.max_by(choice => room_at(kink.offset(0.0, -choice), taken))
       else panic("the stage is taller than a stem")
     taken.push(weight_patch(kink.offset(0.0, -length)))
@@ -87,5 +94,5 @@ fn stems_from(kink: Place) -> List<F64> {
 }
 
 fn room_at(center: Place, taken: [Patch]) -> F64 {
-  taken.map(patch => patch.gap_to(weight_patch(center))).min() else enough_room
+  taken.map(patch => patch.gap_to(weight_patch(center))).min() else least_edge_gap
 }

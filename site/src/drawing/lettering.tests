@@ -38,7 +38,7 @@ test "there's room for every rival's weights, in sampled games with up to twelve
       .map(at => Place { x: projection.x(at), y: projection.exact_y(cord.height_at(at)) })
     taken = lettered_patches(game.survey, sketch, hanging_nodes(chain), projection)
     for i, length in stem_lengths(kinks, taken) {
-      expect room_at(kinks[i].offset(0.0, -length), taken) >= enough_room
+      expect room_at(kinks[i].offset(0.0, -length), taken) >= least_edge_gap
     }
   }
 }

@@ -4,7 +4,8 @@ import ../rules/sketch { Sketch }
 import ../rules/survey { Survey }
 import ./projection { Place, Projection, floor_y, left_x, right_x }
 
-const enough_room = 48.0
+// From the center of a tag to that of any other, or to a pin or a corner.
+const least_center_distance = 48.0
 
 // The lengths of leader to try. Above a line is best, since nothing else is drawn inside the sag.
 const leader_lengths = [66.0, 100.0, 134.0, -36.0, -70.0, -104.0]
@@ -12,8 +13,9 @@ const leader_lengths = [66.0, 100.0, 134.0, -36.0, -70.0, -104.0]
 // A leader runs to the tag from its `foot`, which is halfway between the line's two points.
 pub data Tag { foot: Place, place: Place }
 
-// The width of a line's tag.
-pub fn tag_ems(line: Line) -> F64 {
+pub const tag_height_ems = 1.24
+
+pub fn tag_width_ems(line: Line) -> F64 {
   if line.whole_slope() is none { 3.4 } else { 2.1 }
 }
 
@@ -36,5 +38,5 @@ pub fn place_tags(sketch: Sketch, survey: Survey, projection: Projection) -> Lis
 
 fn is_free(place: Place, taken: [Place]) -> Bool {
   is_on_cloth = left_x < place.x < right_x and 58.0 < place.y < floor_y - 15.0
-  is_on_cloth and taken.all(other => place.distance_to(other) >= enough_room)
+  is_on_cloth and taken.all(other => place.distance_to(other) >= least_center_distance)
 }

@@ -1,6 +1,6 @@
 // The player's construction lines, and the corners that they make.
 import ../drawing/projection { Place, Projection, floor_y, left_x, right_x }
-import ../drawing/slope_tags { place_tags, tag_ems }
+import ../drawing/slope_tags { place_tags, tag_height_ems, tag_width_ems }
 import ../rules/corners { Corners }
 import ../rules/line { Line }
 import ../rules/sketch { Sketch }
@@ -57,10 +57,10 @@ view ChalkLine(projection: Projection, line: Line) {
 
 view SlopeTag(place: Place, line: Line) {
   live is_whole = line.whole_slope() is not none
-  live ems = tag_ems(line)
+  live width = tag_width_ems(line)
 
   <g class="slope-tag" class.fractional={not @is_whole} transform={place.translation()}>
-    <rect x="{-@ems / 2.0}em" y="-0.62em" width="{@ems}em" height="1.24em" rx="0.62em"/>
+    <rect x="{-@width / 2.0}em" y="{-tag_height_ems / 2.0}em" width="{@width}em" height="{tag_height_ems}em" rx="{tag_height_ems / 2.0}em"/>
     <text>{slope_text(line)}</text>
   </g>
 }
