@@ -1,28 +1,23 @@
-// How much of the stage its numbers cover, and where that leaves room for the rival's weights.
+// How much of the stage its numbers cover.
 import ../rules/sketch { Sketch }
 import ../rules/survey { Point, Survey }
 import ./masonry { Node }
-import ./projection { Place, Projection, floor_y }
+import ./projection { Place, Projection }
 import ./slope_tags { place_tags, tag_height_ems, tag_width_ems }
 
 // These are the style sheets' sizes for a phone. They're the largest, so what's apart there is
 // apart in any window.
 const height_em = 30.0
 const tag_em = 27.0
-const weight_size = 34.0
+pub const weight_size = 34.0
 
 // How far the middle of a brass weight hangs under its node.
 const weight_drop = 34.0
 
-// Two numbers whose edges are any closer read as one.
-const least_edge_gap = 8.0
-
-const usual_stem = 50.0
-
 pub data Patch { center: Place, width: F64, height: F64 }
 
 // It's negative if they overlap.
-fn Patch.gap_to(self, other: Patch) -> F64 {
+pub fn Patch.gap_to(self, other: Patch) -> F64 {
   across = (@center.x - other.center.x).abs() - (@width + other.width) / 2.0
   down = (@center.y - other.center.y).abs() - (@height + other.height) / 2.0
   max(across, down)
@@ -63,36 +58,6 @@ pub fn lettered_patches(
   patches
 }
 
-fn weight_patch(center: Place) -> Patch {
+pub fn weight_patch(center: Place) -> Patch {
   Patch { center, width: weight_size, height: weight_size }
-}
-
-// How far above each kink its weight stands, or below if it's negative. Where no stem leaves enough
-// room, it's the one that leaves most.
-pub fn stem_lengths(kinks: [Place], take taken: List<Patch>) -> List<F64> {
-  var lengths = List<F64>()
-  for kink in kinks {
-    choices = stems_from(kink)
-    length = choices.first_where(
-      choice => room_at(kink.offset(0.0, -choice), taken) >= least_edge_gap
-    )
-      else choices.max_by(choice => room_at(kink.offset(0.0, -choice), taken))
-      else panic("the stage is taller than a stem")
-    taken.push(weight_patch(kink.offset(0.0, -length)))
-    lengths.push(length)
-  }
-
-  lengths
-}
-
-// The stems that keep a weight between the top of the stage and the floor, with the best first.
-fn stems_from(kink: Place) -> List<F64> {
-  upward = List.filled_by(90, i => usual_stem + 5.0 * F64(i))
-  (upward + upward.map(length => -length)).filter(
-    length => weight_size / 2.0 < kink.y - length < floor_y - weight_size / 2.0
-  )
-}
-
-fn room_at(center: Place, taken: [Patch]) -> F64 {
-  taken.map(patch => patch.gap_to(weight_patch(center))).min() else least_edge_gap
 }

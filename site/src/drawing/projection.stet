@@ -1,5 +1,6 @@
 // Where things go in the stage's drawing. Both axes have the same scale, so its angles are true.
 import ../rules/commission { Commission }
+import ../rules/cord { Cord }
 import ../rules/line { Line }
 import ../rules/snap { Spot }
 import ../rules/survey { Point }
@@ -52,4 +53,9 @@ pub fn Projection.spot_at(self, place: Place) -> Spot {
 pub fn Projection.ends_of(self, line: Line) -> (Place, Place) {
   (first, last) = (line.height_at(0), line.height_at(@commission.span))
   (Place { x: left_x, y: @exact_y(first) }, Place { x: right_x, y: @exact_y(last) })
+}
+
+// A place for each position, from hook to hook.
+pub fn Projection.places_along(self, cord: Cord) -> List<Place> {
+  List.filled_by(cord.scaled_heights.size, at => Place { x: @x(at), y: @exact_y(cord.height_at(at)) })
 }

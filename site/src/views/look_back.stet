@@ -1,20 +1,17 @@
 // What the caption, the stage, the bench and the notebook show while the player looks back.
 import icons { Icon }
-import ../drawing/lettering { Patch, lettered_patches, stem_lengths }
 import ../drawing/masonry { hanging_nodes }
 import ../drawing/projection { Projection, polyline }
+import ../drawing/rival { RivalLayout, lay_out_rival }
 import ../rules/chain { Chain, Kilograms }
-import ../rules/cord { Cord }
 import ../rules/corners { Corners }
 import ../rules/hindsight { Mark, Step }
-import ../rules/survey { Survey }
 import ../state/looking_back
 import ../state/play
 import ./chalk { Construction, SlopeTags }
 import ./curtain { Pins, Tassels }
 import ./finale { HangingChain }
 import ./lantern { Shading }
-import ./weights { places_along }
 import ./wording { joined_with_and }
 
 table words_for(mark: Mark) -> Str {
@@ -52,8 +49,7 @@ pub view StepDrawing(projection: Projection, chain: Chain, step: Step) {
     <Construction projection={projection} sketch={play.sketch} corners={@corners}/>
     <HangingChain nodes={hanging_nodes(chain)}/>
     if step.rival is some(weights) {
-      taken = lettered_patches(step.survey, play.sketch, hanging_nodes(chain), projection)
-      <Rival projection={projection} survey={step.survey} weights={weights} taken={taken}/>
+      <Rival layout={lay_out_rival(weights, chain, step.survey, play.sketch)}/>
     }
     // The tags keep clear of the later pins too, so they stay put from step to step.
     <SlopeTags projection={projection} survey={play.survey} sketch={play.sketch}/>
@@ -61,19 +57,14 @@ pub view StepDrawing(projection: Projection, chain: Chain, step: Step) {
   </g>
 }
 
-// Its weights stand on stems, which are as long as it takes to clear the other numbers.
-view Rival(projection: Projection, survey: Survey, weights: List<Kilograms>, taken: List<Patch>) {
-  live places = places_along(Cord(survey, weights), projection)
-  live loaded = List.filled_by(weights.size, at => at).filter(at => weights[at] > 0)
-  live stems = stem_lengths(@loaded.map(at => @places[at]), taken)
-
+view Rival(layout: RivalLayout) {
   <g class="rival">
-    <polyline points={polyline(@places)}/>
-    for i, position in @loaded key position {
-      <g transform={@places[position].translation()}>
-        <path d="M 0 0 V {-@stems[i]}"/>
-        <circle cy={-@stems[i]} r="14"/>
-        <text y={-@stems[i]}>{weights[position]}</text>
+    <polyline points={polyline(layout.cord)}/>
+    for stem in layout.stems {
+      <g transform={stem.kink.translation()}>
+        <path d="M 0 0 V {-stem.length}"/>
+        <circle cy={-stem.length} r="14"/>
+        <text y={-stem.length}>{stem.weight}</text>
       </g>
     }
   </g>

@@ -1,5 +1,5 @@
 // Brass weights, and the cord that the player's own hang from.
-import ../drawing/projection { Place, Projection, floor_y, polyline }
+import ../drawing/projection { Projection, floor_y, polyline }
 import ../rules/cord { Cord }
 import ../rules/corners { Corners }
 import ../rules/sketch { Sketch }
@@ -70,15 +70,8 @@ fn hanging_height(position: Int, survey: Survey, corners: Corners, cord: Cord?) 
   F64(survey.point_at(position)?.height else 0)
 }
 
-pub fn places_along(cord: Cord, projection: Projection) -> List<Place> {
-  List.filled_by(cord.scaled_heights.size, at => Place {
-    x: projection.x(at),
-    y: projection.exact_y(cord.height_at(at)),
-  })
-}
-
 view TrialCord(projection: Projection, survey: Survey, cord: Cord) {
-  live places = places_along(cord, projection)
+  live places = projection.places_along(cord)
 
   <polyline
     class="cord"

@@ -1,11 +1,9 @@
 import random
 import ../rules/census { first_rival }
 import ../rules/commission { Commission }
-import ../rules/cord { Cord }
 import ../rules/game { Game }
 import ../rules/line { Line }
 import ../rules/puzzle { Puzzle }
-import ./masonry { hanging_nodes }
 
 test "a stem grows only when it has to, and turns down if there's no room above" {
   (middle, high) = (Place { x: 500.0, y: 300.0 }, Place { x: 110.0, y: 90.0 })
@@ -31,14 +29,11 @@ test "there's room for every rival's weights, in sampled games with up to twelve
     }
 
     weights = first_rival(chain.weights, game.survey) else continue
-    cord = Cord(game.survey, weights)
-    kinks = List
-      .filled_by(weights.size, at => at)
-      .filter(at => weights[at] > 0)
-      .map(at => Place { x: projection.x(at), y: projection.exact_y(cord.height_at(at)) })
+    stems = lay_out_rival(weights, chain, game.survey, sketch).stems
+    expect stems.size == commission.weight_count
     taken = lettered_patches(game.survey, sketch, hanging_nodes(chain), projection)
-    for i, length in stem_lengths(kinks, taken) {
-      expect room_at(kinks[i].offset(0.0, -length), taken) >= least_edge_gap
+    for stem in stems {
+      expect room_at(stem.kink.offset(0.0, -stem.length), taken) >= least_edge_gap
     }
   }
 }
