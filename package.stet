@@ -20,4 +20,7 @@ limits site
   // Any function of game.stet can see the chain, so one that isn't listed here is closed to all.
   only site/src/rules/game may use site/src/rules/game.stet except site/src/rules/game.Game.new, site/src/rules/game.Game.play, site/src/rules/game.Game.replay, site/src/rules/game.Game.revealed, site/src/rules/game.Game.cost, site/src/rules/game.Game.stars, site/src/rules/game.Game.verdict, site/src/rules/game.Game.has_seal
 
+  // Making a move drops a half-ruled line, so no other module may save one.
+  only site/src/state/moves may use site/src/state/progress.save_move
+
 ui site/

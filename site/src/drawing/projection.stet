@@ -57,5 +57,8 @@ pub fn Projection.ends_of(self, line: Line) -> (Place, Place) {
 
 // A place for each position, from hook to hook.
 pub fn Projection.places_along(self, cord: Cord) -> List<Place> {
-  List.filled_by(cord.scaled_heights.size, at => Place { x: @x(at), y: @exact_y(cord.height_at(at)) })
+  List.filled_by(cord.scaled_heights.size, at => Place {
+    x: @x(at),
+    y: @exact_y(cord.height_at(at)),
+  })
 }

@@ -1,8 +1,10 @@
 // The keyboard's shortcuts.
 import widgets/shortcuts { Command }
 import ../rules/chain { Kilograms, heaviest, lightest }
+import ./aids
 import ./carrying
 import ./looking_back
+import ./moves
 import ./play
 import ./pointer
 
@@ -34,8 +36,8 @@ pub fn press(event: KeyEvent) {
     :step(1) if looking_back.is_on => looking_back.step_forward()
     :let_go if looking_back.is_on => looking_back.stop()
     :step(steps) => play.move_cursor(play.cursor + steps)
-    :lift => play.lift_curtain(play.cursor)
-    :light_lantern => play.light_lantern()
+    :lift => moves.lift_curtain(play.cursor)
+    :light_lantern => aids.light_lantern()
     :hang(weight) => play.hang(play.cursor, weight)
     :let_go => {
       pointer.cancel()

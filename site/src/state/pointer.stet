@@ -2,6 +2,7 @@
 import ../drawing/projection { Place, Projection, stage_width }
 import ../rules/snap { Spot, anchor_near, snap }
 import ../rules/survey { Point }
+import ./moves
 import ./play
 import ./progress
 
@@ -127,7 +128,7 @@ pub fn release(event: PointerEvent) {
   @aim = none
   match held.gesture {
     :moving_cursor => play.cancel_line()
-    :pulling_tassel(position) => if is_on_stage(event) { play.lift_curtain(position) }
+    :pulling_tassel(position) => if is_on_stage(event) { moves.lift_curtain(position) }
     :holding_anchor(anchor) => click_anchor(anchor)
     :ruling => if is_on_stage(event) {
       play.finish_line(line_end_under(event))

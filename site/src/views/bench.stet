@@ -1,9 +1,10 @@
 // The controls under the stage, which all act at the plumb line.
 import icons { Icon }
 import ../rules/chain { Kilograms, heaviest, lightest }
+import ../state/carrying
+import ../state/moves
 import ../state/play
 import ./weights { Weight }
-import ../state/carrying
 
 pub view Bench() {
   <div class="bench">
@@ -41,7 +42,7 @@ view PlumbLineTools() {
     <button class="icon" aria-label="Move right" on.click={play.move_cursor(play.cursor + 1)}>
       <Icon name={icons.chevron_right}/>
     </button>
-    <button disabled={not play.can_lift(play.cursor)} on.click={play.lift_curtain(play.cursor)}>
+    <button disabled={not moves.can_lift(play.cursor)} on.click={moves.lift_curtain(play.cursor)}>
       <Icon name={icons.eye}/>"Lift here"
     </button>
   </div>

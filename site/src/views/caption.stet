@@ -7,7 +7,9 @@ import ../rules/corners { Cross }
 import ../rules/game { Verdict }
 import ../rules/sketch { Sketch }
 import ../rules/survey { Point }
+import ../state/aids
 import ../state/looking_back
+import ../state/moves
 import ../state/play
 import ./look_back { StepCaption }
 import ./wording { joined_with_and, signed }
@@ -32,12 +34,12 @@ pub view Caption() {
 // Neither button moves when the other is pressed, so a double click can't buy both.
 view PaidHelp() {
   <div class="paid-help">
-    if play.advice is none {
-      <button class="ghost" on.click={play.ask_for_hint()}>
+    if aids.advice is none {
+      <button class="ghost" on.click={aids.ask_for_hint()}>
         <Icon name={icons.lightbulb}/>"Hint (+1)"
       </button>
     }
-    <button class="ghost" disabled={play.game.is_lantern_lit} on.click={play.light_lantern()}>
+    <button class="ghost" disabled={play.game.is_lantern_lit} on.click={aids.light_lantern()}>
       <Icon name={icons.flame}/>"Lantern (+1)"
     </button>
   </div>
@@ -54,13 +56,13 @@ view Win(verdict: Verdict) {
 }
 
 fn message() -> Text {
-  if play.correction is some(position) {
+  if moves.correction is some(position) {
     return "Not quite. The architect lifts the curtain at {position}, "
       + "where your cord is furthest from the chain."
   }
 
   if play.line_start is not none { return "Choose a second point to rule the line through." }
-  if play.advice is some(advice) { return put_in_words(advice) }
+  if aids.advice is some(advice) { return put_in_words(advice) }
   if play.cord is some(cord) { return about_cord(cord.misses(play.survey), play.flaw) }
   weights = play.commission.weight_count.with_noun("weight", "weights")
   if play.sketch.guesses.size > play.commission.weight_count {

@@ -60,7 +60,13 @@ view SlopeTag(place: Place, line: Line) {
   live width = tag_width_ems(line)
 
   <g class="slope-tag" class.fractional={not @is_whole} transform={place.translation()}>
-    <rect x="{-@width / 2.0}em" y="{-tag_height_ems / 2.0}em" width="{@width}em" height="{tag_height_ems}em" rx="{tag_height_ems / 2.0}em"/>
+    <rect
+      x="{-@width / 2.0}em"
+      y="{-tag_height_ems / 2.0}em"
+      width="{@width}em"
+      height="{tag_height_ems}em"
+      rx="{tag_height_ems / 2.0}em"
+    />
     <text>{slope_text(line)}</text>
   </g>
 }

@@ -3,6 +3,7 @@ import icons { Icon }
 import ../rules/snap { grid_point }
 import ../rules/survey { Point }
 import ../state/looking_back
+import ../state/moves
 import ../state/play
 import ../state/progress
 import ./look_back { StepList }
@@ -18,7 +19,7 @@ pub view Notebook() {
       </p>
     </header>
     <Score game={play.game}/>
-    <button class="primary" disabled={not play.can_name} on.click={name_weights()}>
+    <button class="primary" disabled={not moves.can_name} on.click={name_weights()}>
       if play.game.is_solved { "The arch stands" } else { "Name the weights" }
     </button>
     if looking_back.is_on {
@@ -33,7 +34,7 @@ pub view Notebook() {
 
 // On a phone the notebook is under the stage, which is where the verdict shows.
 fn name_weights() {
-  play.name_weights()
+  moves.name_weights()
   Window.scroll_into_view("workshop")
 }
 

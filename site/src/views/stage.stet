@@ -1,5 +1,6 @@
 // The stage, which is one drawing in several layers.
 import ../drawing/projection { Projection, stage_height, stage_width }
+import ../state/aids
 import ../state/looking_back
 import ../state/play
 import ../state/pointer
@@ -25,7 +26,7 @@ live description = if looking_back.is_on {
 pub view Stage() {
   <div class="proscenium">
     <Drawing/>
-    <LanternSign census={play.lantern} cursor={play.cursor}/>
+    <LanternSign census={aids.lantern} cursor={play.cursor}/>
   </div>
 }
 
@@ -61,7 +62,7 @@ view Drawing() {
 
 view MarkedCurtain() {
   <Curtain projection={@projection} readings={play.survey.readings()}/>
-  if play.lantern is some(census) {
+  if aids.lantern is some(census) {
     <Shading projection={@projection} ranges={census.ranges()}/>
   }
   <Tassels projection={@projection} survey={play.survey} cursor={play.cursor}/>
@@ -77,6 +78,6 @@ view MarkedCurtain() {
   if play.line_start is some(start) {
     <Preview projection={@projection} start={start} aim={pointer.aim}/>
   }
-  if play.advice is some(advice) { <Beacons projection={@projection} advice={advice}/> }
+  if aids.advice is some(advice) { <Beacons projection={@projection} advice={advice}/> }
   <Pins projection={@projection} points={play.survey.points()} cursor={play.cursor}/>
 }
