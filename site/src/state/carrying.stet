@@ -2,7 +2,9 @@
 import page
 import ../drawing/projection { Place, Projection, stage_width }
 import ../rules/chain { Kilograms }
+import ./hanging
 import ./play
+import ./plumb_line
 import ./pointer { drag_threshold, on_screen }
 import ./progress
 
@@ -31,7 +33,7 @@ pub fn pick_up(event: PointerEvent, weight: Kilograms, origin: Int?) {
   event.stop_propagation()
   @carry = Carry { pointer_id: event.id, weight, origin, start: on_screen(event) }
   @was_dragged = false
-  if origin is some(position) { play.move_cursor(position) }
+  if origin is some(position) { plumb_line.move_to(position) }
 }
 
 fn carried_by(event: PointerEvent) -> Carry? {
@@ -44,7 +46,7 @@ pub fn move(event: PointerEvent) {
   if held.place is none and held.start.distance_to(on_screen(event)) < drag_threshold { return }
   @carry = Carry { ..held, place: on_screen(event) }
   @was_dragged = true
-  if position_under(event) is some(position) { play.move_cursor(position) }
+  if position_under(event) is some(position) { plumb_line.move_to(position) }
 }
 
 // A weight that's dropped anywhere but the stage is taken off.
@@ -52,7 +54,7 @@ pub fn drop(event: PointerEvent) {
   held = carried_by(event) else return
   @carry = none
   if held.place is not none {
-    play.move_weight(held.weight, held.origin, position_under(event))
+    hanging.move_weight(held.weight, held.origin, position_under(event))
   }
 }
 

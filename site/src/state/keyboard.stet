@@ -3,10 +3,12 @@ import widgets/shortcuts { Command }
 import ../rules/chain { Kilograms, heaviest, lightest }
 import ./aids
 import ./carrying
+import ./hanging
 import ./looking_back
 import ./moves
-import ./play
+import ./plumb_line
 import ./pointer
+import ./sketching
 
 pub type Action = step(Int) | lift | light_lantern | hang(Kilograms) | let_go | undo | redo
 
@@ -35,15 +37,15 @@ pub fn press(event: KeyEvent) {
     :step(-1) if looking_back.is_on => looking_back.step_back()
     :step(1) if looking_back.is_on => looking_back.step_forward()
     :let_go if looking_back.is_on => looking_back.stop()
-    :step(steps) => play.move_cursor(play.cursor + steps)
-    :lift => moves.lift_curtain(play.cursor)
+    :step(steps) => plumb_line.move_by(steps)
+    :lift => moves.lift_curtain(plumb_line.position)
     :light_lantern => aids.light_lantern()
-    :hang(weight) => play.hang(play.cursor, weight)
+    :hang(weight) => hanging.hang(plumb_line.position, weight)
     :let_go => {
       pointer.cancel()
       carrying.put_back()
     }
-    :undo => play.undo_change()
-    :redo => play.redo_change()
+    :undo => sketching.undo_change()
+    :redo => sketching.redo_change()
   }
 }

@@ -1,12 +1,15 @@
 // The moves, which are paid for and can't be undone. aids.stet has the hint and the lantern.
 import ../rules/answer { can_be_named }
 import ../rules/game { Move }
+import ./hanging
 import ./play
+import ./plumb_line
 import ./progress
+import ./ruling
 
 // Every move is made here, so that none leaves a line half ruled.
 pub fn make(move: Move) {
-  play.cancel_line()
+  ruling.cancel_line()
   progress.save_move(move)
 }
 
@@ -19,13 +22,13 @@ pub fn can_lift(position: Int) -> Bool {
 
 // Pulling a tassel that's been read is no move, but it drops the line as a click on the cloth does.
 pub fn lift_curtain(position: Int) {
-  if can_lift(position) { make(:lift(position)) } else { play.cancel_line() }
+  if can_lift(position) { make(:lift(position)) } else { ruling.cancel_line() }
 }
 
-pub live can_name = can_be_named(play.answer, play.survey) and not play.game.is_solved
+pub live can_name = can_be_named(hanging.answer, play.survey) and not play.game.is_solved
 
 // Where the architect has just shown up the weights that are hanging now.
-pub live correction: Int? = if @latest == :name(play.answer) and not play.game.is_solved {
+pub live correction: Int? = if @latest == :name(hanging.answer) and not play.game.is_solved {
   play.game.corrections.last()
 } else {
   none
@@ -33,7 +36,7 @@ pub live correction: Int? = if @latest == :name(play.answer) and not play.game.i
 
 pub fn name_weights() {
   if not @can_name { return }
-  make(:name(play.answer))
-  if @correction is some(position) { play.move_cursor(position) }
+  make(:name(hanging.answer))
+  if @correction is some(position) { plumb_line.move_to(position) }
   play.save_win()
 }

@@ -4,7 +4,10 @@ import ../rules/snap { Spot, anchor_near, snap }
 import ../rules/survey { Point }
 import ./moves
 import ./play
+import ./plumb_line
 import ./progress
+import ./ruling
+import ./sketching
 
 // A press that strays by fewer pixels than this is still a click.
 pub const drag_threshold = 7.0
@@ -45,11 +48,11 @@ fn reach_of(event: PointerEvent) -> F64 {
 }
 
 fn anchor_under(event: PointerEvent) -> Point? {
-  anchor_near(spot_of(event), reach_of(event), play.survey, play.corners)
+  anchor_near(spot_of(event), reach_of(event), play.survey, sketching.corners)
 }
 
 fn line_end_under(event: PointerEvent) -> Point {
-  snap(spot_of(event), reach_of(event), play.survey, play.corners)
+  snap(spot_of(event), reach_of(event), play.survey, sketching.corners)
 }
 
 fn is_on_stage(event: PointerEvent) -> Bool {
@@ -60,7 +63,7 @@ fn is_on_stage(event: PointerEvent) -> Bool {
 // in front of them.
 fn tassel_at(spot: Spot) -> Int? {
   reach = corner_radius / @projection.centimeter()
-  if anchor_near(spot, reach, play.survey, play.corners) is not none { return none }
+  if anchor_near(spot, reach, play.survey, sketching.corners) is not none { return none }
   position = spot.nearest_position(play.commission)
   if spot.height < 0.0 and play.commission.is_between_hooks(position) { position } else { none }
 }
@@ -75,7 +78,11 @@ pub fn press(event: PointerEvent) {
   if event.button != 0 or is_second_pointer or play.game.is_solved { return }
   gesture = begin_gesture(event)
   @current = Press { pointer_id: event.id, start: on_screen(event), gesture }
-  if gesture is :holding_anchor(anchor) { play.move_cursor(anchor.position) } else { follow(event) }
+  if gesture is :holding_anchor(anchor) {
+    plumb_line.move_to(anchor.position)
+  } else {
+    follow(event)
+  }
 }
 
 // The first half of a double click may have scrolled the page, and so put a tassel under the
@@ -87,14 +94,14 @@ pub fn ignore_repeated_pull(mouse_down: PointerEvent) {
 }
 
 fn follow(event: PointerEvent) {
-  play.move_cursor(spot_of(event).nearest_position(play.commission))
+  plumb_line.move_to(spot_of(event).nearest_position(play.commission))
 }
 
 fn begin_gesture(event: PointerEvent) -> Gesture {
   // A reading can't be taken back, and a finger is wider than a tassel, so its first tap only
   // chooses one.
   if tassel_at(spot_of(event)) is some(position) {
-    is_meant = not event.touch or position == play.cursor
+    is_meant = not event.touch or position == plumb_line.position
     return if is_meant { :pulling_tassel(position) } else { :moving_cursor }
   }
 
@@ -110,7 +117,7 @@ pub fn move(event: PointerEvent) {
       @current = Press { ..held, gesture: :moving_cursor }
     }
     :holding_anchor(anchor) => if is_dragged_off(anchor, held, event) {
-      play.start_line(anchor)
+      ruling.start_line(anchor)
       @current = Press { ..held, gesture: :ruling }
       @aim = line_end_under(event)
     }
@@ -127,13 +134,13 @@ pub fn release(event: PointerEvent) {
   @current = none
   @aim = none
   match held.gesture {
-    :moving_cursor => play.cancel_line()
+    :moving_cursor => ruling.cancel_line()
     :pulling_tassel(position) => if is_on_stage(event) { moves.lift_curtain(position) }
     :holding_anchor(anchor) => click_anchor(anchor)
     :ruling => if is_on_stage(event) {
-      play.finish_line(line_end_under(event))
+      ruling.finish_line(line_end_under(event))
     } else {
-      play.cancel_line()
+      ruling.cancel_line()
     }
   }
 }
@@ -141,7 +148,7 @@ pub fn release(event: PointerEvent) {
 // People click a diamond to hang a weight on it, so that can end a line but doesn't start one.
 fn click_anchor(anchor: Point) {
   is_pin = play.survey.point_at(anchor.position) == anchor
-  if is_pin { play.pick(anchor) } else { play.finish_line(anchor) }
+  if is_pin { ruling.pick(anchor) } else { ruling.finish_line(anchor) }
 }
 
 pub fn leave() {
@@ -151,5 +158,5 @@ pub fn leave() {
 pub fn cancel() {
   @current = none
   @aim = none
-  play.cancel_line()
+  ruling.cancel_line()
 }

@@ -2,8 +2,10 @@
 import icons { Icon }
 import ../rules/chain { Kilograms, heaviest, lightest }
 import ../state/carrying
+import ../state/hanging
 import ../state/moves
-import ../state/play
+import ../state/plumb_line
+import ../state/sketching
 import ./weights { Weight }
 
 pub view Bench() {
@@ -15,8 +17,8 @@ pub view Bench() {
         class="icon ghost"
         aria-label="Undo"
         data-tip="Undo a line or a weight"
-        disabled={not play.history.can_undo()}
-        on.click={play.undo_change()}
+        disabled={not sketching.history.can_undo()}
+        on.click={sketching.undo_change()}
       >
         <Icon name={icons.undo_2}/>
       </button>
@@ -24,8 +26,8 @@ pub view Bench() {
         class="icon ghost"
         aria-label="Redo"
         data-tip="Redo"
-        disabled={not play.history.can_redo()}
-        on.click={play.redo_change()}
+        disabled={not sketching.history.can_redo()}
+        on.click={sketching.redo_change()}
       >
         <Icon name={icons.redo_2}/>
       </button>
@@ -35,14 +37,17 @@ pub view Bench() {
 
 view PlumbLineTools() {
   <div class="tools" role="group" aria-label="Plumb line">
-    <button class="icon" aria-label="Move left" on.click={play.move_cursor(play.cursor - 1)}>
+    <button class="icon" aria-label="Move left" on.click={plumb_line.move_by(-1)}>
       <Icon name={icons.chevron_left}/>
     </button>
-    <output>"Position " <b>{play.cursor}</b></output>
-    <button class="icon" aria-label="Move right" on.click={play.move_cursor(play.cursor + 1)}>
+    <output>"Position " <b>{plumb_line.position}</b></output>
+    <button class="icon" aria-label="Move right" on.click={plumb_line.move_by(1)}>
       <Icon name={icons.chevron_right}/>
     </button>
-    <button disabled={not moves.can_lift(play.cursor)} on.click={moves.lift_curtain(play.cursor)}>
+    <button
+      disabled={not moves.can_lift(plumb_line.position)}
+      on.click={moves.lift_curtain(plumb_line.position)}
+    >
       <Icon name={icons.eye}/>"Lift here"
     </button>
   </div>
@@ -57,11 +62,11 @@ view Tray() {
 
 // Pressing the weight that already hangs at the plumb line takes it off.
 view TrayWeight(weight: Kilograms) {
-  live is_hung = play.sketch.weight_at(play.cursor) == weight
+  live is_hung = sketching.sketch.weight_at(plumb_line.position) == weight
 
   fn toggle(event: PointerEvent) {
     if carrying.is_end_of_drag(event) { return }
-    play.hang(play.cursor, if @is_hung { 0 } else { weight })
+    hanging.hang(plumb_line.position, if @is_hung { 0 } else { weight })
   }
 
   <button

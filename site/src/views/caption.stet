@@ -8,9 +8,13 @@ import ../rules/game { Verdict }
 import ../rules/sketch { Sketch }
 import ../rules/survey { Point }
 import ../state/aids
+import ../state/hanging
 import ../state/looking_back
 import ../state/moves
 import ../state/play
+import ../state/plumb_line
+import ../state/ruling
+import ../state/sketching
 import ./look_back { StepCaption }
 import ./wording { joined_with_and, signed }
 
@@ -61,19 +65,19 @@ fn message() -> Text {
       + "where your cord is furthest from the chain."
   }
 
-  if play.line_start is not none { return "Choose a second point to rule the line through." }
+  if ruling.line_start is not none { return "Choose a second point to rule the line through." }
   if aids.advice is some(advice) { return put_in_words(advice) }
-  if play.cord is some(cord) { return about_cord(cord.misses(play.survey), play.flaw) }
+  if hanging.cord is some(cord) { return about_cord(cord.misses(play.survey), hanging.flaw) }
   weights = play.commission.weight_count.with_noun("weight", "weights")
-  if play.sketch.guesses.size > play.commission.weight_count {
-    return "This chain carries only {weights}, and you’ve hung {play.sketch.guesses.size}."
+  if sketching.sketch.guesses.size > play.commission.weight_count {
+    return "This chain carries only {weights}, and you’ve hung {sketching.sketch.guesses.size}."
   }
 
-  if play.corners.highest_diamond_at(play.cursor) is some(corner) {
-    return about_diamond(corner.point, play.sketch)
+  if sketching.corners.highest_diamond_at(plumb_line.position) is some(corner) {
+    return about_diamond(corner.point, sketching.sketch)
   }
 
-  match play.corners.highest_cross_at(play.cursor) {
+  match sketching.corners.highest_cross_at(plumb_line.position) {
     some(cross) => about_cross(cross)
     none => "The chain behind this curtain carries {weights}. Lift the curtain to read its height, "
       + "and rule lines to find where it kinks."

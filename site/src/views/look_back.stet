@@ -8,6 +8,7 @@ import ../rules/corners { Corners }
 import ../rules/hindsight { Mark, Step }
 import ../state/looking_back
 import ../state/play
+import ../state/sketching
 import ./chalk { Construction, SlopeTags }
 import ./curtain { Pins, Tassels }
 import ./finale { HangingChain }
@@ -41,18 +42,18 @@ pub view StepCaption(step: Step) {
 
 pub view StepDrawing(projection: Projection, chain: Chain, step: Step) {
   live newest = step.reading?.position else 0
-  live corners = Corners(play.sketch.corners(play.commission), step.survey)
+  live corners = Corners(sketching.sketch.corners(play.commission), step.survey)
 
   <g class="hindsight">
     <Shading projection={projection} ranges={step.census.ranges()}/>
     <Tassels projection={projection} survey={step.survey} cursor={@newest}/>
-    <Construction projection={projection} sketch={play.sketch} corners={@corners}/>
+    <Construction projection={projection} sketch={sketching.sketch} corners={@corners}/>
     <HangingChain nodes={hanging_nodes(chain)}/>
     if step.rival is some(weights) {
-      <Rival layout={lay_out_rival(weights, chain, step.survey, play.sketch)}/>
+      <Rival layout={lay_out_rival(weights, chain, step.survey, sketching.sketch)}/>
     }
     // The tags keep clear of the later pins too, so they stay put from step to step.
-    <SlopeTags projection={projection} survey={play.survey} sketch={play.sketch}/>
+    <SlopeTags projection={projection} survey={play.survey} sketch={sketching.sketch}/>
     <Pins projection={projection} points={step.survey.points()} cursor={@newest}/>
   </g>
 }

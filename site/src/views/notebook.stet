@@ -2,10 +2,14 @@
 import icons { Icon }
 import ../rules/snap { grid_point }
 import ../rules/survey { Point }
+import ../state/hanging
 import ../state/looking_back
 import ../state/moves
 import ../state/play
+import ../state/plumb_line
 import ../state/progress
+import ../state/ruling
+import ../state/sketching
 import ./look_back { StepList }
 import ./score { Score }
 import ./wording { slope_text }
@@ -40,8 +44,8 @@ fn name_weights() {
 
 view Heights() {
   // A few lines make many corners, so only the diamonds at the plumb line are listed.
-  live diamonds = play.corners.diamonds.map(corner => corner.point)
-  live diamonds_here = Set.of(@diamonds.filter(point => point.position == play.cursor))
+  live diamonds = sketching.corners.diamonds.map(corner => corner.point)
+  live diamonds_here = Set.of(@diamonds.filter(point => point.position == plumb_line.position))
 
   <section tabindex="-1">
     <h3>"Heights" <small>"Pick two to rule a line"</small></h3>
@@ -67,9 +71,9 @@ view PointButton(point: Point, kind: Str, children: view()) {
   <button
     class="plain entry"
     aria-label="{kind} {point.position}, {point.height} cm"
-    aria-pressed={play.line_start == point}
+    aria-pressed={ruling.line_start == point}
     disabled={play.game.is_solved}
-    on.click={play.pick(point)}
+    on.click={ruling.pick(point)}
   >
     children()
     <b>{point.height}</b>
@@ -86,7 +90,7 @@ view TypedPoint() {
     none
   }
 
-  <form on.submit={if @point is some(point) { play.pick(point) }}>
+  <form on.submit={if @point is some(point) { ruling.pick(point) }}>
     <small>"at"</small>
     <input inputmode="numeric" aria-label="Position of another point" value={edit @position}/>
     <input inputmode="numeric" aria-label="Its height in cm" value={edit @height}/>
@@ -98,15 +102,17 @@ view TypedPoint() {
 view Lines() {
   <section tabindex="-1">
     <h3>"Lines" <small>"Slopes in cm a step"</small></h3>
-    if play.sketch.lines.is_empty() { <p class="blank">"Drag from one brass pin to another."</p> }
+    if sketching.sketch.lines.is_empty() {
+      <p class="blank">"Drag from one brass pin to another."</p>
+    }
     <ul class="lines">
-      for line in play.sketch.lines key line {
+      for line in sketching.sketch.lines key line {
         <li>
           <button
             class="plain entry"
             aria-label="Erase the {slope_text(line)} line through {line.left.position} and {line.right.position}"
             disabled={play.game.is_solved}
-            on.click={play.erase(line)}
+            on.click={ruling.erase(line)}
           >
             <b>{slope_text(line)}</b>
             <Icon name={icons.x}/>
@@ -120,17 +126,20 @@ view Lines() {
 view Weights() {
   <section tabindex="-1">
     <h3>
-      "Weights" <small>"{play.sketch.guesses.size} of {play.commission.weight_count} hung"</small>
+      "Weights"
+      <small>"{sketching.sketch.guesses.size} of {play.commission.weight_count} hung"</small>
     </h3>
-    if play.sketch.guesses.is_empty() { <p class="blank">"Each kilogram adds 1 to the slope."</p> }
+    if sketching.sketch.guesses.is_empty() {
+      <p class="blank">"Each kilogram adds 1 to the slope."</p>
+    }
     <ul class="weights">
-      for guess in play.sketch.guesses {
+      for guess in sketching.sketch.guesses {
         <li>
           <button
             class="plain entry"
             aria-label="Take off the {guess.weight} kg at {guess.position}"
             disabled={play.game.is_solved}
-            on.click={play.hang(guess.position, 0)}
+            on.click={hanging.hang(guess.position, 0)}
           >
             <span><b>"{guess.weight} kg"</b> <small>" at {guess.position}"</small></span>
             <Icon name={icons.x}/>

@@ -1,9 +1,13 @@
 // The stage, which is one drawing in several layers.
 import ../drawing/projection { Projection, stage_height, stage_width }
 import ../state/aids
+import ../state/hanging
 import ../state/looking_back
 import ../state/play
+import ../state/plumb_line
 import ../state/pointer
+import ../state/ruling
+import ../state/sketching
 import ./beacons { Beacons }
 import ./chalk { Construction, Preview, SlopeTags }
 import ./curtain { Curtain, Pins, Tassels }
@@ -26,7 +30,7 @@ live description = if looking_back.is_on {
 pub view Stage() {
   <div class="proscenium">
     <Drawing/>
-    <LanternSign census={aids.lantern} cursor={play.cursor}/>
+    <LanternSign census={aids.lantern} cursor={plumb_line.position}/>
   </div>
 }
 
@@ -65,19 +69,19 @@ view MarkedCurtain() {
   if aids.lantern is some(census) {
     <Shading projection={@projection} ranges={census.ranges()}/>
   }
-  <Tassels projection={@projection} survey={play.survey} cursor={play.cursor}/>
-  <Construction projection={@projection} sketch={play.sketch} corners={play.corners}/>
+  <Tassels projection={@projection} survey={play.survey} cursor={plumb_line.position}/>
+  <Construction projection={@projection} sketch={sketching.sketch} corners={sketching.corners}/>
   <Guesses
     projection={@projection}
     survey={play.survey}
-    sketch={play.sketch}
-    corners={play.corners}
-    cord={play.cord}
+    sketch={sketching.sketch}
+    corners={sketching.corners}
+    cord={hanging.cord}
   />
-  <SlopeTags projection={@projection} survey={play.survey} sketch={play.sketch}/>
-  if play.line_start is some(start) {
+  <SlopeTags projection={@projection} survey={play.survey} sketch={sketching.sketch}/>
+  if ruling.line_start is some(start) {
     <Preview projection={@projection} start={start} aim={pointer.aim}/>
   }
   if aids.advice is some(advice) { <Beacons projection={@projection} advice={advice}/> }
-  <Pins projection={@projection} points={play.survey.points()} cursor={play.cursor}/>
+  <Pins projection={@projection} points={play.survey.points()} cursor={plumb_line.position}/>
 }
