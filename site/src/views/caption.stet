@@ -59,30 +59,49 @@ view Win(verdict: Verdict) {
   "rigid arch.” (Robert Hooke)"
 }
 
+// There's room for one message. What the player has just done or asked for comes first. Then come
+// the weights, which matter wherever the plumb line is, and so outrank the corner that it's at.
 fn message() -> Text {
+  about_latest_action() else about_weights() else about_plumb_line() else introduction()
+}
+
+fn about_latest_action() -> Text? {
+  // A wrong answer has cost 2 and added a pin, which needs explaining. The lesson always has
+  // advice, and would otherwise hide this for good.
   if moves.correction is some(position) {
     return "Not quite. The architect lifts the curtain at {position}, "
       + "where your cord is furthest from the chain."
   }
 
+  // A line is waiting for its other end. That's soon over, and then any hint comes back.
   if ruling.line_start is not none { return "Choose a second point to rule the line through." }
-  if aids.advice is some(advice) { return put_in_words(advice) }
-  if hanging.cord is some(cord) { return about_cord(cord.misses(play.survey), hanging.flaw) }
-  weights = play.commission.weight_count.with_noun("weight", "weights")
-  if sketching.sketch.guesses.size > play.commission.weight_count {
-    return "This chain carries only {weights}, and you’ve hung {sketching.sketch.guesses.size}."
-  }
 
+  // A hint already takes the weights and the corners into account, and says what to do next.
+  aids.advice.map(put_in_words)
+}
+
+fn about_weights() -> Text? {
+  if hanging.cord is some(cord) { return about_cord(cord.misses(play.survey), hanging.flaw) }
+  hung = sketching.sketch.guesses.size
+  if hung <= play.commission.weight_count { return none }
+  "This chain carries only {weights_carried()}, and you’ve hung {hung}."
+}
+
+// A diamond may be a kink and a cross can't be, so a diamond counts before even a higher cross.
+fn about_plumb_line() -> Text? {
   if sketching.corners.highest_diamond_at(plumb_line.position) is some(corner) {
     return about_diamond(corner.point, sketching.sketch)
   }
 
-  match sketching.corners.highest_cross_at(plumb_line.position) {
-    some(cross) => about_cross(cross)
-    none => "The chain behind this curtain carries {weights}. Lift the curtain to read its height, "
-      + "and rule lines to find where it kinks."
-  }
+  sketching.corners.highest_cross_at(plumb_line.position).map(about_cross)
 }
+
+fn introduction() -> Text {
+  "The chain behind this curtain carries {weights_carried()}. Lift the curtain to read its height, "
+    + "and rule lines to find where it kinks."
+}
+
+fn weights_carried() -> Text { play.commission.weight_count.with_noun("weight", "weights") }
 
 fn about_cord(misses: [Point], flaw: Flaw?) -> Text {
   match misses {
