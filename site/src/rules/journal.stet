@@ -37,6 +37,7 @@ pub fn Journal.attempt_at(self, puzzle: Puzzle) -> Attempt {
   @attempts.last_where(attempt => attempt.puzzle == puzzle) else Attempt { puzzle }
 }
 
+// Changes a game, or adds it if it's new, and moves it to the end.
 pub fn Journal.amend(edit self, puzzle: Puzzle, change: fn(edit Attempt)) {
   // No other game is changed or forgotten, except to make room for 100 that have been begun.
   claim every other in old @attempts {
@@ -59,6 +60,12 @@ pub fn Journal.amend(edit self, puzzle: Puzzle, change: fn(edit Attempt)) {
     oldest = @attempts.find_where(kept => kept.is_begun()) else panic("some were just counted")
     _ = @attempts.remove(oldest)
   }
+}
+
+// Moves a game to the end without changing it. It's then the one that its commission and the next
+// visit return to, and the last to be forgotten.
+pub fn Journal.make_latest(edit self, puzzle: Puzzle) {
+  @amend(puzzle, _ => {})
 }
 
 pub fn Journal.latest_for(self, commission: Commission) -> Puzzle? {

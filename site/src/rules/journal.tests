@@ -24,9 +24,7 @@ test "a full journal forgets the attempt that's been left alone longest" {
 test "of the chains that were only opened, each commission keeps its latest" {
   var journal = Journal {}
   for number in 1..=3 {
-    for commission in Commission.all {
-      journal.amend(Puzzle { commission, number }, _ => {})
-    }
+    for commission in Commission.all { journal.make_latest(Puzzle { commission, number }) }
   }
 
   expect journal.attempts.map(attempt => attempt.puzzle)

@@ -46,9 +46,7 @@ task note_each_return {
   if @journal.has(@puzzle) { note_opening(@puzzle) }
 }
 
-fn note_opening(opened: Puzzle) {
-  @saved.change(it => it.amend(opened, _ => {}))
-}
+fn note_opening(opened: Puzzle) { @saved.change(it => it.make_latest(opened)) }
 
 fn open(wanted: Puzzle) {
   note_opening(wanted)
