@@ -15,7 +15,6 @@ limits site
   only site/src/state/play may use site/src/rules/puzzle.Puzzle.start
   only site/src/state/play may use site/src/rules/game.Game.replay
   only site/src/state/play may use site/src/state/progress.save_monument
-  only site/src/state/play may use site/src/state/progress.save_late_seal
 
   // Any function of game.stet can see the chain, so one that isn't listed here is closed to all.
   only site/src/rules/game may use site/src/rules/game.stet except site/src/rules/game.Game.new, site/src/rules/game.Game.play, site/src/rules/game.Game.replay, site/src/rules/game.Game.revealed, site/src/rules/game.Game.cost, site/src/rules/game.Game.stars, site/src/rules/game.Game.verdict, site/src/rules/game.Game.has_seal

@@ -2,6 +2,7 @@ import icons { Icon }
 import site
 import widgets/toasts
 import widgets/tooltips
+import ./rules/journal { Journal }
 import ./state/keyboard
 import ./state/looking_back
 import ./state/play
@@ -20,7 +21,7 @@ const config = site.Config { base: "./" }
 
 // The gallery shows a monument's chain, so one is saved only with the stars that a win earns.
 claim before progress.save_monument(stars, _) { stars > 0 }
-claim before progress.save_late_seal(stars) { stars > 0 }
+claim before Journal.add_late_seal(stars: stars) { stars > 0 }
 
 view Page() {
   var is_helping = false

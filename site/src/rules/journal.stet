@@ -14,7 +14,7 @@ pub data Monument {
   puzzle: Puzzle,
   stars: Int,
   has_seal: Bool = false,
-  // The later win that this one's late seal displaced, which may yet turn out to have a seal too.
+  // The later win whose place this one took. Only `add_late_seal` sets or reads it.
   displaced: Puzzle? = none,
 }
 
@@ -104,16 +104,22 @@ pub fn Journal.build(edit self, monument: Monument) {
   @monuments.push(monument)
 }
 
-// For a sealed game that's just been opened, and may have been won before there were seals. Opening
-// isn't winning, so it doesn't take the place of another seal unless it's known to be the later.
+// A game that was won before there were seals gets its seal late, when it's next opened. Of two
+// sealed wins the gallery should show the later, but opening isn't winning, and saves have no
+// dates. The one clue is that an arch with no seal is the latest of the wins that had as many
+// stars.
 pub fn Journal.add_late_seal(edit self, puzzle: Puzzle, stars: Int) {
   claim @attempts == old @attempts
 
   sealed = Monument { puzzle, stars, has_seal: true }
-  best = @monument_for(puzzle.commission) else return @build(sealed)
-  if best.has_seal {
-    if best.displaced == puzzle { @build(sealed) }
-  } else {
-    @build(Monument { ..sealed, displaced: if best.puzzle == puzzle { none } else { best.puzzle } })
+  match @monument_for(puzzle.commission) {
+    // A seal keeps its place, unless it took that from this very game, which was won later.
+    some(shown) if shown.has_seal => if shown.displaced == puzzle { @build(sealed) }
+
+    // This seal beats a later win that has none so far. That one is noted, in case it gets one.
+    some(shown) if shown.puzzle != puzzle => @build(Monument { ..sealed, displaced: shown.puzzle })
+
+    // The gallery has this game's own arch, which gains the seal, or else it has none.
+    else => @build(sealed)
   }
 }

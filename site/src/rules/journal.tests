@@ -53,3 +53,13 @@ test "in whatever order sealed games are opened, the gallery ends with the one t
 
   expect journal.monuments == [Monument { puzzle: gate(3), stars: 3, has_seal: true }]
 }
+
+test "a late seal fills an empty place, and doesn't take that of a seal whose win may be later" {
+  var journal = Journal {}
+  if each(false, true) { journal.build(Monument { puzzle: gate(3), stars: 3 }) }
+  (first, second) = each((1, 2), (2, 1))
+  for number in [first, second] {
+    journal.add_late_seal(gate(number), 3)
+    expect journal.monuments.map(shown => (shown.puzzle, shown.has_seal)) == [(gate(first), true)]
+  }
+}

@@ -18,10 +18,3 @@ pub fn save_win() {
   played = @game
   if played.is_solved { progress.save_monument(played.stars(), @has_seal) }
 }
-
-task bring_each_seal_to_the_gallery {
-  restart on progress.puzzle
-
-  opened = @game
-  if opened.is_solved and @has_seal { progress.save_late_seal(opened.stars()) }
-}

@@ -7,6 +7,7 @@ import ../rules/game { Move }
 import ../rules/journal { Journal, Monument }
 import ../rules/puzzle { ChainNumber, Puzzle, chains_per_commission }
 import ../rules/sketch { Sketch }
+import ./play
 
 // Its one weight is off center, so it can't be found by symmetry.
 const first_puzzle = Puzzle { commission: :gate, number: 4 }
@@ -87,7 +88,13 @@ pub fn save_monument(stars: Int, has_seal: Bool) {
   @saved.change(it => it.build(monument))
 }
 
-pub fn save_late_seal(stars: Int) {
-  current = @puzzle
+// Only a replay can tell whether an old win has earned a seal, so each game is asked as it's
+// opened.
+task bring_each_seal_to_the_gallery {
+  restart on @puzzle
+
+  (current, opened) = (@puzzle, play.game)
+  if not opened.is_solved or not play.has_seal { return }
+  stars = opened.stars()
   @saved.change(it => it.add_late_seal(current, stars))
 }
