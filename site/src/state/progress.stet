@@ -89,7 +89,7 @@ pub fn save_monument(stars: Int, has_seal: Bool) {
 }
 
 // Only a replay can tell whether an old win has earned a seal, so each game is asked as it's
-// opened.
+// opened. That's all that this file needs play.stet for.
 task bring_each_seal_to_the_gallery {
   restart on @puzzle
 
